@@ -1,0 +1,14 @@
+// Data for the tests.
+import random
+
+// Bytes that won't compress.
+pub fn noise(size: Size, seed: Int = 1) -> List<u8> {
+  var rng = random.new(seed)
+  List.filled_by(size, _ => u8(rng.below(256)))
+}
+
+// Bytes that compress well.
+pub fn repetitive(size: Size, seed: Int = 1) -> List<u8> {
+  pattern = "order {seed} is shipped;"
+  List.filled_by(size, i => pattern.bytes[i % pattern.size])
+}
