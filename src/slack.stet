@@ -1,0 +1,59 @@
+// How much of each page a table keeps empty, so that its pages still fit when they're recompressed.
+//
+// Each time that a page fills up counts as a trial, and trials are judged in rounds. A round with
+// frequent failures adds a step of slack. Several calm rounds in a row take one away, so that a
+// table whose rows have come to compress better gets its space back.
+import bytes { Bytes }
+
+const round_size = 32
+const frequent_failures = 2  // That's over 5% of a round.
+const calm_rounds_to_shrink = 4
+
+type Amount = Int where 0 <= it <= 65_536
+
+pub type Slack {
+  pub readonly size: Amount = 0,
+  pub readonly limit: Amount,
+  step: Amount,
+  trials: Int = 0,
+  failures: Int = 0,
+  calm_rounds: Int = 0,
+}
+  claim @size <= @limit and @step > 0
+  claim 0 <= @failures <= @trials < round_size and 0 <= @calm_rounds < calm_rounds_to_shrink
+
+pub Slack is Bytes
+
+pub fn Slack.new(limit: Amount, step: Amount) -> Slack {
+  require step > 0
+
+  Slack { limit, step }
+}
+
+pub fn Slack.record(edit self, has_failed: Bool) {
+  claim @limit == old @limit
+
+  // A round with frequent failures always ends in more slack, unless that's at its limit already.
+  claim if old @trials == round_size - 1 and old @failures + Int(has_failed) >= frequent_failures {
+    @size > old @size or @size == @limit
+  }
+
+  // A table never pays with space for failures that it didn't have.
+  claim if old @failures + Int(has_failed) < frequent_failures { @size <= old @size }
+
+  @trials += 1
+  if has_failed { @failures += 1 }
+  if @trials < round_size { return }
+
+  if @failures >= frequent_failures {
+    @size = min(@size + @step, @limit)
+    @calm_rounds = 0
+  } else if @calm_rounds + 1 == calm_rounds_to_shrink {
+    @size = max(@size - @step, 0)
+    @calm_rounds = 0
+  } else {
+    @calm_rounds += 1
+  }
+
+  (@trials, @failures) = (0, 0)
+}
