@@ -27,6 +27,9 @@ pub table SlotKind | mark: u8 {
   page             | 'P'
 }
 
+// A file doesn't hold what this program wrote.
+pub data Damaged { problem: Text }
+
 // Returns the bytes of a whole slot.
 pub fn seal(id: SlotId, payload: [u8], slot_size: SlotSize) -> List<u8> {
   require payload.size <= slot_size - checksum_size

@@ -1,0 +1,117 @@
+// A redo journal: the new contents of every slot that one command changes.
+//
+// It's written as a draft, which nothing else reads. Committing syncs the draft and renames it, so
+// a journal is always whole, and one that isn't has been damaged. Only then is the table's file
+// touched. The journal has the slots end to end, then the id of each, and then a footer:
+//
+//   4 bytes  the slot size
+//   8 bytes  how many slots the table had before
+//   8 bytes  how many the journal has
+//   4 bytes  a checksum of the ids and the rest of the footer
+import crc
+import io
+import ./layout { Damaged, SlotId, SlotSize }
+
+const footer_size = 24
+const id_size = 8
+
+pub type Journal {
+  pub readonly slot_size: SlotSize,
+  old_slot_count: SlotId,
+  file: io.File,
+  positions: Map<SlotId, Size>,  // in the order of the file
+}
+
+pub fn start_draft(path: Path, slot_size: SlotSize, old_slot_count: SlotId) -> Journal {
+  // A draft that a crash left behind was never committed.
+  io.remove(path, durable: false)
+  Journal {
+    slot_size,
+    old_slot_count,
+    file: io.create_new(path, replacing: none),
+    positions: Map(),
+  }
+}
+
+// Returns none if there's no journal.
+pub fn open(path: Path) -> Journal? {
+  file = io.open(path) catch io.Error { reason: :missing, .. } { return none }
+  read_index(file) else fail Damaged { problem: "its journal can't be read" }
+}
+
+fn read_index(take file: io.File) -> Journal? {
+  footer_at = try Size.of(file.size() - footer_size)
+  footer = try file.read_exact(footer_at, footer_size)
+  slot_size = try SlotSize.of(footer.load_le32(0))
+  old_slot_count = try SlotId.of(footer.load_le64(4))
+  count = try SlotId.of(footer.load_le64(12))
+  if count * (slot_size + id_size) != footer_at { return none }
+
+  ids = try file.read_exact(count * slot_size, count * id_size)
+  if crc.crc32c(crc.crc32c(0, ids), footer[..20]) != footer.load_le32(20) { return none }
+  var positions = Map<SlotId, Size>()
+  for position in 0..count {
+    positions[try SlotId.of(ids.load_le64(position * id_size))] = position
+  }
+
+  Journal { slot_size, old_slot_count, file, positions }
+}
+
+// A slot that's written again replaces its earlier copy.
+pub fn Journal.write(edit self, id: SlotId, payload: [u8]) {
+  require payload.size <= @slot_size - layout.checksum_size
+
+  position = @positions.get_or_insert(id, @positions.size)
+  @file.write_at(position * @slot_size, layout.seal(id, payload, @slot_size))
+}
+
+// Returns the whole slot, or none if the journal doesn't change it.
+pub fn Journal.read(self, id: SlotId) -> List<u8>? {
+  position = try @positions.get(id)
+  @file.read_exact(position * @slot_size, @slot_size) else fail damaged_copy(id)
+}
+
+// Once this returns, the change survives a power cut.
+pub fn Journal.commit(self, draft: Path, path: Path) {
+  claim before io.rename(_, _, _) { io.File.sync returned _ }
+  claim if succeeds { io.rename returned _ }
+
+  var index = List<u8>()
+  for id, _ in @positions { index.put_le64(u64(id)) }
+  index.put_le32(u32(@slot_size))
+  index.put_le64(u64(@old_slot_count))
+  index.put_le64(u64(@positions.size))
+  index.put_le32(crc.crc32c(0, index))
+  @file.write_at(@positions.size * @slot_size, index)
+  @file.sync()
+  io.rename(draft, path)
+}
+
+// Copies a committed journal into the table's file, and removes it. It's safe to do this again if
+// it was cut short. Nothing else writes to a table's file once it's been created.
+pub fn Journal.apply(self, path: Path, table_file: io.File) {
+  // Each write covers exactly one slot, so none spills into the next.
+  claim before io.File.write_at(_, at, slot) { slot.size == @slot_size and at % @slot_size == 0 }
+
+  // The journal stays until the table has been synced.
+  claim before io.remove(_, _) { io.File.sync returned _ }
+
+  // If an earlier attempt failed to sync, the blocks that it added may never reach the disk, even
+  // if they're written again. Cutting them off gets new ones.
+  old_size = @old_slot_count * @slot_size
+  if table_file.size() < old_size { fail Damaged { problem: "its file has been cut short" } }
+  table_file.resize(old_size)
+
+  for id in @positions.keys().sorted() {
+    slot = @read(id) else panic("the id is one of the journal's")
+    if layout.unseal(id, slot) is none { fail damaged_copy(id) }
+    table_file.write_at(id * @slot_size, slot)
+  }
+
+  table_file.sync()
+  io.remove(path)
+}
+
+fn damaged_copy(id: SlotId) -> Damaged {
+  Damaged { problem: "the journal's copy of slot {id} is wrong" }
+}

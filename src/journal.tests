@@ -1,0 +1,49 @@
+import system { FakeDisk }
+
+with Fs, Disk, FileInfo, FileControl = FakeDisk.new()
+
+fn slots(payloads: [Str]) -> List<u8> {
+  List.filled_by(payloads.size, id => layout.seal(id, payloads[id], 512)).flatten()
+}
+
+// Commits a journal that turns the table a, b into a, B, C.
+fn commit_a_change() {
+  io.save("table", slots(["a", "b"]))
+  var draft = start_draft("draft", 512, 2)
+  draft.write(2, "replaced")
+  draft.write(1, "B")
+  draft.write(2, "C")
+  expect open("journal") is none
+  draft.commit("draft", "journal")
+}
+
+fn recover() {
+  if open("journal") is some(journal) { journal.apply("journal", io.open_to_write("table")) }
+}
+
+test "the table changes only when the journal is applied" {
+  commit_a_change()
+  expect io.read("table") == slots(["a", "b"])
+  recover()
+  expect io.read("table") == slots(["a", "B", "C"])
+  expect io.list_names(".") == ["table"]
+}
+
+test "a committed change survives a power cut while it's applied" {
+  commit_a_change()
+  Disk.garbles_torn_writes = true
+  Disk.power_loss_after = each(0..8)
+  recover() catch io.Error(_) {}
+  Disk.restart(each(0..6))
+  recover()
+  expect io.read("table") == slots(["a", "B", "C"])
+}
+
+test "a damaged journal is reported, and kept" {
+  commit_a_change()
+  var saved = io.read("journal")
+  saved[each(5, 600, 1024, 1041, 1044, 1052, 1063)] ^= 1
+  io.save("journal", saved)
+  expect recover() fails Damaged { .. }
+  expect io.exists("journal")
+}
