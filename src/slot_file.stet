@@ -1,0 +1,155 @@
+// One table's files, opened to read slots or to change them all at once.
+//
+//   NAME.slots    the slots. Readers share a lock on it, and a writer takes that lock only to commit
+//   NAME.lock     held by the one writer for as long as it runs
+//   NAME.draft    the slots that the writer has changed so far
+//   NAME.journal  a change that's committed, but may not be in NAME.slots yet
+//
+// Slot 0 begins with 'H', a signature and the slot size, and the rest of it is the caller's header.
+import io
+import ./journal { Journal }
+import ./layout { Damaged, SlotId, SlotKind, SlotSize }
+
+// A name is part of a file's name. It has no capitals, since some disks ignore their case.
+pub type TableName = Text
+  where 1 <= it.size <= 200 and it.bytes.all(byte => byte is 'a'..='z' | '0'..='9' | '_' | '-'),
+    "must be 1 to 200 lower-case letters, digits, _ or -"
+
+pub type TableError = missing | exists
+
+const signature = "squeeze1"
+const prefix_size = 1 + signature.size + 2
+
+type Paths { slots: Path, lock: Path, draft: Path, journal: Path }
+
+fn Paths.new(store: Path, name: TableName) -> Paths {
+  Paths {
+    slots: "{store}/{name}.slots",
+    lock: "{store}/{name}.lock",
+    draft: "{store}/{name}.draft",
+    journal: "{store}/{name}.journal",
+  }
+}
+
+pub type SlotFile {
+  pub readonly slot_size: SlotSize,
+  paths: Paths,
+  file: io.File,
+  writer_lock: io.Lock?,
+
+  // The slots that stand in for the file's. A writer has its draft here. A reader has any journal
+  // that a crash left, so it needn't write, and works on a disk that's full.
+  changes: Journal?,
+}
+
+// Makes a table whose slot 0 has the header, and whose slot 1 has the other payload.
+pub fn create(store: Path, name: TableName, slot_size: SlotSize, header: [u8], payload: [u8]) {
+  paths = Paths(store, name)
+  io.make_folders(store)
+  _lock = io.lock(paths.lock)
+  if io.exists(paths.slots) {
+    io.sync_parent(paths.slots)  // Whoever made it may have been killed before doing this.
+    fail TableError.exists
+  }
+
+  if io.exists(paths.journal) {
+    fail Damaged { problem: "it has a journal, but no file of slots" }
+  }
+
+  first = layout.seal(0, header_payload(slot_size, header), slot_size)
+  io.save(paths.slots, first + layout.seal(1, payload, slot_size))
+}
+
+pub fn table_names(store: Path) -> List<TableName> {
+  io.list_names(store).filter_map(name => TableName.of(try name.strip_suffix(".slots")))
+}
+
+pub fn open_to_read(store: Path, name: TableName) -> SlotFile {
+  paths = Paths(store, name)
+  file = io.open(paths.slots) catch io.Error { reason: :missing, .. } { fail TableError.missing }
+  file.lock(shared: true)
+  changes = journal.open(paths.journal)
+  slot_size = changes?.slot_size else read_slot_size(file)
+  SlotFile { slot_size, paths, file, writer_lock: none, changes }
+}
+
+// Waits for any other writer, and finishes a change that a crash interrupted.
+pub fn open_to_write(store: Path, name: TableName) -> SlotFile {
+  paths = Paths(store, name)
+  file = io.open_to_write(paths.slots, create: false) catch io.Error { reason: :missing, .. } {
+    fail TableError.missing
+  }
+
+  writer_lock = io.lock(paths.lock)
+  if journal.open(paths.journal) is some(unfinished) {
+    file.lock()
+    io.sync_parent(paths.journal)  // Its writer may have been killed before doing this.
+    unfinished.apply(paths.journal, file)
+    file.unlock()
+  }
+
+  slot_size = read_slot_size(file)
+  slot_count = SlotId.of(file.size() / slot_size)
+    else fail Damaged { problem: "its file is too large" }
+  SlotFile {
+    slot_size,
+    changes: journal.start_draft(paths.draft, slot_size, slot_count),
+    paths,
+    file,
+    writer_lock,
+  }
+}
+
+fn read_slot_size(file: io.File) -> SlotSize {
+  if file.read_exact(layout.checksum_size, prefix_size) is some(prefix)
+      and SlotSize.of(prefix.load_le16(prefix_size - 2)) is some(slot_size)
+      and prefix == header_payload(slot_size, []) {
+    return slot_size
+  }
+
+  fail Damaged { problem: "its file doesn't begin like a table's" }
+}
+
+fn header_payload(slot_size: SlotSize, header: [u8]) -> List<u8> {
+  concat([[SlotKind.header.mark], signature, u16(slot_size).le_bytes(), header])
+}
+
+// Returns the slot's payload, with the zeros after it.
+pub fn SlotFile.read(self, id: SlotId) -> List<u8> {
+  slot = @changes?.read(id)
+    else @file.read_exact(id * @slot_size, @slot_size)
+    else fail Damaged { problem: "its file ends before slot {id} does" }
+  copy (layout.unseal(id, slot) else fail Damaged { problem: "slot {id} has the wrong checksum" })
+}
+
+pub fn SlotFile.write(edit self, id: SlotId, payload: [u8]) {
+  require @writer_lock is not none, payload.size <= @slot_size - layout.checksum_size
+
+  edit draft = @changes else panic("a writer has a draft")
+  draft.write(id, payload)
+}
+
+pub fn SlotFile.read_header(self) -> List<u8> { copy @read(0)[prefix_size..] }
+
+pub fn SlotFile.write_header(edit self, header: [u8]) {
+  @write(0, header_payload(@slot_size, header))
+}
+
+// Saves all that was written, or none of it. A failure that comes once the change is safe in the
+// journal doesn't undo it, so that's returned instead, and the next writer finishes the work.
+pub fn SlotFile.commit(take self) -> io.Error? {
+  require @writer_lock is not none
+
+  draft = @changes else panic("a writer has a draft")
+  @file.lock()
+  draft.commit(@paths.draft, @paths.journal)
+  draft.apply(@paths.journal, @file) catch io.Error(e) { return e }
+  none
+}
+
+// Drops all that was written.
+pub fn SlotFile.discard(take self) {
+  require @writer_lock is not none
+
+  io.remove(@paths.draft, durable: false)
+}
