@@ -1,0 +1,116 @@
+// A table's header and pages, with the pages that were used lately kept uncompressed in memory.
+import bytes { Bytes }
+import io
+import lru
+import ./entries { Edit, Entries }
+import ./layout { Damaged, Layout, PageSize, SlotId }
+import ./page { Page }
+import ./slack { Slack }
+import ./slot_file { SlotFile, TableName }
+
+// How many bytes of uncompressed pages to keep.
+pub const default_cache_size = 64 << 20
+
+// What a table holds, and what has been done to it since it was made.
+pub data Counts { pages: Int = 1 }
+
+pub data Header {
+  page_size: PageSize,
+  root: SlotId = 1,
+  slot_count: SlotId = 2,
+  slack: Slack,
+  counts: Counts = Counts {},
+}
+
+Header is Bytes { is_saved = true }
+
+pub type Pager {
+  pub header: Header,
+  pub readonly layout: Layout,
+  file: SlotFile,
+  cache: lru.Lru<SlotId, Page>,
+  unwritten: Set<SlotId>,  // the cached pages that have changed
+}
+
+// Makes a table with one empty page.
+pub fn create(store: Path, name: TableName, sizes: Layout, take slack: Slack) {
+  root = page.pack(sizes, 0, Entries.new()) else panic("an empty page fits")
+  header = Header { page_size: sizes.page_size, slack }
+  slot_file.create(store, name, sizes.slot_size, bytes.encode(header), root.payload())
+}
+
+pub fn Pager.new(take file: SlotFile, cache_size: Size = default_cache_size) -> Pager {
+  var at = 0
+  header = bytes.try_decode_at<Header>(file.read_header(), edit at)
+    else fail Damaged { problem: "its header can't be read" }
+  if file.slot_size * 2 > header.page_size
+      or header.slack.limit > header.page_size - file.slot_size {
+    fail Damaged { problem: "its header has impossible sizes" }
+  }
+
+  sizes = Layout { page_size: header.page_size, slot_size: file.slot_size }
+  cache = lru.Lru.new<SlotId, Page>(cache_size / header.page_size, 0)
+  Pager { header, layout: sizes, file, cache, unwritten: Set() }
+}
+
+// Only read the result. A change has to go through the methods below, or it won't be saved.
+pub fn Pager.page(edit self, id: SlotId) -> edit Page fails Damaged | io.Error {
+  @load(id)
+  @cache.lookup(id) else panic("the page was just loaded")
+}
+
+// Returns false, and changes nothing, if the page has no room for the edit.
+pub fn Pager.edit_in_margin(edit self, id: SlotId, change: Edit) -> Bool {
+  if not @page(id).edit_in_margin(change) { return false }
+  @unwritten.add(id)
+  true
+}
+
+pub fn Pager.replace_page(edit self, id: SlotId, take new_page: Page) {
+  @keep(id, new_page)
+  @unwritten.add(id)
+}
+
+pub fn Pager.add_page(edit self, take new_page: Page) -> SlotId {
+  id = @allocate()
+  @replace_page(id, new_page)
+  @header.counts.pages += 1
+  id
+}
+
+fn Pager.allocate(edit self) -> SlotId {
+  @header.slot_count += 1
+  @header.slot_count - 1
+}
+
+fn Pager.load(edit self, id: SlotId) {
+  if @cache.peek_index(id) is not none { return }
+  loaded = page.unpack(@layout, @file.read(id))
+    else fail Damaged { problem: "slot {id} should hold a page" }
+  @keep(id, loaded)
+}
+
+fn Pager.keep(edit self, id: SlotId, take kept: Page) {
+  // The cache would drop its oldest page by itself, without writing it.
+  @cache.remove(id)
+  if @cache.size() == @cache.max_entries and @cache.pop_oldest() is some((oldest_id, oldest)) {
+    if @unwritten.swap_remove(oldest_id) { @file.write(oldest_id, oldest.payload()) }
+  }
+
+  _ = @cache.put(id, kept, 0)
+}
+
+// Saves every change, or none. See `SlotFile.commit` for the result.
+pub fn Pager.commit(take self) -> io.Error? {
+  Pager { header, file, cache, unwritten, .. } = take self
+  var draft = file
+  for id in unwritten {
+    index = cache.peek_index(id) else panic("a page is written as it leaves the cache")
+    draft.write(id, cache.value(index).payload())
+  }
+
+  draft.write_header(bytes.encode(header))
+  draft.commit()
+}
+
+pub fn Pager.discard(take self) { (take @file).discard() }
