@@ -1,8 +1,8 @@
 // How much of each page a table keeps empty, so that its pages still fit when they're recompressed.
 //
-// Each time that a page fills up counts as a trial, and trials are judged in rounds. A round with
-// frequent failures adds a step of slack. Several calm rounds in a row take one away, so that a
-// table whose rows have come to compress better gets its space back.
+// Each time that a page fills up counts as a trial, and trials are judged in rounds. A round ends
+// as soon as its failures count as frequent, and adds a step of slack. Several calm rounds in a row
+// take one away, so that a table whose rows have come to compress better gets its space back.
 import bytes { Bytes }
 
 const round_size = 32
@@ -20,7 +20,8 @@ pub type Slack {
   calm_rounds: Int = 0,
 }
   claim @size <= @limit and @step > 0
-  claim 0 <= @failures <= @trials < round_size and 0 <= @calm_rounds < calm_rounds_to_shrink
+  claim 0 <= @failures < frequent_failures and 0 <= @trials < round_size
+  claim 0 <= @calm_rounds < calm_rounds_to_shrink
 
 pub Slack is Bytes
 
@@ -33,8 +34,8 @@ pub fn Slack.new(limit: Amount, step: Amount) -> Slack {
 pub fn Slack.record(edit self, has_failed: Bool) {
   claim @limit == old @limit
 
-  // A round with frequent failures always ends in more slack, unless that's at its limit already.
-  claim if old @trials == round_size - 1 and old @failures + Int(has_failed) >= frequent_failures {
+  // Frequent failures always bring more slack, unless that's at its limit already.
+  claim if old @failures + Int(has_failed) >= frequent_failures {
     @size > old @size or @size == @limit
   }
 
@@ -43,7 +44,7 @@ pub fn Slack.record(edit self, has_failed: Bool) {
 
   @trials += 1
   if has_failed { @failures += 1 }
-  if @trials < round_size { return }
+  if @trials < round_size and @failures < frequent_failures { return }
 
   if @failures >= frequent_failures {
     @size = min(@size + @step, @limit)

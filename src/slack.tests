@@ -1,21 +1,21 @@
-// Plays a round for each count of failures, and returns the slack after each.
-fn sizes_after(rounds: [Int], limit: Amount) -> List<Int> {
-  var slack = Slack(limit, 100), sizes = List<Int>()
-  for failures in rounds {
-    for trial in 0..32 { slack.record(trial < failures) }
-    sizes.push(slack.size)
-  }
-
-  sizes
+// Records a trial for each letter, where x is a failure, and returns the slack.
+fn size_after(trials: Str, limit: Amount = 250) -> Int {
+  var slack = Slack(limit, 100)
+  for trial in trials.bytes { slack.record(trial == 'x') }
+  slack.size
 }
 
-test "frequent failures add slack, up to the limit" {
-  expect sizes_after([1, 2, 32, 2, 32], 250) == [0, 100, 200, 250, 250]
-  expect sizes_after([32, 32], 0) == [0, 0]
+fn calm(trials: Size) -> Text { ".".repeat(trials) }
+
+test "two failures in a round add slack, up to the limit" {
+  expect size_after("x") == 0 and size_after("xx") == 100 and size_after("xxxx") == 200
+  expect size_after("x{calm(30)}x") == 100 and size_after("x{calm(31)}x") == 0
+  expect size_after("x".repeat(64)) == 250 and size_after("x".repeat(64), limit: 0) == 0
 }
 
 test "four calm rounds in a row give some back" {
-  expect sizes_after([2, 0, 1, 0, 0, 0, 0, 0, 0], 250) == [100, 100, 100, 100, 0, 0, 0, 0, 0]
-  expect sizes_after([2, 0, 0, 0, 2, 0, 0, 0, 0], 250)
-    == [100, 100, 100, 100, 200, 200, 200, 200, 100]
+  expect size_after("xx{calm(127)}") == 100 and size_after("xx{calm(128)}") == 0
+  expect size_after("xx{calm(50)}x{calm(77)}") == 0
+  expect size_after("xx{calm(96)}xx{calm(127)}") == 200
+  expect size_after("xx{calm(256)}") == 0
 }
