@@ -12,7 +12,13 @@ import ./slot_file { SlotFile, TableName }
 pub const default_cache_size = 64 << 20
 
 // What a table holds, and what has been done to it since it was made.
-pub data Counts { pages: Int = 1 }
+pub data Counts {
+  pages: Int = 1,
+  margin_edits: Int = 0,
+  recompressions: Int = 0,  // those that fit
+  failed_recompressions: Int = 0,
+  splits: Int = 0,
+}
 
 pub data Header {
   page_size: PageSize,

@@ -1,0 +1,187 @@
+// A B+ tree of compressed pages.
+//
+// Leaves are at level 0. A branch has an entry for each child, whose key is the lowest that may be
+// in that child and whose value is the child's slot. So a branch's first key is the one that its
+// parent has for it, and the root's is empty. Branches are edited in the same way as leaves.
+import leb128
+import ./entries { Edit, Entries }
+import ./layout { Damaged, Layout, SlotId }
+import ./page { Page }
+import ./pager { Pager }
+
+// A page, and the keys that it's for. It has no `end` if it's the last of its level.
+type Place { id: SlotId, is_first: Bool, end: List<u8>? }
+
+// One of the pages that a split makes. `start` is its key in the parent, unless it's the first.
+type Piece { start: List<u8>, page: Page }
+
+pub fn get(edit pages: Pager, key: [u8]) -> List<u8>? {
+  place = find(edit pages, 0, key)
+  copy (try pages.page(place.id).entries.get(key))
+}
+
+// Returns the entries of the leaf that `key` belongs in, and the key at which the next leaf starts.
+pub fn leaf_at(edit pages: Pager, key: [u8]) -> (Entries, List<u8>?) {
+  place = find(edit pages, 0, key)
+  (pages.page(place.id).entries, place.end)
+}
+
+// The entry has to fit in a page by itself.
+pub fn put(edit pages: Pager, key: [u8], value: [u8]) {
+  require key.size <= pages.layout.max_key_size()
+
+  edit_page(edit pages, 0, Edit { key, value })
+}
+
+fn find(edit pages: Pager, level: u8, key: [u8]) -> Place {
+  var place = Place { id: pages.header.root, is_first: true, end: none }
+  var current_level = pages.page(place.id).level
+  while current_level > level {
+    edit branch = pages.page(place.id)
+    index = child_index(branch.entries, key)
+    place.id = child_id(branch.entries.at(index).value)
+    if index > 0 { place.is_first = false }
+    if index + 1 < branch.entries.count() { place.end = copy branch.entries.at(index + 1).key }
+
+    current_level -= 1
+    if pages.page(place.id).level != current_level {
+      fail Damaged { problem: "the page in slot {place.id} is at the wrong level" }
+    }
+  }
+
+  place
+}
+
+fn child_index(children: Entries, key: [u8]) -> Int {
+  below = children.count_below(key)
+  if below < children.count() and children.at(below).key == key { return below }
+  if below == 0 {
+    fail Damaged { problem: "a branch has lost its first child" }
+  }
+
+  below - 1
+}
+
+pub fn child_id(value: [u8]) -> SlotId {
+  var at = 0
+  if leb128.read(value, edit at) is some(number) and SlotId.of(number) is some(id) { return id }
+  fail Damaged { problem: "a branch names an impossible slot" }
+}
+
+fn child_value(id: SlotId) -> List<u8> {
+  var value = List<u8>()
+  leb128.put(edit value, u64(id))
+  value
+}
+
+// Makes the edit in the cheapest way that works: in the margin, by recompressing, or by splitting.
+fn edit_page(edit pages: Pager, level: u8, change: Edit) {
+  place = find(edit pages, level, change.key)
+  fill_limit = pages.layout.page_size - pages.header.slack.size
+  is_overfull = outgrows(pages.page(place.id).entries, change, fill_limit)
+  if not is_overfull and pages.edit_in_margin(place.id, change) {
+    pages.header.counts.margin_edits += 1
+    return
+  }
+
+  var contents = copy pages.page(place.id).entries
+  contents.apply(change)
+
+  // A split that makes no attempt is a trial too. Otherwise a table with so much slack that its
+  // margins never fill would never give any back.
+  if is_overfull {
+    pages.header.slack.record(has_failed: false)
+  } else if recompress(edit pages, place.id, level, contents) {
+    return
+  }
+
+  split(edit pages, place.id, level, contents, split_point(contents, place, change.key))
+}
+
+// Returns true if the edit would make the page grow past the limit. One that's past it already,
+// from when there was less slack, is left alone until it grows. So is one with a single entry.
+fn outgrows(contents: Entries, change: Edit, limit: Int) -> Bool {
+  size = contents.size_after(change)
+  if size <= max(limit, contents.bytes.size) { return false }
+  contents.count() > Int(contents.get(change.key) is not none)
+}
+
+// Returns false if the entries don't fit.
+fn recompress(edit pages: Pager, id: SlotId, level: u8, contents: Entries) -> Bool {
+  packed = page.pack(pages.layout, level, contents)
+  pages.header.slack.record(has_failed: packed is none)
+  some(fitting) = take packed else {
+    pages.header.counts.failed_recompressions += 1
+    return false
+  }
+
+  pages.replace_page(id, fitting)
+  pages.header.counts.recompressions += 1
+  true
+}
+
+// Keys that arrive in order would leave every page half empty if it were split in the middle. So a
+// key at either end of the table starts a page of its own, and leaves the full one full.
+fn split_point(contents: Entries, place: Place, key: [u8]) -> Int {
+  require contents.count() >= 2
+
+  last = contents.count() - 1
+  if place.end is none and contents.at(last).key == key { return last }
+  if place.is_first and contents.at(0).key == key { return 1 }
+  contents.middle()
+}
+
+fn split(edit pages: Pager, id: SlotId, level: u8, contents: Entries, index: Int) {
+  if id == pages.header.root { add_root(edit pages, level + 1) }
+
+  var pieces = List<Piece>()
+  add_halves(edit pieces, pages.layout, level, [], contents, index)
+  pages.replace_page(id, pieces.remove(0).page)
+  for piece in take pieces {
+    sibling = pages.add_page(take piece.page)
+    pages.header.counts.splits += 1
+    edit_page(edit pages, level + 1, Edit { key: piece.start, value: child_value(sibling)[..] })
+  }
+}
+
+// Packs the entries on each side of `index`. A side that still doesn't fit is split again, as when
+// the entries that won't compress are all on that side.
+fn add_halves(
+  edit pieces: List<Piece>,
+  sizes: Layout,
+  level: u8,
+  start: [u8],
+  contents: Entries,
+  index: Int,
+) {
+  (left, right) = contents.split_at(index)
+  boundary = if level == 0 {
+    separator(contents.at(index - 1).key, right.at(0).key)
+  } else {
+    right.at(0).key
+  }
+
+  add_pieces(edit pieces, sizes, level, start, left)
+  add_pieces(edit pieces, sizes, level, boundary, right)
+}
+
+fn add_pieces(edit pieces: List<Piece>, sizes: Layout, level: u8, start: [u8], contents: Entries) {
+  match page.pack(sizes, level, contents) {
+    some(packed) => pieces.push(Piece { start, page: packed })
+    none => add_halves(edit pieces, sizes, level, start, contents, contents.middle())
+  }
+}
+
+// Returns the shortest key that's above `low` and not above `high`.
+fn separator(low: [u8], high: [u8]) -> [u8] {
+  require low < high
+
+  high[..high.common_prefix(low).size + 1]
+}
+
+fn add_root(edit pages: Pager, level: u8) {
+  var children = Entries.new()
+  children.apply(Edit { key: [], value: child_value(pages.header.root)[..] })
+  root = page.pack(pages.layout, level, children) else panic("one child fits")
+  pages.header.root = pages.add_page(root)
+}

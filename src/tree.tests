@@ -1,0 +1,92 @@
+import system { FakeDisk }
+import ./samples { noise, repetitive }
+import ./slack { Slack }
+import ./slot_file
+
+with Fs, Disk, FileInfo, FileControl = FakeDisk.new()
+
+fn new_tree(page_size: Int = 2048, max_slack: Int = 0) -> Pager {
+  pager.create("db", "t", Layout { page_size, slot_size: 512 }, Slack(max_slack, 128))
+  Pager(slot_file.open_to_write("db", "t"))
+}
+
+fn height(edit pages: Pager) -> Int { pages.page(pages.header.root).level + 1 }
+
+test "edits fill the margin, then the page is recompressed, and at last it's split" {
+  var pages = new_tree()
+  for i in 0..4 { put(edit pages, "k{i}", repetitive(100)) }
+  expect pages.header.counts is pager.Counts { margin_edits: 4, recompressions: 0, .. }
+  put(edit pages, "k4", repetitive(100))
+  expect pages.header.counts is pager.Counts { margin_edits: 4, recompressions: 1, pages: 1, .. }
+  put(edit pages, "k5", noise(480))
+  expect pages.header.counts is pager.Counts { failed_recompressions: 1, splits: 1, pages: 3, .. }
+  expect get(edit pages, "k0") == repetitive(100) and get(edit pages, "k5") == noise(480)
+  expect get(edit pages, "k") is none
+}
+
+test "a page is split in three if two won't hold it" {
+  var pages = new_tree()
+  for (key, size) in [("a", 200), ("c", 200), ("b", 490)] {
+    put(edit pages, key, noise(size, key[0]))
+  }
+
+  expect pages.header.counts.splits == 2
+  for (key, size) in [("a", 200), ("b", 490), ("c", 200)] {
+    expect get(edit pages, key) == noise(size, key[0])
+  }
+}
+
+test "keys that arrive in order, up or down, leave full pages" {
+  var pages = new_tree()
+  direction = each(1, -1)
+  for i in 0..100 { put(edit pages, "{500 + i * direction}", noise(95, i)) }
+  expect pages.header.counts.pages == 20 + 1  // Five rows to a leaf, and the root.
+}
+
+test "long keys make a tall tree, with every key in order" {
+  // With one prefix, every branch key is long, and compresses. With many, half of them are long and
+  // don't compress, and splits pass the short ones up.
+  (prefixes, least_height) = each((1, 4), (200, 3))
+  var pages = new_tree(page_size: 1024)
+  keys = List.filled_by(400, i => noise(126, i % prefixes) + u16(i * 37 % 400).be_bytes())
+  for key in keys { put(edit pages, key, noise(300, key[127])) }
+  expect height(edit pages) >= least_height
+
+  var found = List<List<u8>>(), next: List<u8>? = List<u8>()
+  while next is some(start) {
+    (leaf, end) = leaf_at(edit pages, start)
+    for i in 0..leaf.count() { found.push(copy leaf.at(i).key) }
+    next = end
+  }
+
+  expect found == keys.sorted()
+  for key in keys { expect get(edit pages, key) == noise(300, key[127]) }
+}
+
+fn put_scattered(edit pages: Pager, from: Int, count: Int, value: fn(Int) -> List<u8>) {
+  for i in from..from + count { put(edit pages, "{i * 7919 % 10_007}", value(i)) }
+}
+
+test "slack grows to its limit and no further when rows won't compress" {
+  var pages = new_tree(max_slack: 300)
+  put_scattered(edit pages, 0, 600, i => noise(100, i))
+  expect pages.header.slack.size == 300
+}
+
+test "slack makes failures rare" {
+  max_slack = each(0, 512)
+  var pages = new_tree(page_size: 1024, max_slack: max_slack)
+  put_scattered(edit pages, 0, 1000, i => noise(50, i) + repetitive(30))
+  earlier = pages.header.counts.failed_recompressions
+  put_scattered(edit pages, 1000, 1000, i => noise(50, i) + repetitive(30))
+  failures = pages.header.counts.failed_recompressions - earlier
+  expect if max_slack == 0 { failures > 100 } else { failures < 20 }
+}
+
+test "a table whose rows come to compress well gets its slack back" {
+  var pages = new_tree(page_size: 1024, max_slack: 128)
+  put_scattered(edit pages, 0, 200, i => noise(100, i))
+  expect pages.header.slack.size == 128
+  for i in 0..1500 { put(edit pages, "z{i.zero_pad(4)}", repetitive(100)) }
+  expect pages.header.slack.size == 0
+}
