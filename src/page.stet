@@ -19,6 +19,7 @@ pub type Page {
   pub readonly level: u8,
   pub readonly entries: Entries,  // with the margin's edits made
   body: List<u8>,
+  expanded_body_size: Size,
   margin: List<u8>,
 }
   // No page is ever larger than its slot.
@@ -36,7 +37,14 @@ pub fn pack(sizes: Layout, level: u8, contents: Entries) -> Page? {
   if contents.bytes.size > sizes.page_size { return none }
   body = squeeze.compress(contents.bytes)
   if head_size + body.size > sizes.max_payload_size() { return none }
-  Page { layout: sizes, level, entries: contents, body, margin: [] }
+  Page {
+    layout: sizes,
+    level,
+    entries: contents,
+    body,
+    expanded_body_size: contents.bytes.size,
+    margin: [],
+  }
 }
 
 // Makes the edit without compressing anything. Returns false if the page or its margin is too full.
@@ -54,6 +62,16 @@ pub fn Page.edit_in_margin(edit self, change: Edit) -> Bool {
 
 fn Page.spare_room(self) -> Int {
   @layout.max_payload_size() - head_size - @body.size - @margin.size
+}
+
+// Estimates how much of the page or of its slot the entries take up, whichever is more. It supposes
+// that they compress as well as they did last time.
+pub fn Page.percent_full(self, fill_limit: Int) -> Int {
+  require fill_limit > 0
+
+  size = @entries.bytes.size
+  compressed = if @expanded_body_size == 0 { size } else { size * @body.size / @expanded_body_size }
+  max(100 * size / fill_limit, 100 * compressed / @layout.max_payload_size())
 }
 
 pub fn Page.payload(self) -> List<u8> {
@@ -78,6 +96,7 @@ pub fn unpack(sizes: Layout, payload: [u8]) -> Page? {
   margin = try payload.slice(body_end, body_end + Int(try payload.le16(4)))
 
   var contents = try entries.parse(try squeeze.expand(body, sizes.page_size)), at = 0
+  expanded_body_size = contents.bytes.size
   while at < margin.size {
     mark = margin[at]
     if mark != put_mark and mark != remove_mark { return none }
@@ -90,5 +109,5 @@ pub fn unpack(sizes: Layout, payload: [u8]) -> Page? {
   }
 
   if contents.bytes.size > sizes.page_size { return none }
-  Page { layout: sizes, level: payload[1], entries: contents, body, margin }
+  Page { layout: sizes, level: payload[1], entries: contents, body, expanded_body_size, margin }
 }

@@ -3,7 +3,7 @@ import bytes { Bytes }
 import io
 import lru
 import ./entries { Edit, Entries }
-import ./layout { Damaged, Layout, PageSize, SlotId }
+import ./layout { Damaged, Layout, PageSize, SlotId, SlotKind }
 import ./page { Page }
 import ./slack { Slack }
 import ./slot_file { SlotFile, TableName }
@@ -11,19 +11,28 @@ import ./slot_file { SlotFile, TableName }
 // How many bytes of uncompressed pages to keep.
 pub const default_cache_size = 64 << 20
 
+// Slot 0 is the header, so no slot links to it.
+pub const end_of_chain = 0
+
+// A linked slot's payload begins with its kind and the next slot's id.
+pub const link_size = 9
+
 // What a table holds, and what has been done to it since it was made.
 pub data Counts {
   pages: Int = 1,
+  free_slots: Int = 0,
   margin_edits: Int = 0,
   recompressions: Int = 0,  // those that fit
   failed_recompressions: Int = 0,
   splits: Int = 0,
+  merges: Int = 0,
 }
 
 pub data Header {
   page_size: PageSize,
   root: SlotId = 1,
   slot_count: SlotId = 2,
+  first_free: SlotId = end_of_chain,
   slack: Slack,
   counts: Counts = Counts {},
 }
@@ -77,6 +86,9 @@ pub fn Pager.replace_page(edit self, id: SlotId, take new_page: Page) {
   @unwritten.add(id)
 }
 
+// The size that a page may grow to before it's split.
+pub fn Pager.fill_limit(self) -> Int { @layout.page_size - @header.slack.size }
+
 pub fn Pager.add_page(edit self, take new_page: Page) -> SlotId {
   id = @allocate()
   @replace_page(id, new_page)
@@ -84,9 +96,45 @@ pub fn Pager.add_page(edit self, take new_page: Page) -> SlotId {
   id
 }
 
-fn Pager.allocate(edit self) -> SlotId {
-  @header.slot_count += 1
-  @header.slot_count - 1
+pub fn Pager.remove_page(edit self, id: SlotId) {
+  @cache.remove(id)
+  _ = @unwritten.swap_remove(id)
+  @release(id)
+  @header.counts.pages -= 1
+}
+
+// Returns a free slot if there is one, and otherwise adds one to the file. The caller has to fill
+// it.
+pub fn Pager.allocate(edit self) -> SlotId {
+  id = @header.first_free
+  if id == end_of_chain {
+    @header.slot_count += 1
+    return @header.slot_count - 1
+  }
+
+  @header.first_free = @read_linked(id, :free).0
+  @header.counts.free_slots -= 1
+  id
+}
+
+pub fn Pager.release(edit self, id: SlotId) {
+  @write_linked(id, :free, @header.first_free, [])
+  @header.first_free = id
+  @header.counts.free_slots += 1
+}
+
+pub fn Pager.write_linked(edit self, id: SlotId, kind: SlotKind, next: SlotId, contents: [u8]) {
+  @file.write(id, concat([[kind.mark], u64(next).le_bytes(), contents]))
+}
+
+// Returns the next slot's id, and the rest of the payload.
+pub fn Pager.read_linked(self, id: SlotId, kind: SlotKind) -> (SlotId, List<u8>) {
+  payload = @file.read(id)
+  if payload[0] == kind.mark and SlotId.of(payload.load_le64(1)) is some(next) {
+    return (next, copy payload[link_size..])
+  }
+
+  fail Damaged { problem: "slot {id} isn't the {kind.name} slot that it should be" }
 }
 
 fn Pager.load(edit self, id: SlotId) {

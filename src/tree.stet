@@ -9,6 +9,11 @@ import ./layout { Damaged, Layout, SlotId }
 import ./page { Page }
 import ./pager { Pager }
 
+// A page that's emptier than the first is merged with a neighbor, if together they're under the
+// second. The gap keeps a page that has just been split from being merged again.
+const sparse_percent = 30
+const merged_percent = 80
+
 // A page, and the keys that it's for. It has no `end` if it's the last of its level.
 type Place { id: SlotId, is_first: Bool, end: List<u8>? }
 
@@ -33,9 +38,22 @@ pub fn put(edit pages: Pager, key: [u8], value: [u8]) {
   edit_page(edit pages, 0, Edit { key, value })
 }
 
+// The key has to be in the tree.
+pub fn remove(edit pages: Pager, key: [u8]) {
+  edit_page(edit pages, 0, Edit { key, value: none })
+
+  var level: u8 = 0
+  while level < root_level(edit pages) {
+    if not merge_if_sparse(edit pages, level, key) { level += 1 }
+    shorten(edit pages)
+  }
+}
+
+fn root_level(edit pages: Pager) -> u8 { pages.page(pages.header.root).level }
+
 fn find(edit pages: Pager, level: u8, key: [u8]) -> Place {
   var place = Place { id: pages.header.root, is_first: true, end: none }
-  var current_level = pages.page(place.id).level
+  var current_level = root_level(edit pages)
   while current_level > level {
     edit branch = pages.page(place.id)
     index = child_index(branch.entries, key)
@@ -77,7 +95,7 @@ fn child_value(id: SlotId) -> List<u8> {
 // Makes the edit in the cheapest way that works: in the margin, by recompressing, or by splitting.
 fn edit_page(edit pages: Pager, level: u8, change: Edit) {
   place = find(edit pages, level, change.key)
-  fill_limit = pages.layout.page_size - pages.header.slack.size
+  fill_limit = pages.fill_limit()
   is_overfull = outgrows(pages.page(place.id).entries, change, fill_limit)
   if not is_overfull and pages.edit_in_margin(place.id, change) {
     pages.header.counts.margin_edits += 1
@@ -184,4 +202,56 @@ fn add_root(edit pages: Pager, level: u8) {
   children.apply(Edit { key: [], value: child_value(pages.header.root)[..] })
   root = page.pack(pages.layout, level, children) else panic("one child fits")
   pages.header.root = pages.add_page(root)
+}
+
+// Returns true if it merged the page that has `key` with one of its neighbors.
+fn merge_if_sparse(edit pages: Pager, level: u8, key: [u8]) -> Bool {
+  id = find(edit pages, level, key).id
+  if percent_full(edit pages, id) >= sparse_percent { return false }
+
+  parent = find(edit pages, level + 1, key).id
+  children = copy pages.page(parent).entries
+  index = child_index(children, key)
+  for right_index in max(index, 1)..min(index + 2, children.count()) {
+    right = children.at(right_index)
+    (left_id, right_id) = (child_id(children.at(right_index - 1).value), child_id(right.value))
+    both = merged(edit pages, left_id, right_id) else continue
+
+    // The left page stays, so a branch never loses its first key.
+    pages.replace_page(left_id, both)
+    pages.remove_page(right_id)
+    pages.header.counts.merges += 1
+    edit_page(edit pages, level + 1, Edit { key: right.key, value: none })
+    return true
+  }
+
+  false
+}
+
+// Returns one page with the entries of both, unless it would be too full.
+fn merged(edit pages: Pager, left_id: SlotId, right_id: SlotId) -> Page? {
+  if pages.page(left_id).entries.count() == 0 { return copy pages.page(right_id) }
+  if pages.page(right_id).entries.count() == 0 { return copy pages.page(left_id) }
+  if percent_full(edit pages, left_id) + percent_full(edit pages, right_id) > merged_percent {
+    return none
+  }
+
+  left = copy pages.page(left_id)
+  contents = entries.parse(left.entries.bytes + pages.page(right_id).entries.bytes)
+    else fail Damaged { problem: "the keys of slots {left_id} and {right_id} are out of order" }
+  page.pack(pages.layout, left.level, contents)
+}
+
+fn percent_full(edit pages: Pager, id: SlotId) -> Int {
+  fill_limit = pages.fill_limit()
+  pages.page(id).percent_full(fill_limit)
+}
+
+// Replaces a root that has only one child with that child.
+fn shorten(edit pages: Pager) {
+  while root_level(edit pages) > 0 and pages.page(pages.header.root).entries.count() == 1 {
+    root = pages.header.root
+    pages.header.root = find(edit pages, root_level(edit pages) - 1, []).id
+    pages.remove_page(root)
+  }
 }

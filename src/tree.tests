@@ -90,3 +90,35 @@ test "a table whose rows come to compress well gets its slack back" {
   for i in 0..1500 { put(edit pages, "z{i.zero_pad(4)}", repetitive(100)) }
   expect pages.header.slack.size == 0
 }
+
+test "removing every row frees every page but one, and the slots are used again" {
+  var pages = new_tree(page_size: 1024)
+  stride = each(1, 299, 37)
+  keys = List.filled_by(300, i => repetitive(120) + u16(i).be_bytes())
+  for key in keys { put(edit pages, key, noise(150, key[121])) }
+  expect height(edit pages) >= 3
+  slot_count = pages.header.slot_count
+
+  for i in 0..300 {
+    key = keys[i * stride % 300]
+    expect get(edit pages, key) == noise(150, key[121])
+    remove(edit pages, key)
+    expect get(edit pages, key) is none
+  }
+
+  expect pages.header.counts.pages == 1 and pages.header.counts.free_slots == slot_count - 2
+  for key in keys { put(edit pages, key, noise(150, key[121])) }
+  expect pages.header.slot_count == slot_count
+}
+
+test "pages that removals have thinned out are merged" {
+  var pages = new_tree()
+  for i in 0..600 { put(edit pages, "{1000 + i}", repetitive(40)) }
+  full = pages.header.counts.pages
+  for i in 0..600 {
+    if i % 10 != 0 { remove(edit pages, "{1000 + i}") }
+  }
+
+  expect pages.header.counts.pages <= full / 3
+  for i in 0..600 by 10 { expect get(edit pages, "{1000 + i}") == repetitive(40) }
+}
