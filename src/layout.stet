@@ -25,6 +25,7 @@ pub fn Layout.max_key_size(self) -> Size { @slot_size / 4 }
 pub table SlotKind | mark: u8 {
   header           | 'H'
   page             | 'P'
+  overflow         | 'O'
   free             | 'F'
 }
 

@@ -11,6 +11,10 @@ import ./layout { Layout, SlotKind }
 import ./squeeze
 
 const head_size = 6
+
+// How much of a slot isn't available to entries that won't compress.
+pub const overhead = layout.checksum_size + head_size + 1
+
 const put_mark: u8 = '+'
 const remove_mark: u8 = '-'
 
@@ -32,7 +36,7 @@ pub fn pack(sizes: Layout, level: u8, contents: Entries) -> Page? {
   }
 
   // Entries that would fit without being compressed are never refused.
-  claim if contents.bytes.size + 11 <= sizes.slot_size { result is not none }
+  claim if contents.bytes.size + overhead <= sizes.slot_size { result is not none }
 
   if contents.bytes.size > sizes.page_size { return none }
   body = squeeze.compress(contents.bytes)

@@ -20,6 +20,7 @@ pub const link_size = 9
 // What a table holds, and what has been done to it since it was made.
 pub data Counts {
   pages: Int = 1,
+  overflow_slots: Int = 0,
   free_slots: Int = 0,
   margin_edits: Int = 0,
   recompressions: Int = 0,  // those that fit
@@ -135,6 +136,21 @@ pub fn Pager.read_linked(self, id: SlotId, kind: SlotKind) -> (SlotId, List<u8>)
   }
 
   fail Damaged { problem: "slot {id} isn't the {kind.name} slot that it should be" }
+}
+
+// Calls `visit` with the id and the contents of each slot in a chain.
+pub fn Pager.follow_chain(self, first: SlotId, kind: SlotKind, visit: fn(SlotId, [u8])) {
+  var id = first, seen = Set<SlotId>()
+  while id != end_of_chain {
+    if seen.has(id) {
+      fail Damaged { problem: "a chain of slots loops back to slot {id}" }
+    }
+
+    seen.add(id)
+    (next, contents) = @read_linked(id, kind)
+    visit(id, contents)
+    id = next
+  }
 }
 
 fn Pager.load(edit self, id: SlotId) {
