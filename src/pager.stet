@@ -19,6 +19,8 @@ pub const link_size = 9
 
 // What a table holds, and what has been done to it since it was made.
 pub data Counts {
+  rows: Int = 0,
+  row_bytes: Int = 0,  // of keys and values, as they were given
   pages: Int = 1,
   overflow_slots: Int = 0,
   free_slots: Int = 0,

@@ -1,0 +1,100 @@
+// The storage engine's interface: tables of rows, each a key and a value of any bytes.
+import io
+import ./cell
+import ./layout { Layout }
+import ./pager { Pager }
+import ./slack { Slack }
+import ./slot_file { TableName }
+import ./tree
+
+// How many steps of slack would take up a whole page.
+const slack_steps_per_page = 64
+
+pub data KeyTooLong { size: Size, limit: Size }
+
+pub type Table { pages: Pager, has_changed: Bool = false }
+
+// With more slack than this, pages would be split that fit their slots without being compressed.
+pub fn highest_slack_limit(sizes: Layout) -> Int { sizes.page_size - sizes.slot_size }
+
+pub fn create(store: Path, name: TableName, sizes: Layout, slack_limit: Int) {
+  require 0 <= slack_limit <= highest_slack_limit(sizes)
+
+  pager.create(store, name, sizes, Slack(slack_limit, sizes.page_size / slack_steps_per_page))
+}
+
+// Opens a table only to read it. No change is committed for as long as it's open.
+pub fn open(store: Path, name: TableName) -> Table {
+  Table { pages: Pager(slot_file.open_to_read(store, name)) }
+}
+
+// Saves all that `work` does to a table, or none of it if that fails. Returns an error if the
+// change is saved, but had to be left in the journal.
+pub fn change<E>(
+  store: Path,
+  name: TableName,
+  cache_size: Size = pager.default_cache_size,
+  work: fn(edit Table) fails E,
+) -> io.Error? {
+  var opened = Table { pages: Pager(slot_file.open_to_write(store, name), cache_size) }
+  work(edit opened) catch e {
+    // The first failure is the one to report, and the next writer removes any draft that's left.
+    (take opened.pages).discard() catch io.Error(_) {}
+    fail e
+  }
+
+  if opened.has_changed { return (take opened.pages).commit() }
+  (take opened.pages).discard()
+  none
+}
+
+pub fn Table.get(edit self, key: [u8]) -> List<u8>? {
+  stored = try tree.get(edit @pages, key)
+  cell.value_of(@pages, stored)
+}
+
+// Adds the row, or replaces the one with that key.
+pub fn Table.put(edit self, key: [u8], value: [u8]) {
+  limit = @pages.layout.max_key_size()
+  if key.size > limit { fail KeyTooLong { size: key.size, limit } }
+
+  if tree.get(edit @pages, key) is some(stored) {
+    if cell.value_size(stored) == value.size and cell.value_of(@pages, stored) == value { return }
+    @forget(key, stored)
+  }
+
+  new_cell = cell.store(edit @pages, key, value)
+  tree.put(edit @pages, key, new_cell)
+  @pages.header.counts.rows += 1
+  @pages.header.counts.row_bytes += key.size + value.size
+  @has_changed = true
+}
+
+// Does nothing if there's no such row.
+pub fn Table.remove(edit self, key: [u8]) {
+  stored = tree.get(edit @pages, key) else return
+  @forget(key, stored)
+  tree.remove(edit @pages, key)
+  @has_changed = true
+}
+
+fn Table.forget(edit self, key: [u8], stored: [u8]) {
+  cell.release(edit @pages, stored)
+  @pages.header.counts.rows -= 1
+  @pages.header.counts.row_bytes -= key.size + cell.value_size(stored)
+}
+
+// Visits the rows in the order of their keys, from `from` up to but not including `to`.
+pub fn Table.scan<E>(edit self, from: [u8], to: [u8]?, visit: fn([u8], [u8]) fails E) {
+  var start = copy from
+  loop {
+    (leaf, end) = tree.leaf_at(edit @pages, start)
+    for index in leaf.count_below(start)..leaf.count() {
+      row = leaf.at(index)
+      if to is some(limit) and row.key >= limit { return }
+      visit(row.key, cell.value_of(@pages, row.value))
+    }
+
+    start = end else return
+  }
+}

@@ -1,0 +1,101 @@
+import random
+import system { FakeDisk }
+import ./samples { noise, repetitive }
+
+with Fs, Disk, FileInfo, FileControl = FakeDisk.new()
+
+type Model = Map<List<u8>, List<u8>>
+
+fn create_small(page_size: Int = 2048) {
+  create("db", "t", Layout { page_size, slot_size: 512 }, page_size / 2)
+}
+
+fn scanned(from: [u8] = [], to: [u8]? = none) -> List<(List<u8>, List<u8>)> {
+  var rows = List<(List<u8>, List<u8>)>(), reader = open("db", "t")
+  reader.scan(from, to, (key, value) => rows.push((copy key, copy value)))
+  rows
+}
+
+fn expect_holds(model: Model) {
+  expect scanned() == model.map((key, value) => (copy key, copy value)).sorted()
+  counts = open("db", "t").pages.header.counts
+  expect counts.rows == model.size
+  expect counts.row_bytes == model.map((key, value) => key.size + value.size).sum()
+}
+
+// The keys run from empty to the longest allowed, and some share long prefixes.
+fn some_key(edit rng: random.Rng) -> List<u8> {
+  number = rng.below(90)
+  match number % 3 {
+    0 => noise(number / 3, number)
+    1 => noise(127, number % 7) + [u8(number)]
+    else => copy "row {number}".bytes
+  }
+}
+
+// The values are around the sizes at which a row fills a slot or a page.
+fn some_value(edit rng: random.Rng) -> List<u8> {
+  size = rng.below([8, 100, 100, 520, 2200][rng.below(5)])
+  random_size = [0, size, rng.below(size + 1)][rng.below(3)]
+  noise(random_size, rng.below(1000)) + repetitive(size - random_size, rng.below(3))
+}
+
+test "a table agrees with a map" (seed: Int, is_cache_tiny: Bool, is_page_small: Bool) {
+  set_time_limit(120s)
+  create_small(if is_page_small { 1024 } else { 2048 })
+  var rng = random.new(seed), model: Model = Map()
+  for percent_removals in [0, 30, 90, 10] {
+    outcome = change("db", "t", if is_cache_tiny { 0 } else { 1 << 20 }, (edit opened) => {
+      for _ in 0..70 {
+        key = some_key(edit rng)
+        if rng.below(100) < percent_removals {
+          opened.remove(key)
+          _ = model.swap_remove(key)
+        } else {
+          model[key] = some_value(edit rng)
+          opened.put(key, model[key])
+        }
+
+        expect opened.get(key) == model.get(key)
+      }
+    })
+
+    expect outcome is none
+    expect_holds(model)
+  }
+}
+
+test "a scan starts at its first bound and stops before its second" {
+  create_small()
+  _ = change("db", "t", work: (edit opened) => for i in 10..50 { opened.put("{i}", noise(200, i)) })
+  for from in 9..52 {
+    keys = scanned("{from.zero_pad(2)}", "{from + 5}".bytes).map(row => row.0.to_int() else -1)
+    expect keys == List.filled_by(5, i => from + i).filter(key => 10 <= key < 50)
+  }
+
+  expect scanned("30", "20".bytes) == []
+}
+
+test "a change that fails saves nothing" {
+  create_small()
+  before = io.read("db/t.slots")
+  expect change("db", "t", 0, (edit opened) => {
+    for i in 0..20 { opened.put("{i}", noise(600, i)) }
+    opened.put(noise(129), "v")
+  }) fails KeyTooLong { size: 129, limit: 128 }
+
+  expect io.read("db/t.slots") == before
+  expect io.list_names("db") == ["t.lock", "t.slots"]
+}
+
+test "a change that changes nothing writes nothing" {
+  create_small()
+  _ = change("db", "t", work: (edit opened) => opened.put("k", "v"))
+  before = io.read("db/t.slots")
+  _ = change("db", "t", work: (edit opened) => {
+    opened.put("k", "v")
+    opened.remove("other")
+  })
+
+  expect io.read("db/t.slots") == before
+}
