@@ -3,19 +3,28 @@ import cli
 import io
 import system
 import ./layout { Damaged, Layout, PageSize, SlotSize }
+import ./lines
 import ./slot_file { TableError, TableName }
 import ./tables { KeyTooLong, Table }
 
 // Keeps tables of rows in the folder STORE, with each page compressed into a smaller slot.
-data Options { store: cli.File, command: Command }
+data Options {
+  store: cli.File,
+  escaped: Bool,  // read escapes such as \x00 in the keys and values given here
+  command: Command,
+}
 
-Options is cli.Cli { store as "STORE", command as "COMMAND" }
+Options is cli.Cli {
+  store as "STORE", escaped as "-e --escaped", command as "COMMAND"
+}
 
 type Command =
-  | create(name: TableName, Sizes)                 // make a table
+  | create(name: TableName, Sizes)  // make a table
   | put(name: TableName, key: Text, value: Text?)  // set a row to VALUE, or to standard input
-  | get(name: TableName, key: Text)                // print a row's value, exactly as it was put
-  | delete(name: TableName, keys: Keys)            // remove rows
+  | get(name: TableName, key: Text)  // print a row's value, exactly as it was put
+  | delete(name: TableName, keys: Keys)  // remove rows
+  | load(name: TableName)  // put a row for each line KEY<tab>VALUE of standard input
+  | scan(name: TableName, Range)  // print rows in the order of their keys, as load reads them
 
 type Keys = List<Text> where it.size > 0
 
@@ -34,7 +43,15 @@ Sizes is cli.Cli {
   max_slack as "--max-slack BYTES"
 }
 
+data Range {
+  from: Text = "",  // the first key to print
+  to: Text?,        // the key to stop before
+}
+
+Range is cli.Cli { from as "--from KEY", to as "--to KEY" }
+
 data NoSuchRow {}
+data BadLine { number: Int, problem: Text }
 
 table Exit    | code: u8 {
   no_such_row | 1
@@ -45,13 +62,14 @@ table Exit    | code: u8 {
 
 fn main() -> u8 {
   options = cli.read<Options>("slots") catch e { return cli.report(e) }
-  run(options.store.path(), options.command) catch e {
+  run(options.store.path(), options.command, options.escaped) catch e {
     return match e {
       NoSuchRow(_) => complain(:no_such_row, "there's no such row")
       TableError(:missing) => complain(:bad_request, "there's no such table")
       TableError(:exists) => complain(:bad_request, "that table already exists")
-      KeyTooLong(key) =>
-        complain(:bad_request, "a key has {key.size} bytes, and this table's limit is {key.limit}")
+      KeyTooLong(key) => complain(:bad_request, too_long(key))
+      lines.Problem(problem) => complain(:bad_request, problem.message)
+      BadLine(line) => complain(:bad_request, "line {line.number}: {line.problem}")
       Damaged(damage) => complain(:damaged, "the table is damaged: {damage.problem}")
       io.Error(error) => complain(:io_failed, "{error}")
     }
@@ -64,28 +82,62 @@ fn complain(exit: Exit, message: Str) -> u8 {
   io.report(exit.code, "slots: {system.unquoted_line(message)}")
 }
 
-fn run(store: Path, command: Command) {
+fn run(store: Path, command: Command, is_escaped: Bool) {
   match command {
     :create(name, sizes) => {
       shape = Layout { page_size: sizes.page_size, slot_size: sizes.slot_size }
       tables.create(store, name, shape, sizes.max_slack else (sizes.page_size / 2))
     }
     :put(name, key, value) => {
-      contents = if value is some(text) { operand_bytes(text) } else { io.read_stdin() }
-      change(store, name, (edit opened) => opened.put(operand_bytes(key), contents))
+      contents = if value is some(text) { operand_bytes(text, is_escaped) } else { io.read_stdin() }
+      change(store, name, (edit opened) => opened.put(operand_bytes(key, is_escaped), contents))
     }
     :get(name, key) => {
       var opened = tables.open(store, name)
-      value = opened.get(operand_bytes(key)) else fail NoSuchRow {}
+      value = opened.get(operand_bytes(key, is_escaped)) else fail NoSuchRow {}
       io.with_stdout(print => print(value))
     }
     :delete(name, keys) => change(store, name, (edit opened) => {
-      for key in keys { opened.remove(operand_bytes(key)) }
+      for key in keys { opened.remove(operand_bytes(key, is_escaped)) }
     })
+    :load(name) => change(store, name, (edit opened) => load(edit opened))
+    :scan(name, range) => {
+      to = range.to.map(key => operand_bytes(key, is_escaped))
+      scan(store, name, operand_bytes(range.from, is_escaped), to)
+    }
   }
 }
 
-fn operand_bytes(operand: Str) -> List<u8> { system.raw_name_bytes(operand) }
+fn operand_bytes(operand: Str, is_escaped: Bool) -> List<u8> {
+  bytes = system.raw_name_bytes(operand)
+  if is_escaped { lines.unescape(bytes) } else { bytes }
+}
+
+fn load(edit opened: Table) {
+  // Reading by lines would drop a carriage return or a byte-order mark that's part of a row.
+  var input = io.stdin(), number = 0
+  while input.read_until('\n') is some(line) {
+    number += 1
+    (key, value) = lines.parse(line) catch problem {
+      fail BadLine { number, problem: problem.message }
+    }
+
+    opened.put(key, value) catch KeyTooLong(e) { fail BadLine { number, problem: too_long(e) } }
+  }
+}
+
+fn scan(store: Path, name: TableName, from: [u8], to: [u8]?) {
+  var opened = tables.open(store, name), line = List<u8>()
+  io.with_stdout(print => opened.scan(from, to, (key, value) => {
+    line.clear()
+    lines.put_row(edit line, key, value)
+    print(line)
+  }))
+}
+
+fn too_long(key: KeyTooLong) -> Text {
+  "a key has {key.size} bytes, and this table's limit is {key.limit}"
+}
 
 fn change<E>(store: Path, name: TableName, work: fn(edit Table) fails E) {
   if tables.change(store, name, work: work) is some(error) {

@@ -78,3 +78,24 @@ test "a damaged slot exits with 3, and gives no row" {
     }
   })
 }
+
+test "load takes lines, and scan gives them back in order" {
+  with_table(() => {
+    succeed("db load t", "c\t3\nb\told\na\\x00\tx\ty\\n\r\nb\t2")
+    expect printed("db scan t") == "a\\x00\tx\ty\\n\\r\nb\t2\nc\t3\n"
+    expect printed("db scan t --from b --to c") == "b\t2\n"
+    expect printed(`db -e get t 'a\x00'`) == "x\ty\n\r"
+    expect run_command(`db get t 'a\x00'`).exit_code == 1
+    expect run_command(`db -e get t 'a\x0'`).exit_code == 2
+  })
+}
+
+test "one bad line refuses the whole load" {
+  with_table(() => {
+    expect run_command("db load t", "a\t1\nb\n")
+      == refusal(2, "line 2: expected a tab after the key")
+    expect run_command("db load t", "a\t1\n{"k".repeat(129)}\t2\n")
+      == refusal(2, "line 2: a key has 129 bytes, and this table's limit is 128")
+    expect printed("db scan t") == ""
+  })
+}

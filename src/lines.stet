@@ -1,0 +1,68 @@
+// Rows as lines of text: the key, a tab, and the value.
+//
+// \\, \t, \n, \r and \xHH stand for bytes. Any other byte stands for itself, including a tab after
+// the first, so a file of tab-separated columns loads with its first column as the key.
+import codec
+
+pub table Problem | message: Str {
+  no_tab          | "expected a tab after the key"
+  bad_escape      | `a backslash has to start \\, \t, \n, \r or \xHH`
+}
+
+const plain = ascii_set_where(byte => byte is ' '..='~' and byte != '\\')
+
+// The line doesn't include its newline.
+pub fn parse(line: [u8]) -> (List<u8>, List<u8>) {
+  (key, some(value)) = line.cut('\t') else fail Problem.no_tab
+  (unescape(key), unescape(value))
+}
+
+pub fn put_row(edit out: List<u8>, key: [u8], value: [u8]) {
+  put_escaped(edit out, key, keeps_tabs: false)
+  out.push('\t')
+  put_escaped(edit out, value, keeps_tabs: true)
+  out.push('\n')
+}
+
+pub fn unescape(text: [u8]) -> List<u8> {
+  var bytes = List<u8>(), rest = text
+  loop {
+    (before, after) = rest.cut('\\')
+    bytes.extend(before)
+    escape = after else return bytes
+    letter = escape.first() else fail Problem.bad_escape
+    bytes.push(match letter {
+      '\\' => '\\'
+      't' => '\t'
+      'n' => '\n'
+      'r' => '\r'
+      'x' => hex_byte(escape) else fail Problem.bad_escape
+      else => fail Problem.bad_escape
+    })
+
+    rest = escape[if letter == 'x' { 3 } else { 1 }..]
+  }
+}
+
+fn hex_byte(escape: [u8]) -> u8? { u8(try (try escape.slice(1, 3)).parse_digits(16)) }
+
+// Text in UTF-8 stays readable. In other data, every byte outside ASCII is escaped.
+fn put_escaped(edit out: List<u8>, bytes: [u8], keeps_tabs: Bool) {
+  is_text = bytes.utf8() is not none
+  var at = 0
+  loop {
+    end = bytes.skip(at, plain)
+    out.extend(bytes[at..end])
+    byte = bytes.get(end) else return
+    match byte {
+      '\\' => out.extend(`\\`)
+      '\t' => out.extend(if keeps_tabs { "\t" } else { `\t` })
+      '\n' => out.extend(`\n`)
+      '\r' => out.extend(`\r`)
+      128..=255 if is_text => out.push(byte)
+      else => out.extend("\\x{codec.hex([byte])}")
+    }
+
+    at = end + 1
+  }
+}
