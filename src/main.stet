@@ -25,6 +25,7 @@ type Command =
   | delete(name: TableName, keys: Keys)  // remove rows
   | load(name: TableName)  // put a row for each line KEY<tab>VALUE of standard input
   | scan(name: TableName, Range)  // print rows in the order of their keys, as load reads them
+  | stats(name: TableName?)  // report space saved and recompressions, for one table or all
 
 type Keys = List<Text> where it.size > 0
 
@@ -105,6 +106,8 @@ fn run(store: Path, command: Command, is_escaped: Bool) {
       to = range.to.map(key => operand_bytes(key, is_escaped))
       scan(store, name, operand_bytes(range.from, is_escaped), to)
     }
+    :stats(only) =>
+      print_reports(store, if only is some(name) { [name] } else { slot_file.table_names(store) })
   }
 }
 
@@ -133,6 +136,14 @@ fn scan(store: Path, name: TableName, from: [u8], to: [u8]?) {
     lines.put_row(edit line, key, value)
     print(line)
   }))
+}
+
+fn print_reports(store: Path, names: [TableName]) {
+  for index, name in names {
+    if index > 0 { Console.print("") }
+    Console.print("table: {name}")
+    Console.print(tables.open(store, name).report())
+  }
 }
 
 fn too_long(key: KeyTooLong) -> Text {

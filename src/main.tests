@@ -99,3 +99,47 @@ test "one bad line refuses the whole load" {
     expect printed("db scan t") == ""
   })
 }
+
+test "the report, worked by hand" {
+  with_table(() => {
+    // Four of these rows fit in the first margin, and three in each later one. The twentieth is
+    // more than a page holds, so the page is split with no attempt to recompress it. The new root
+    // gets an edit in its margin too.
+    for i in 10..30 { succeed("db put t {i}", repetitive(100)) }
+    succeed("db put t big", repetitive(8000))
+    expect printed("db stats t") == """
+      table: t
+      rows: 21
+      row bytes: 10043
+      file bytes: 2560
+      bytes saved: 7483 (74%)
+      page size: 2048
+      slot size: 512
+      pages: 3
+      overflow slots: 1
+      free slots: 0
+      margin edits: 17
+      recompressions: 4
+      failed recompressions: 0
+      splits: 1
+      merges: 0
+      slack: 0
+      max slack: 1024
+
+      """
+    expect read_file_bytes("db/t.slots")?.size == 2560
+  })
+}
+
+test "each table learns its own slack, and remembers it from one command to the next" {
+  with_table(() => {
+    succeed("db create u --page-size 2048 --slot-size 512 --max-slack 70")
+    for i in 0..12 { succeed("db put u {i}", noise(300, i)) }
+    succeed("db put t k v")
+    [calm, failing] = printed("db stats").split_text("\n\n") else panic("there are two tables")
+    expect calm.starts_with("table: t\n") and calm.contains("\nslack: 0\n")
+    expect failing.starts_with("table: u\n") and failing.contains("\nslack: 70\n")
+    expect failing.contains("\nbytes saved: -")
+      and failing.contains("\nfailed recompressions: 11\n")
+  })
+}

@@ -3,6 +3,7 @@ import io
 import ./cell
 import ./layout { Layout }
 import ./pager { Pager }
+import ./report
 import ./slack { Slack }
 import ./slot_file { TableName }
 import ./tree
@@ -98,3 +99,5 @@ pub fn Table.scan<E>(edit self, from: [u8], to: [u8]?, visit: fn([u8], [u8]) fai
     start = end else return
   }
 }
+
+pub fn Table.report(self) -> Text { report.text(@pages.layout, @pages.header) }
