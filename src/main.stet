@@ -26,6 +26,7 @@ type Command =
   | load(name: TableName)  // put a row for each line KEY<tab>VALUE of standard input
   | scan(name: TableName, Range)  // print rows in the order of their keys, as load reads them
   | stats(name: TableName?)  // report space saved and recompressions, for one table or all
+  | check(name: TableName)  // read every slot, and report any damage
 
 type Keys = List<Text> where it.size > 0
 
@@ -105,6 +106,11 @@ fn run(store: Path, command: Command, is_escaped: Bool) {
     :scan(name, range) => {
       to = range.to.map(key => operand_bytes(key, is_escaped))
       scan(store, name, operand_bytes(range.from, is_escaped), to)
+    }
+    :check(name) => {
+      var opened = tables.open(store, name)
+      opened.check()
+      Console.print("ok")
     }
     :stats(only) =>
       print_reports(store, if only is some(name) { [name] } else { slot_file.table_names(store) })

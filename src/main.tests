@@ -143,3 +143,26 @@ test "each table learns its own slack, and remembers it from one command to the 
       and failing.contains("\nfailed recompressions: 11\n")
   })
 }
+
+test "check finds damage in a slot of any kind" {
+  with_table(() => {
+    for key in ["a", "b"] { succeed("db put t {key}", noise(300, key[0])) }
+    for key in ["c", "d"] { succeed("db put t {key}", noise(600)) }
+    succeed("db delete t d")
+    expect printed("db check t") == "ok\n"
+
+    file = read_file_bytes("db/t.slots") else panic("the table has a file")
+    expect file.size == 8 * 512  // The header, three pages, two overflow slots and two free ones.
+    for slot in 0..8 {
+      var damaged = copy file
+      damaged[slot * 512 + 511] ^= 1
+      write_file("db/t.slots", damaged)
+      expect run_command("db check t")
+        == refusal(3, "the table is damaged: slot {slot} has the wrong checksum")
+    }
+
+    write_file("db/t.slots", file[..file.size - 1])
+    expect run_command("db check t")
+      == refusal(3, "the table is damaged: its file ends before slot 7 does")
+  })
+}

@@ -1,5 +1,6 @@
 // The storage engine's interface: tables of rows, each a key and a value of any bytes.
 import io
+import ./audit
 import ./cell
 import ./layout { Layout }
 import ./pager { Pager }
@@ -101,3 +102,6 @@ pub fn Table.scan<E>(edit self, from: [u8], to: [u8]?, visit: fn([u8], [u8]) fai
 }
 
 pub fn Table.report(self) -> Text { report.text(@pages.layout, @pages.header) }
+
+// Reads the whole table, and fails if it's damaged.
+pub fn Table.check(edit self) { audit.check(edit @pages) }

@@ -18,7 +18,10 @@ fn scanned(from: [u8] = [], to: [u8]? = none) -> List<(List<u8>, List<u8>)> {
 
 fn expect_holds(model: Model) {
   expect scanned() == model.map((key, value) => (copy key, copy value)).sorted()
-  counts = open("db", "t").pages.header.counts
+  var reader = open("db", "t")
+  reader.check()
+  expect io.read("db/t.slots").size == reader.pages.header.slot_count * 512
+  counts = reader.pages.header.counts
   expect counts.rows == model.size
   expect counts.row_bytes == model.map((key, value) => key.size + value.size).sum()
 }

@@ -1,0 +1,48 @@
+import system { FakeDisk }
+import ./entries { Edit }
+import ./layout { Layout }
+import ./samples { noise }
+import ./slack { Slack }
+import ./slot_file
+
+with Fs, Disk, FileInfo, FileControl = FakeDisk.new()
+
+// Row a is in slot 1, and row b is in slot 3. Slot 2 is the root.
+fn two_leaves() -> Pager {
+  pager.create("db", "t", Layout { page_size: 1024, slot_size: 512 }, Slack(0, 1))
+  var pages = Pager(slot_file.open_to_write("db", "t"))
+  for key in ["a", "b"] {
+    tree.put(edit pages, key, cell.store(edit pages, key, noise(300, key[0])))
+  }
+
+  (pages.header.counts.rows, pages.header.counts.row_bytes) = (2, 602)
+  check(edit pages)
+  pages
+}
+
+test "a slot that's lost, or both used and free, is found" {
+  var pages = two_leaves()
+  id = pages.allocate()
+  expect check(edit pages) fails Damaged { problem: "slot 4 is neither used nor free" }
+  pages.release(id)
+  check(edit pages)
+  pages.release(3)
+  expect check(edit pages) fails Damaged { problem: "slot 3 is used twice" }
+}
+
+test "a key in the wrong leaf is found" {
+  var pages = two_leaves()
+  (id, key) = each((1, "b"), (3, "aa"))
+  expect pages.edit_in_margin(id, Edit { key, value: "x".bytes })
+  expect check(edit pages) fails e
+    and e is Damaged(damage)
+    and damage.problem.contains("keys in slot {id}")
+}
+
+test "a wrong count is found" {
+  var pages = two_leaves()
+  pages.header.counts.row_bytes += 1
+  expect check(edit pages) fails Damaged {
+    problem: "its header's counts aren't those of its slots",
+  }
+}
