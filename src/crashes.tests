@@ -1,0 +1,83 @@
+// Kills, power cuts, failing disks and commands that overlap, on a simulated machine.
+import tasks
+import server/scenarios { check_all_or_nothing, check_concurrent, run_command }
+import ./lines
+import ./main
+import ./samples { noise, repetitive }
+
+with scenarios
+
+const reads: List<Text> = ["db scan t", "db stats t", "db check t"]
+
+fn rows(keys: [Str], size: Size) -> List<u8> {
+  var text = List<u8>()
+  for key in keys { lines.put_row(edit text, key, noise(size, key[0])) }
+  text
+}
+
+// The table has two leaves under a root, and a value in overflow slots.
+fn with_rows(scene: fn()) {
+  scenarios.run(main.main, autostart: false, () => {
+    expect run_command("db create t --page-size 2048 --slot-size 512").exit_code == 0
+    expect run_command("db load t", rows(["a", "b", "c"], 200) + rows(["d"], 700)).exit_code == 0
+    scene()
+  })
+}
+
+test "whatever fails, an edit in a margin is made or isn't" {
+  set_time_limit(120s)
+  with_rows(() => check_all_or_nothing("db put t e small", reads: reads))
+}
+
+test "whatever fails, a recompression is made or isn't" {
+  set_time_limit(120s)
+  with_rows(() => check_all_or_nothing("db put t c", repetitive(900), reads: reads))
+}
+
+test "whatever fails, a load that splits pages and grows the file is whole or absent" {
+  set_time_limit(120s)
+  with_rows(
+    () => check_all_or_nothing("db load t", rows(["aa", "bb", "e", "f"], 400), reads: reads)
+  )
+}
+
+test "whatever fails, a delete that merges pages is whole or absent" {
+  set_time_limit(120s)
+  with_rows(() => check_all_or_nothing("db delete t a c d", reads: reads))
+}
+
+test "whatever fails, a table is made whole or not at all" {
+  set_time_limit(120s)
+  scenarios.run(
+    main.main,
+    autostart: false,
+    () => check_all_or_nothing("db create t", reads: reads),
+  )
+}
+
+table Command | arguments: Str {
+  put         | "db put t a new"
+  delete      | "db delete t a c d"
+  scan        | "db scan t"
+  create      | "db create u"
+}
+
+test "two commands at once act as if one ran after the other" {
+  set_time_limit(120s)
+  (first, second) = (each(Command.all), each(Command.all))
+  with_rows(() => check_concurrent(first.arguments, second.arguments, reads: reads))
+}
+
+test "no row is lost when several writers run at once" {
+  keys = ["x", "y", "z"]
+  with_rows(() => {
+    simulate(only: [], () => {
+      _ = tasks.map_index(3, i => {
+        expect run_command("db load t", rows([keys[i]], 400)).exit_code == 0
+      })
+    })
+
+    expect run_command("db scan t --from x").stdout.bytes == rows(keys, 400)
+    expect run_command("db check t").stdout == "ok\n"
+  })
+}
