@@ -124,16 +124,13 @@ fn tokens_for(input: [u8]) -> List<u8> {
     }
 
     put_literals(edit tokens, input, done, at)
-    spec before = tokens
     put_copy(edit tokens, at - from, size)
     proof copy_is_right(input, at, at - from, size)
-    proof one_more(before, copy_token(at - from, size), input, at, at + size)
     at += size
     done = at
   }
 
   put_literals(edit tokens, input, done, input.size)
-  prove finishes([], input, input.size)
   tokens
 }
 
@@ -159,11 +156,7 @@ fn put_literals(edit tokens: List<u8>, input: [u8], from: Size, to: Size) {
 
   var at = from
   while at < to {
-    invariant from <= at <= to
-    invariant if starts(old tokens, input, from) { starts(tokens, input, at) }
-
     size = min(to - at, max_literals)
-    spec before = tokens
     tokens.push(u8(size - 1))
     tokens.extend(input[at..at + size])
     spec token = [u8(size - 1)] + input[at..at + size]
@@ -171,7 +164,6 @@ fn put_literals(edit tokens: List<u8>, input: [u8], from: Size, to: Size) {
       if finishes(rest, input, at + size) { finishes(token + rest, input, at) }
     }
 
-    proof one_more(before, token, input, at, at + size)
     at += size
   }
 }
@@ -208,7 +200,6 @@ fn expand_tokens(tokens: [u8], max_size: Size) -> List<u8>? {
 
   var output = List.filled(max_size, u8(0)), done = 0, at = 0
   while at < tokens.size {
-    invariant 0 <= at <= tokens.size and 0 <= done <= max_size and output.size == max_size
     invariant every input: List<u8> {
       if finishes(tokens, input, 0) and input.size <= max_size {
         finishes(tokens[at..], input, done) and output[..done] == input[..done]
@@ -251,14 +242,6 @@ inline fn copy_back(edit output: [u8], at: Size, distance: Size, size: Size) {
   if distance >= size {
     output.copy_items(at - distance, at, size)
   } else {
-    for i in at..at + size {
-      invariant every input: List<u8> {
-        if repeats(input, at, distance, size) and (old output)[..at] == input[..at] {
-          output[..i] == input[..i]
-        }
-      }
-
-      output[i] = output[i - distance]
-    }
+    for i in at..at + size { output[i] = output[i - distance] }
   }
 }

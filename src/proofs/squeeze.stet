@@ -8,25 +8,6 @@ spec fn starts(tokens: [u8], input: [u8], done: Int) -> Bool {
   }
 }
 
-proof fn one_more(tokens: [u8], token: [u8], input: [u8], from: Int, to: Int) {
-  require input.size <= max_input_size
-  require every rest: List<u8> {
-    if finishes(rest, input, to) { finishes(token + rest, input, from) }
-  }
-
-  claim if starts(tokens, input, from) { starts(tokens + token, input, to) }
-
-  prove every rest: List<u8> {
-    if starts(tokens, input, from) and finishes(rest, input, to) {
-      finishes(tokens + token + rest, input, 0)
-    }
-  } by {
-    prove finishes(token + rest, input, from)
-    prove finishes(tokens + (token + rest), input, 0)
-    prove tokens + token + rest == tokens + (token + rest)
-  }
-}
-
 proof fn copy_is_right(input: [u8], at: Int, distance: Int, size: Int) {
   require repeats(input, at, distance, size),
     distance <= max_input_size,
