@@ -17,3 +17,22 @@
 4. A table whose recompressions often fail is given more slack, but never more than its limit.
 5. Damage to a file is reported, and never passed off as rows.
 6. The report tells the truth about the space saved and the recompressions made.
+
+## Other rules
+- A table's name is 1 to 200 lower-case letters, digits, `_` or `-`. Its sizes are fixed when it's made.
+- A slot is a power of two from 512 to 32768 bytes, and a page is at least twice that, up to 65536.
+  The limit on slack is at most their difference.
+- Each time that a page fills up is a trial, and a round is 32 trials. A round's second failed
+  recompression ends it, and adds 1/64 of a page of slack. Four calm rounds in a row take that away.
+- A page that outgrows its size less the slack is split, and that isn't a failed recompression.
+  "Recompressions" counts only those that fit, and not the packing of a split's halves or a merge.
+- Deleting a missing row, or putting a value that's already there, succeeds and changes nothing.
+- In a load, a key's last line wins, and one bad line refuses the whole load. The last line needs no
+  newline, and a carriage return before a newline is part of the value.
+- Freed slots are used again, but a table's file never shrinks. Scan it into a new table for that.
+- A table has one writer at a time, and others wait. Readers see the last committed state, and a
+  writer waits for them to finish before it commits.
+- A change needs disk room for its journal. If the disk fails after the journal is committed, the
+  command warns and exits with 0. Readers see the change, and the next writer finishes it, so a
+  table's `.journal` file belongs with its `.slots` file in any copy.
+- After exit code 4, a change may or may not have been saved, but never a part of it.
