@@ -73,7 +73,11 @@ pub fn Journal.read(self, id: SlotId) -> List<u8>? {
 
 // Once this returns, the change survives a power cut.
 pub fn Journal.commit(self, draft: Path, path: Path) {
-  claim before io.rename(_, _, _) { io.File.sync returned _ }
+  claim before io.rename(_, _, _) {
+    last io.File.sync(synced) returned _ and synced.name == @file.name
+  }
+
+  claim before io.File.write_at(_, _, _) { not io.File.sync called }
   claim if succeeds { io.rename returned _ }
 
   var index = List<u8>()
@@ -94,7 +98,11 @@ pub fn Journal.apply(self, path: Path, table_file: io.File) {
   claim before io.File.write_at(_, at, slot) { slot.size == @slot_size and at % @slot_size == 0 }
 
   // The journal stays until the table has been synced.
-  claim before io.remove(_, _) { io.File.sync returned _ }
+  claim before io.remove(_, _) {
+    last io.File.sync(synced) returned _ and synced.name == table_file.name
+  }
+
+  claim before io.File.write_at(_, _, _) { not io.File.sync called }
 
   // If an earlier attempt failed to sync, the blocks that it added may never reach the disk, even
   // if they're written again. Cutting them off gets new ones.
