@@ -78,7 +78,7 @@ pub fn Journal.commit(self, draft: Path, path: Path) {
   }
 
   claim before io.File.write_at(_, _, _) { not io.File.sync called }
-  claim if succeeds { io.rename returned _ }
+  claim if succeeds { io.rename(draft, path, true) returned _ }
 
   var index = List<u8>()
   for id, _ in @positions { index.put_le64(u64(id)) }
@@ -103,6 +103,12 @@ pub fn Journal.apply(self, path: Path, table_file: io.File) {
   }
 
   claim before io.File.write_at(_, _, _) { not io.File.sync called }
+
+  // Whatever an earlier attempt added is cut off first, and nothing else is.
+  claim before io.File.write_at(_, _, _) { io.File.resize returned _ }
+  claim before io.File.resize(resized, size) {
+    resized.name == table_file.name and size == @old_slot_count * @slot_size
+  }
 
   // If an earlier attempt failed to sync, the blocks that it added may never reach the disk, even
   // if they're written again. Cutting them off gets new ones.

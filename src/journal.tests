@@ -39,6 +39,29 @@ test "a committed change survives a power cut while it's applied" {
   expect io.read("table") == slots(["a", "B", "C"])
 }
 
+test "slots that a failed sync lost are saved by the next attempt" {
+  // The added slots reach a new block of the disk.
+  payloads = "a b c d e f g h i j".words().list()
+  io.save("table", slots(payloads[..2]))
+  var draft = start_draft("draft", 512, 2)
+  for id in 2..payloads.size { draft.write(id, payloads[id]) }
+  draft.commit("draft", "journal")
+
+  table_file = io.open_to_write("table")
+  Disk.failing_syncs = 1
+  expect draft.apply("journal", table_file) fails io.Error { .. }
+  recover()
+  Disk.restart(0)
+  expect io.read("table") == slots(payloads) and not io.exists("journal")
+}
+
+test "a journal isn't applied to a table that has been cut short" {
+  commit_a_change()
+  io.save("table", slots(["a"]))
+  expect recover() fails Damaged { problem: "its file has been cut short" }
+  expect io.read("table") == slots(["a"]) and io.exists("journal")
+}
+
 test "a damaged journal is reported, and kept" {
   commit_a_change()
   var saved = io.read("journal")

@@ -65,6 +65,10 @@ pub fn table_names(store: Path) -> List<TableName> {
 }
 
 pub fn open_to_read(store: Path, name: TableName) -> SlotFile {
+  // No commit can come between the look for a journal and the reads that follow.
+  claim before journal.open(_) { io.File.lock returned _ }
+  claim io.File.unlock never called
+
   paths = Paths(store, name)
   file = io.open(paths.slots) catch io.Error { reason: :missing, .. } { fail TableError.missing }
   file.lock(shared: true)
@@ -75,6 +79,16 @@ pub fn open_to_read(store: Path, name: TableName) -> SlotFile {
 
 // Waits for any other writer, and finishes a change that a crash interrupted.
 pub fn open_to_write(store: Path, name: TableName) -> SlotFile {
+  // Only the one writer looks for a journal, or starts a draft.
+  claim before journal.open(_) { io.lock returned _ }
+  claim before journal.start_draft(_, _, _) { io.lock returned _ }
+
+  // A table is never changed under a reader.
+  claim before Journal.apply(_, _, table_file) { keeps_readers_out(table_file) }
+
+  // A power cut can't take away a journal that has been partly applied.
+  claim before Journal.apply(_, path, _) { io.sync_parent(path) returned _ }
+
   paths = Paths(store, name)
   file = io.open_to_write(paths.slots, create: false) catch io.Error { reason: :missing, .. } {
     fail TableError.missing
@@ -98,6 +112,13 @@ pub fn open_to_write(store: Path, name: TableName) -> SlotFile {
     file,
     writer_lock,
   }
+}
+
+spec fn keeps_readers_out(file: io.File) -> Bool {
+  not io.File.unlock called
+    and last io.File.lock(locked, _, is_shared) returned _
+    and locked.name == file.name
+    and not is_shared
 }
 
 fn read_slot_size(file: io.File) -> SlotSize {
@@ -139,6 +160,12 @@ pub fn SlotFile.write_header(edit self, header: [u8]) {
 // journal doesn't undo it, so that's returned instead, and the next writer finishes the work.
 pub fn SlotFile.commit(take self) -> io.Error? {
   require @writer_lock is not none
+  claim before Journal.commit(_, _, _) { keeps_readers_out(old @file) }
+  claim before Journal.apply(_, _, table_file) { keeps_readers_out(table_file) }
+
+  // The table isn't touched, and success isn't reported, until the journal has been committed.
+  claim before Journal.apply(_, path, _) { Journal.commit(path: path) returned _ }
+  claim if succeeds { Journal.commit returned _ }
 
   draft = @changes else panic("a writer has a draft")
   @file.lock()

@@ -1,9 +1,14 @@
 import system { FakeDisk }
+import tasks
 
 with Fs, Disk, FileInfo, FileControl = FakeDisk.new()
 
 fn writer_with_a_change() -> SlotFile {
   create("db", "t", 512, "old header", "old")
+  change_table()
+}
+
+fn change_table() -> SlotFile {
   var writer = open_to_write("db", "t")
   writer.write_header("new header")
   writer.write(1, "new")
@@ -41,6 +46,56 @@ test "a change that only reached the journal is read from there, and the next wr
   open_to_write("db", "t").discard()
   expect shows("new") and io.read("db/t.slots").size == 3 * 512
   expect io.list_names("db") == ["t.lock", "t.slots"]
+}
+
+fn leave_in_the_journal(take writer: SlotFile) {
+  Fs.free_bytes = 100
+  expect writer.commit() is not none
+  Fs.free_bytes = 100_000
+}
+
+// Checks that `write` leaves the table's file alone for as long as a reader has it open.
+fn expect_waits_for_a_reader(write: fn() fails Damaged | TableError | io.Error) {
+  _ = tasks.all(
+    () => {
+      _ = tasks.sleep(1s)
+      write()
+    },
+    () => {
+      reader = open_to_read("db", "t")
+      before = io.read("db/t.slots")
+      _ = tasks.sleep(5s)
+      expect reader.file.read_all() == before
+    },
+  )
+
+  expect shows("new") and not io.exists("db/t.journal")
+}
+
+test "a commit waits for readers" {
+  create("db", "t", 512, "old header", "old")
+  expect_waits_for_a_reader(() => { expect change_table().commit() is none })
+}
+
+test "finishing a journal waits for readers" {
+  leave_in_the_journal(writer_with_a_change())
+  expect_waits_for_a_reader(() => open_to_write("db", "t").discard())
+}
+
+test "a power cut can't leave half of a journal whose writer died before syncing its name" {
+  create("db", "t", 512, "old header", "old")
+  untouched = io.read("db/t.slots")
+  leave_in_the_journal(change_table())
+
+  // This is how things stand just after the commit's rename.
+  io.save("db/t.slots", untouched)
+  io.rename("db/t.journal", "db/t.draft")
+  io.rename("db/t.draft", "db/t.journal", durable: false)
+
+  Disk.power_loss_after = each(0..8)
+  open_to_write("db", "t").discard() catch io.Error(_) {}
+  Disk.restart(each(0..12))
+  expect shows("old") or shows("new")
 }
 
 test "tables are made once, and have to exist to be opened" {
