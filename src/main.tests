@@ -144,6 +144,22 @@ test "each table learns its own slack, and remembers it from one command to the 
   })
 }
 
+test "a round's second failure adds 1/64 of a page of slack" {
+  (page_size, step) = each((1024, 16), (2048, 32), (65_536, 1024))
+  with_table(() => {
+    succeed("db create u --page-size {page_size} --slot-size 512")
+    succeed("db put u first", noise(300))
+
+    // No two of these rows fit in a slot, so each is a failed recompression.
+    for failures in 1..=4 {
+      succeed("db put u row{failures}", noise(300, failures + 1))
+      report = printed("db stats u")
+      expect report.contains("\nfailed recompressions: {failures}\n")
+      expect report.contains("\nslack: {failures / 2 * step}\n")
+    }
+  })
+}
+
 test "check finds damage in a slot of any kind" {
   with_table(() => {
     for key in ["a", "b"] { succeed("db put t {key}", noise(300, key[0])) }

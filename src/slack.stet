@@ -39,6 +39,13 @@ pub fn Slack.record(edit self, has_failed: Bool) {
     @size > old @size or @size == @limit
   }
 
+  // It moves by one step at most.
+  claim @step == old @step and old @size - @step <= @size <= old @size + @step
+
+  // It's only taken away after calm rounds, and then it always is.
+  claim if @size < old @size { (old self).is_last_calm_trial(has_failed) }
+  claim if (old self).is_last_calm_trial(has_failed) { @size == max(old @size - @step, 0) }
+
   // A table never pays with space for failures that it didn't have.
   claim if old @failures + Int(has_failed) < frequent_failures { @size <= old @size }
 
@@ -57,4 +64,9 @@ pub fn Slack.record(edit self, has_failed: Bool) {
   }
 
   (@trials, @failures) = (0, 0)
+}
+
+// Whether this trial ends the fourth round in a row of 32 trials with at most one failure.
+spec fn Slack.is_last_calm_trial(self, has_failed: Bool) -> Bool {
+  @calm_rounds == 3 and @trials == 31 and @failures + Int(has_failed) <= 1
 }

@@ -8,6 +8,7 @@ import ./entries { Edit, Entries }
 import ./layout { Damaged, Layout, SlotId }
 import ./page { Page }
 import ./pager { Pager }
+import ./slack { Slack }
 
 // A page that's emptier than the first is merged with a neighbor, if together they're under the
 // second. The gap keeps a page that has just been split from being merged again.
@@ -94,6 +95,8 @@ fn child_value(id: SlotId) -> List<u8> {
 
 // Makes the edit in the cheapest way that works: in the margin, by recompressing, or by splitting.
 fn edit_page(edit pages: Pager, level: u8, change: Edit) {
+  claim before split(_, _, _, _, _) { Slack.record called }
+
   place = find(edit pages, level, change.key)
   fill_limit = pages.fill_limit()
   is_overfull = outgrows(pages.page(place.id).entries, change, fill_limit)
@@ -126,6 +129,15 @@ fn outgrows(contents: Entries, change: Edit, limit: Int) -> Bool {
 
 // Returns false if the entries don't fit.
 fn recompress(edit pages: Pager, id: SlotId, level: u8, contents: Entries) -> Bool {
+  // Each attempt is one trial, and counts as a failure just when it doesn't fit.
+  claim if succeeds {
+    result == (page.pack(old pages.layout, level, contents) is not none)
+  }
+
+  claim if succeeds {
+    Slack.record.calls.size == 1 and Slack.record(has_failed: not result) called
+  }
+
   packed = page.pack(pages.layout, level, contents)
   pages.header.slack.record(has_failed: packed is none)
   some(fitting) = take packed else {

@@ -1,6 +1,5 @@
 import system { FakeDisk }
 import ./samples { noise, repetitive }
-import ./slack { Slack }
 import ./slot_file
 
 with Fs, Disk, FileInfo, FileControl = FakeDisk.new()
@@ -89,6 +88,42 @@ test "a table whose rows come to compress well gets its slack back" {
   expect pages.header.slack.size == 128
   for i in 0..1500 { put(edit pages, "z{i.zero_pad(4)}", repetitive(100)) }
   expect pages.header.slack.size == 0
+}
+
+test "a table with so much slack that its margins never fill gets some back" {
+  var pages = new_tree(page_size: 1024, max_slack: 512)
+  for _ in 0..8 { pages.header.slack.record(has_failed: true) }
+  expect pages.header.slack.size == 512
+
+  // Each of these fills what's left of a page, so no leaf is ever recompressed.
+  var rows = 0
+  while pages.header.slack.size == 512 and rows < 200 {
+    put(edit pages, rows.zero_pad(3), repetitive(300))
+    rows += 1
+  }
+
+  counts = pages.header.counts
+  expect pages.header.slack.size == 384 and counts.failed_recompressions == 0
+  expect counts.splits + counts.recompressions == 4 * 32 and counts.recompressions < 4
+}
+
+test "a page grows up to the slack, and is split rather than grow into it" {
+  (second_size, splits) = each((440, 0), (441, 1))
+  var pages = new_tree(page_size: 1024, max_slack: 128)
+  for _ in 0..2 { pages.header.slack.record(has_failed: true) }
+  put(edit pages, "a", repetitive(448))
+  put(edit pages, "b", repetitive(second_size))  // With 4 bytes more each, that's 896 or 897.
+  expect pages.header.counts.splits == splits and pages.header.counts.failed_recompressions == 0
+}
+
+test "a page that new slack has left too full is split only once it grows" {
+  var pages = new_tree(page_size: 1024, max_slack: 128)
+  for key in ["a", "b"] { put(edit pages, key, repetitive(500)) }
+  for _ in 0..2 { pages.header.slack.record(has_failed: true) }
+  put(edit pages, "a", repetitive(500, 2))
+  expect pages.header.counts.splits == 0
+  put(edit pages, "a", repetitive(501))
+  expect pages.header.counts.splits == 1
 }
 
 test "removing every row frees every page but one, and the slots are used again" {
