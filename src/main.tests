@@ -131,6 +131,37 @@ test "the report, worked by hand" {
   })
 }
 
+test "the report after a split and a merge, worked by hand" {
+  with_table(() => {
+    // The first row goes in the margin, and the second doesn't fit even when they're recompressed.
+    // The new root gets an edit in its margin, and so does the leaf that loses its row. That leaf
+    // is then merged, which is a fourth edit in a margin, and the root is freed with it.
+    for key in ["a", "b"] { succeed("db put t {key}", noise(300, key[0])) }
+    succeed("db delete t b")
+    expect printed("db stats t") == """
+      table: t
+      rows: 1
+      row bytes: 301
+      file bytes: 2048
+      bytes saved: -1747
+      page size: 2048
+      slot size: 512
+      pages: 1
+      overflow slots: 0
+      free slots: 2
+      margin edits: 4
+      recompressions: 0
+      failed recompressions: 1
+      splits: 1
+      merges: 1
+      slack: 0
+      max slack: 1024
+
+      """
+    expect read_file_bytes("db/t.slots")?.size == 2048
+  })
+}
+
 test "each table learns its own slack, and remembers it from one command to the next" {
   with_table(() => {
     succeed("db create u --page-size 2048 --slot-size 512 --max-slack 70")

@@ -24,6 +24,10 @@ fn expect_holds(model: Model) {
   counts = reader.pages.header.counts
   expect counts.rows == model.size
   expect counts.row_bytes == model.map((key, value) => key.size + value.size).sum()
+
+  // A page comes from a split or is a new root, and goes in a merge or with a level of the tree.
+  levels = reader.pages.page(reader.pages.header.root).level + 1
+  expect counts.pages == levels + counts.splits - counts.merges
 }
 
 // The keys run from empty to the longest allowed, and some share long prefixes.

@@ -129,6 +129,13 @@ fn outgrows(contents: Entries, change: Edit, limit: Int) -> Bool {
 
 // Returns false if the entries don't fit.
 fn recompress(edit pages: Pager, id: SlotId, level: u8, contents: Entries) -> Bool {
+  // Each attempt is counted once, under the right heading.
+  spec was = old pages.header.counts
+  claim if succeeds {
+    pages.header.counts.recompressions == was.recompressions + Int(result)
+      and pages.header.counts.failed_recompressions == was.failed_recompressions + Int(not result)
+  }
+
   // Each attempt is one trial, and counts as a failure just when it doesn't fit.
   claim if succeeds {
     result == (page.pack(old pages.layout, level, contents) is not none)
