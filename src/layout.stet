@@ -27,6 +27,7 @@ pub table SlotKind | mark: u8 {
   page             | 'P'
   overflow         | 'O'
   free             | 'F'
+  ledger           | 'L'
 }
 
 // A file doesn't hold what this program wrote.

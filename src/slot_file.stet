@@ -135,6 +135,8 @@ fn header_payload(slot_size: SlotSize, header: [u8]) -> List<u8> {
   concat([[SlotKind.header.mark], signature, u16(slot_size).le_bytes(), header])
 }
 
+pub fn SlotFile.is_writer(self) -> Bool { @writer_lock is not none }
+
 // Returns the slot's payload, with the zeros after it.
 pub fn SlotFile.read(self, id: SlotId) -> List<u8> {
   slot = @changes?.read(id)
