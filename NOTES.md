@@ -1,6 +1,9 @@
 # Notes
 
 ## Open questions
+- **Is an older copy of a whole table damage?** Here it isn't, since nothing in the table's files can
+  tell it from a restored backup. The same goes for putting back the header together with every
+  other slot that a command reads, as an old `.journal` file does. Any less than that is reported.
 - **What is "space saved" measured against?** Here it's the bytes of the keys and values, less the
   size of the table's file, so it's negative for a tiny table or for data that won't compress.
   Counting a whole page for each slot would flatter every table, even one of random bytes.
@@ -30,6 +33,11 @@
 - In a load, a key's last line wins, and one bad line refuses the whole load. The last line needs no
   newline, and a carriage return before a newline is part of the value.
 - Freed slots are used again, but a table's file never shrinks. Scan it into a new table for that.
+- A table's file holds a ledger of what was last written to each slot. That takes about 4 bytes for
+  each slot, and at least one slot, which counts in "file bytes".
+- A table that was saved before there were ledgers is read as it is, so a slot that's been put back
+  isn't noticed there. Its next change reads every slot to start a ledger, and is refused if one is
+  damaged. Builds from before ledgers can't read it after that.
 - A table has one writer at a time, and others wait. Readers see the last committed state, and a
   writer waits for them to finish before it commits.
 - A change needs disk room for its journal. If the disk fails after the journal is committed, the

@@ -17,6 +17,7 @@ pub fn check(edit pages: Pager) {
   pages.follow_chain(pages.header.first_free, :free, (id, _) => free.push(id))
   for id in free { audit.note(id, pages.header.slot_count) }
   audit.counts.free_slots = free.size
+  for id in pages.ledger_slots() { audit.note(id, pages.header.slot_count) }
 
   for id in 1..pages.header.slot_count {
     if not audit.seen.has(id) {
@@ -60,7 +61,7 @@ fn Audit.visit_page(edit self, edit pages: Pager, id: SlotId, level: u8, start: 
   for index in 0..contents.count() {
     entry = contents.at(index)
     if level == 0 {
-      @visit_row(pages, entry.key, entry.value)
+      @visit_row(edit pages, entry.key, entry.value)
     } else {
       next = if index + 1 < contents.count() { contents.at(index + 1).key } else { end }
       @visit_page(edit pages, tree.child_id(entry.value), level - 1, entry.key, next)
@@ -68,10 +69,10 @@ fn Audit.visit_page(edit self, edit pages: Pager, id: SlotId, level: u8, start: 
   }
 }
 
-fn Audit.visit_row(edit self, pages: Pager, key: [u8], stored: [u8]) {
+fn Audit.visit_row(edit self, edit pages: Pager, key: [u8], stored: [u8]) {
   @counts.rows += 1
-  @counts.row_bytes += key.size + cell.value_of(pages, stored).size
-  for id in cell.overflow_slots(pages, stored) {
+  @counts.row_bytes += key.size + cell.value_of(edit pages, stored).size
+  for id in cell.overflow_slots(edit pages, stored) {
     @note(id, pages.header.slot_count)
     @counts.overflow_slots += 1
   }

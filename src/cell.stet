@@ -28,14 +28,14 @@ pub fn store(edit pages: Pager, key: [u8], value: [u8]) -> List<u8> {
   concat([[overflow_mark], u64(first).le_bytes(), u64(value.size).le_bytes()])
 }
 
-pub fn value_of(pages: Pager, cell: [u8]) -> List<u8> {
+pub fn value_of(edit pages: Pager, cell: [u8]) -> List<u8> {
   match parse(cell) {
     :in_leaf(value) => copy value
-    :in_chain(first, size) => read_chain(pages, first, size)
+    :in_chain(first, size) => read_chain(edit pages, first, size)
   }
 }
 
-pub fn overflow_slots(pages: Pager, cell: [u8]) -> List<SlotId> {
+pub fn overflow_slots(edit pages: Pager, cell: [u8]) -> List<SlotId> {
   var ids = List<SlotId>()
   if parse(cell) is :in_chain(first, _) {
     pages.follow_chain(first, :overflow, (id, _) => ids.push(id))
@@ -46,7 +46,7 @@ pub fn overflow_slots(pages: Pager, cell: [u8]) -> List<SlotId> {
 
 // Frees the cell's overflow slots.
 pub fn release(edit pages: Pager, cell: [u8]) {
-  ids = overflow_slots(pages, cell)
+  ids = overflow_slots(edit pages, cell)
   for id in reverse ids { pages.release(id) }
   pages.header.counts.overflow_slots -= ids.size
 }
@@ -94,7 +94,7 @@ fn write_chain(edit pages: Pager, value: [u8]) -> SlotId {
   ids[0]
 }
 
-fn read_chain(pages: Pager, first: SlotId, size: Size) -> List<u8> {
+fn read_chain(edit pages: Pager, first: SlotId, size: Size) -> List<u8> {
   var stream = List<u8>(), value = List<u8>()
   pages.follow_chain(first, :overflow, (_, piece) => stream.extend(piece))
 

@@ -13,7 +13,7 @@ fn new_pager() -> Pager {
 // Stores a value, checks that it comes back, and returns how many overflow slots it took.
 fn slots_taken(edit pages: Pager, value: [u8]) -> Int {
   cell = store(edit pages, "k", value)
-  expect value_of(pages, cell) == value and value_size(cell) == value.size
+  expect value_of(edit pages, cell) == value and value_size(cell) == value.size
   count = pages.header.counts.overflow_slots
   release(edit pages, cell)
   expect pages.header.counts.overflow_slots == 0
@@ -44,5 +44,5 @@ test "a chain that's cut short or loops is damage" {
   cell = store(edit pages, "k", noise(1200))
   (_, piece) = pages.read_linked(3, :overflow)
   pages.write_linked(3, :overflow, each(pager.end_of_chain, 1, 2), piece)
-  expect value_of(pages, cell) fails Damaged { .. }
+  expect value_of(edit pages, cell) fails Damaged { .. }
 }

@@ -51,6 +51,9 @@ pub fn open(take file: SlotFile, top: Link) -> Ledger {
 
 // Opens a table that has no ledger yet. A writer starts one, from the slots as they are.
 pub fn start(take file: SlotFile, slot_count: SlotId) -> Ledger {
+  // Starting a ledger makes the file longer, so this refuses a header from before that.
+  file.check_ends_by(slot_count)
+
   var started = Ledger { file, top: none, nodes: Map() }
   if not started.file.is_writer() { return started }
 
@@ -101,8 +104,9 @@ pub fn Ledger.commit(take self, header: [u8]) -> io.Error? {
 
 pub fn Ledger.discard(take self) { (take @file).discard() }
 
-// Reads the whole ledger, and returns the slots that it takes up.
+// Checks the whole ledger and the size of the file, and returns the slots that the ledger takes up.
 pub fn Ledger.own_slots(edit self, slot_count: SlotId) -> List<SlotId> {
+  @file.check_ends_by(slot_count)
   for id in 0..slot_count by @leaf_width() { _ = @recorded(id) }
   @nodes.filter_map((_, node) => node.id)
 }

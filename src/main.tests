@@ -69,13 +69,57 @@ test "a request that can't be met exits with 2" {
 test "a damaged slot exits with 3, and gives no row" {
   with_table(() => {
     succeed("db put t k value")
-    var file = read_file_bytes("db/t.slots") else panic("the table has a file")
+    var file = table_file()
     file[530] ^= 1
     write_file("db/t.slots", file)
     for command in ["db get t k", "db put t k new"] {
       expect run_command(command)
         == refusal(3, "the table is damaged: slot 1 has the wrong checksum")
     }
+  })
+}
+
+fn table_file() -> List<u8> {
+  read_file_bytes("db/t.slots") else panic("the table has a file")
+}
+
+test "a slot that's put back to an older version exits with 3, and gives no row" {
+  with_table(() => {
+    succeed("db put t k old")
+    earlier = table_file()
+    succeed("db put t k new")
+    write_file("db/t.slots", concat([
+      table_file()[..512],
+      earlier[512..1024],
+      table_file()[1024..],
+    ]))
+    for command in ["db get t k", "db scan t", "db check t", "db put t k old", "db delete t k"] {
+      expect run_command(command)
+        == refusal(3, "the table is damaged: slot 1 isn't the version that was last written")
+    }
+  })
+}
+
+// This was saved before tables had ledgers. It has two leaves, with edits in their margins, a value
+// in an overflow slot and a free slot.
+const table_with_no_ledger: [u8] = embed "golden/no_ledger.slots"
+
+test "a table with no ledger is read as it is, and gets one with its next change" {
+  numbers = List.filled_by(40, i => 10 + i).filter(number => number != 11)
+  rows = numbers.map(number => "{number}\tshipped from the north depot\n").join("")
+    + "long\t{"0123456789".repeat(300)}\n"
+
+  with_table(() => {
+    write_file("db/t.slots", table_with_no_ledger)
+    expect printed("db scan t") == rows and printed("db check t") == "ok\n"
+    expect table_file() == table_with_no_ledger
+
+    succeed("db put t new row")
+    expect printed("db scan t") == rows + "new\trow\n" and printed("db check t") == "ok\n"
+
+    write_file("db/t.slots", concat([table_with_no_ledger[..512], table_file()[512..]]))
+    expect run_command("db get t new")
+      == refusal(3, "the table is damaged: its file is longer than its header says")
   })
 }
 
@@ -111,8 +155,8 @@ test "the report, worked by hand" {
       table: t
       rows: 21
       row bytes: 10043
-      file bytes: 2560
-      bytes saved: 7483 (74%)
+      file bytes: 3072
+      bytes saved: 6971 (69%)
       page size: 2048
       slot size: 512
       pages: 3
@@ -127,7 +171,7 @@ test "the report, worked by hand" {
       max slack: 1024
 
       """
-    expect read_file_bytes("db/t.slots")?.size == 2560
+    expect read_file_bytes("db/t.slots")?.size == 3072
   })
 }
 
@@ -142,8 +186,8 @@ test "the report after a split and a merge, worked by hand" {
       table: t
       rows: 1
       row bytes: 301
-      file bytes: 2048
-      bytes saved: -1747
+      file bytes: 2560
+      bytes saved: -2259
       page size: 2048
       slot size: 512
       pages: 1
@@ -158,7 +202,7 @@ test "the report after a split and a merge, worked by hand" {
       max slack: 1024
 
       """
-    expect read_file_bytes("db/t.slots")?.size == 2048
+    expect read_file_bytes("db/t.slots")?.size == 2560
   })
 }
 
@@ -198,9 +242,11 @@ test "check finds damage in a slot of any kind" {
     succeed("db delete t d")
     expect printed("db check t") == "ok\n"
 
-    file = read_file_bytes("db/t.slots") else panic("the table has a file")
-    expect file.size == 8 * 512  // The header, three pages, two overflow slots and two free ones.
-    for slot in 0..8 {
+    file = table_file()
+
+    // That's the header, the ledger, three pages, two overflow slots and two free ones.
+    expect file.size == 9 * 512
+    for slot in 0..9 {
       var damaged = copy file
       damaged[slot * 512 + 511] ^= 1
       write_file("db/t.slots", damaged)
@@ -210,6 +256,9 @@ test "check finds damage in a slot of any kind" {
 
     write_file("db/t.slots", file[..file.size - 1])
     expect run_command("db check t")
-      == refusal(3, "the table is damaged: its file ends before slot 7 does")
+      == refusal(3, "the table is damaged: its file ends before slot 8 does")
+    write_file("db/t.slots", file + [0])
+    expect run_command("db check t")
+      == refusal(3, "the table is damaged: its file is longer than its header says")
   })
 }

@@ -4,6 +4,7 @@ import io
 import lru
 import ./entries { Edit, Entries }
 import ./layout { Damaged, Layout, PageSize, SlotId, SlotKind }
+import ./ledger { Ledger }
 import ./page { Page }
 import ./slack { Slack }
 import ./slot_file { SlotFile, TableName }
@@ -38,6 +39,7 @@ pub data Header {
   first_free: SlotId = end_of_chain,
   slack: Slack,
   counts: Counts = Counts {},
+  ledger: ledger.Link? = none,  // the first change starts one
 }
 
 Header is Bytes { is_saved = true }
@@ -45,7 +47,7 @@ Header is Bytes { is_saved = true }
 pub type Pager {
   pub header: Header,
   pub readonly layout: Layout,
-  file: SlotFile,
+  file: Ledger,
   cache: lru.Lru<SlotId, Page>,
   unwritten: Set<SlotId>,  // the cached pages that have changed
 }
@@ -68,8 +70,16 @@ pub fn Pager.new(take file: SlotFile, cache_size: Size = default_cache_size) -> 
 
   sizes = Layout { page_size: header.page_size, slot_size: file.slot_size }
   cache = lru.Lru.new<SlotId, Page>(cache_size / header.page_size, 0)
-  Pager { header, layout: sizes, file, cache, unwritten: Set() }
+  checked = match header.ledger {
+    some(top) => ledger.open(file, top)
+    none => ledger.start(file, header.slot_count)
+  }
+
+  Pager { header, layout: sizes, file: checked, cache, unwritten: Set() }
 }
+
+// Checks the ledger and the size of the file, and returns the slots that the ledger takes up.
+pub fn Pager.ledger_slots(edit self) -> List<SlotId> { @file.own_slots(@header.slot_count) }
 
 // Only read the result. A change has to go through the methods below, or it won't be saved.
 pub fn Pager.page(edit self, id: SlotId) -> edit Page fails Damaged | io.Error {
@@ -131,7 +141,7 @@ pub fn Pager.write_linked(edit self, id: SlotId, kind: SlotKind, next: SlotId, c
 }
 
 // Returns the next slot's id, and the rest of the payload.
-pub fn Pager.read_linked(self, id: SlotId, kind: SlotKind) -> (SlotId, List<u8>) {
+pub fn Pager.read_linked(edit self, id: SlotId, kind: SlotKind) -> (SlotId, List<u8>) {
   payload = @file.read(id)
   if payload[0] == kind.mark and SlotId.of(payload.load_le64(1)) is some(next) {
     return (next, copy payload[link_size..])
@@ -141,7 +151,7 @@ pub fn Pager.read_linked(self, id: SlotId, kind: SlotKind) -> (SlotId, List<u8>)
 }
 
 // Calls `visit` with the id and the contents of each slot in a chain.
-pub fn Pager.follow_chain(self, first: SlotId, kind: SlotKind, visit: fn(SlotId, [u8])) {
+pub fn Pager.follow_chain(edit self, first: SlotId, kind: SlotKind, visit: fn(SlotId, [u8])) {
   var id = first, seen = Set<SlotId>()
   while id != end_of_chain {
     if seen.has(id) {
@@ -175,14 +185,14 @@ fn Pager.keep(edit self, id: SlotId, take kept: Page) {
 // Saves every change, or none. See `SlotFile.commit` for the result.
 pub fn Pager.commit(take self) -> io.Error? {
   Pager { header, file, cache, unwritten, .. } = take self
-  var draft = file
+  var draft = file, new_header = copy header
   for id in unwritten {
     index = cache.peek_index(id) else panic("a page is written as it leaves the cache")
     draft.write(id, cache.value(index).payload())
   }
 
-  draft.write_header(bytes.encode(header))
-  draft.commit()
+  new_header.ledger = draft.save(edit new_header.slot_count)
+  draft.commit(bytes.encode(new_header))
 }
 
 pub fn Pager.discard(take self) { (take @file).discard() }

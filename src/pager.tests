@@ -18,10 +18,10 @@ test "changed pages are saved, even those that left the cache" {
   expect writer.commit() is none
 
   var reader = Pager(slot_file.open_to_read("db", "t"))
-  expect reader.header.slot_count == 6 and reader.header.counts.pages == 5
+  expect reader.header.slot_count == 7 and reader.header.counts.pages == 5
   for key in ["a", "b"] {
     for id in 1..=5 { expect reader.page(id).entries.get(key) == "{key}{id}".bytes }
   }
 
-  expect reader.page(each(0, 6)) fails Damaged { .. }
+  expect reader.page(each(0, 6, 7)) fails Damaged { .. }
 }

@@ -137,6 +137,12 @@ fn header_payload(slot_size: SlotSize, header: [u8]) -> List<u8> {
 
 pub fn SlotFile.is_writer(self) -> Bool { @writer_lock is not none }
 
+pub fn SlotFile.check_ends_by(self, slot_count: SlotId) {
+  if @file.size() > slot_count * @slot_size {
+    fail Damaged { problem: "its file is longer than its header says" }
+  }
+}
+
 // Returns the slot's payload, with the zeros after it.
 pub fn SlotFile.read(self, id: SlotId) -> List<u8> {
   slot = @changes?.read(id)

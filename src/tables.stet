@@ -52,7 +52,7 @@ pub fn change<E>(
 
 pub fn Table.get(edit self, key: [u8]) -> List<u8>? {
   stored = try tree.get(edit @pages, key)
-  cell.value_of(@pages, stored)
+  cell.value_of(edit @pages, stored)
 }
 
 // Adds the row, or replaces the one with that key.
@@ -61,7 +61,10 @@ pub fn Table.put(edit self, key: [u8], value: [u8]) {
   if key.size > limit { fail KeyTooLong { size: key.size, limit } }
 
   if tree.get(edit @pages, key) is some(stored) {
-    if cell.value_size(stored) == value.size and cell.value_of(@pages, stored) == value { return }
+    if cell.value_size(stored) == value.size and cell.value_of(edit @pages, stored) == value {
+      return
+    }
+
     @forget(key, stored)
   }
 
@@ -94,7 +97,7 @@ pub fn Table.scan<E>(edit self, from: [u8], to: [u8]?, visit: fn([u8], [u8]) fai
     for index in leaf.count_below(start)..leaf.count() {
       row = leaf.at(index)
       if to is some(limit) and row.key >= limit { return }
-      visit(row.key, cell.value_of(@pages, row.value))
+      visit(row.key, cell.value_of(edit @pages, row.value))
     }
 
     start = end else return

@@ -1,5 +1,6 @@
 import random
 import system { FakeDisk }
+import ./layout { Damaged }
 import ./samples { noise, repetitive }
 
 with Fs, Disk, FileInfo, FileControl = FakeDisk.new()
@@ -105,4 +106,55 @@ test "a change that changes nothing writes nothing" {
   })
 
   expect io.read("db/t.slots") == before
+}
+
+// Makes a few changes, which leave slots of every kind. Returns the file as it was after each.
+fn history(edit rng: random.Rng, edit model: Model) -> List<List<u8>> {
+  create_small()
+  var versions: List<List<u8>> = [io.read("db/t.slots")]
+  for _ in 0..4 {
+    _ = change(
+      "db",
+      "t",
+      work: (edit opened) => for _ in 0..1 + rng.below(6) {
+        key = [u8(rng.below(8))]
+        if rng.below(4) == 0 {
+          opened.remove(key)
+          _ = model.swap_remove(key)
+        } else {
+          model[key] = noise([5, 300, 600][rng.below(3)], rng.below(1000))
+          opened.put(key, model[key])
+        }
+      },
+    )
+
+    versions.push(io.read("db/t.slots"))
+  }
+
+  versions
+}
+
+fn expect_right_or_refused(model: Model) {
+  var reader = open("db", "t") catch Damaged(_) { return }
+  expect reader.pages.header.counts.rows == model.size
+  for byte in 0..8 {
+    value = reader.get([u8(byte)]) catch Damaged(_) { continue }
+    expect value == model.get([u8(byte)])
+  }
+
+  expect reader.check() fails Damaged { .. }
+}
+
+test "any slot that's put back to any older version is reported, and changes no row" (seed: Int) {
+  set_time_limit(120s)
+  var rng = random.new(seed), model: Model = Map()
+  versions = history(edit rng, edit model)
+  latest = io.read("db/t.slots")
+  for earlier in versions {
+    for at in 0..earlier.size by 512 {
+      if earlier[at..at + 512] == latest[at..at + 512] { continue }
+      Fs.files["db/t.slots"] = concat([latest[..at], earlier[at..at + 512], latest[at + 512..]])
+      expect_right_or_refused(model)
+    }
+  }
 }
