@@ -23,7 +23,9 @@ test "entries agree with a map, and survive being parsed and split" (steps: List
     expect listed(entries) == model.map((k, v) => (copy k, copy v)).sorted()
   }
 
-  expect parse(entries.bytes) == entries
+  expect parse(entries.bytes) is some(parsed)
+    and parsed.bytes == entries.bytes
+    and parsed.starts == entries.starts
   for index in 0..=entries.count() {
     (left, right) = entries.split_at(index)
     expect left.count() == index and listed(left) + listed(right) == listed(entries)
@@ -35,6 +37,16 @@ test "bytes that are cut short or out of order are refused" {
   expect parse([1, 1, 'a']) is none
   expect parse([1, 0, 'b', 1, 0, 'a']) is none
   expect parse([1, 0, 'a', 1, 0, 'a']) is none
+}
+
+test "a size takes one, two or three bytes, and is refused if it's padded" {
+  for size in [0, 127, 128, 16_383, 16_384, 65_536] {
+    var entries = Entries.new()
+    entries.apply(Edit { key: "k", value: List.filled(size, u8(7))[..] })
+    expect parse(entries.bytes)?.get("k") == List.filled(size, u8(7))
+  }
+
+  expect parse([0x81, 0, 0, 'a']) is none and parse([0x81, 0x80, 0, 0, 'a']) is none
 }
 
 test "the middle goes by bytes, and leaves an entry on each side" {

@@ -43,7 +43,11 @@ test "a page reads back with its margin's edits" (edits: List<(Bool, List<u8>?)>
       value: if value is some(bytes) { bytes[..] } else { none },
     })
 
-    expect unpack(small, page.payload()) == page
+    back = unpack(small, page.payload()) else panic("it should read back")
+    expect back.layout == small and back.payload() == page.payload()
+    expect back.expanded_body_size == page.expanded_body_size
+    expect back.entries.bytes == page.entries.bytes and back.entries.count() == page.entries.count()
+    for i in 0..page.entries.count() { expect back.entries.at(i) == page.entries.at(i) }
   }
 }
 
