@@ -9,6 +9,9 @@ import leb128
 // This is what three bytes of a varint can hold, and far more than a page can.
 pub const max_part_size = (1 << 21) - 1
 
+// An entry's start has to fit in 32 bits, even after an edit.
+const max_size = 1 << 31
+
 pub data Entry { key: [u8], value: [u8] }
 
 // A change to one key. It removes the key if there's no value.
@@ -35,6 +38,15 @@ pub spec fn encoded(row: Row) -> List<u8> {
 
 pub spec fn joined(rows: [Row]) -> List<u8> { rows.flat_map(encoded) }
 
+pub proof fn rows_take_bytes(rows: [Row]) {
+  claim rows.size <= joined(rows).size
+
+  if rows.size > 0 {
+    rows_take_bytes(rows[1..])
+    cut_bytes(rows, 1)
+  }
+}
+
 pub spec fn are_valid(rows: [Row]) -> Bool {
   (every row in rows { row.fits() }) and every j in 0..rows.size {
     every i in 0..j { rows[i].key < rows[j].key }
@@ -49,6 +61,8 @@ pub fn Entries.new() -> Entries {
 
 // Returns none unless the bytes are whole entries with rising keys.
 pub fn parse(take bytes: List<u8>) -> Entries? {
+  require bytes.size <= max_size
+  claim never panics
   claim if result is some(parsed) { parsed.bytes == old bytes }
   claim every written: List<Row> {
     if are_valid(written) and joined(written) == old bytes {
@@ -227,9 +241,14 @@ pub spec fn put_rows(key: [u8], value: [u8]?) -> List<Row> {
 }
 
 pub fn Entries.apply(edit self, change: Edit) {
+  require @bytes.size <= max_size
+  require change.key.size <= max_part_size, (change.value else []).size <= max_part_size
+  claim never panics
+  claim @bytes.size <= old @bytes.size + joined(put_rows(change.key, change.value)).size
   claim @rows == edited(old @rows, change.key, change.value)
 
   (first, end) = @range_of(change.key)
+  prove 0 <= first <= end <= @starts.size
   (from, to) = (@offset(first), @offset(end))
   var written = List<u8>()
   if change.value is some(value) { put_entry(edit written, change.key, value) }
@@ -238,6 +257,12 @@ pub fn Entries.apply(edit self, change: Edit) {
   proof edit_is_a_splice(@rows, change.key, change.value, first, end)
   proof splice_bytes(@rows, first, end, added)
   proof splice_is_valid(@rows, first, end, change.key, added)
+
+  prove every i in end..@starts.size { to <= @starts[i] <= @bytes.size } by {
+    splice_bytes(@rows, end, i, added)
+  }
+
+  prove 0 <= from <= to and written.size <= 1 << 23
 
   growth = written.size - (to - from)
   for edit start in @starts[end..] { start = u32(Int(start) + growth) }

@@ -38,6 +38,7 @@ pub fn seal(id: SlotId, payload: [u8], slot_size: SlotSize) -> List<u8> {
   require payload.size <= slot_size - checksum_size
   claim result.size == slot_size
   claim result[checksum_size..checksum_size + payload.size] == payload
+  claim unseal(id, result) == result[checksum_size..]
 
   var slot = List.filled(slot_size, u8(0))
   slot[checksum_size..checksum_size + payload.size].copy_from(payload)

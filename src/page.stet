@@ -6,7 +6,10 @@
 //   2 bytes  the size of the margin
 //   body     the entries as they were when the page was last packed, compressed
 //   margin   the edits since then, uncompressed. Each is '+' or '-' and then an entry
-import ./entries { Edit, Entries }
+
+part proofs/page
+
+import ./entries { Edit, Entries, Row }
 import ./layout { Layout, SlotKind }
 import ./squeeze
 
@@ -25,14 +28,31 @@ pub type Page {
   body: List<u8>,
   expanded_body_size: Size,
   margin: List<u8>,
+  packed: ProofOnly<List<Row>>,      // what the body stands for
+  changes: ProofOnly<List<Change>>,  // what the margin stands for
 }
   // No page is ever larger than its slot.
   claim head_size + @body.size + @margin.size + layout.checksum_size <= @layout.slot_size
+  claim @entries.bytes.size <= @layout.page_size
+
+  // The body and the margin always add up to the entries.
+  claim entries.are_valid(@packed)
+  claim squeeze.expand(@body, @layout.page_size) == entries.joined(@packed)
+  claim (every change in @changes { change.row.fits() }) and @margin == records(@changes)
+  claim @entries.rows == replayed(@packed, @changes)
+
+// A page that's read from its slot has the entries that it was written with.
+pub proof fn comes_back(page: Page, id: layout.SlotId) {
+  claim layout.unseal(id, layout.seal(id, page.payload(), page.layout.slot_size)) is some(payload)
+    and unpack(page.layout, payload) is some(back)
+    and back.entries.rows == page.entries.rows
+    and back.level == page.level
+}
 
 // Compresses the entries into a page with an empty margin. Returns none if they don't fit.
 pub fn pack(sizes: Layout, level: u8, contents: Entries) -> Page? {
   claim if result is some(page) {
-    page.entries == contents and page.level == level and page.layout == sizes
+    identical(page.entries, contents) and page.level == level and page.layout == sizes
   }
 
   // Entries that would fit without being compressed are never refused.
@@ -41,6 +61,7 @@ pub fn pack(sizes: Layout, level: u8, contents: Entries) -> Page? {
   if contents.bytes.size > sizes.page_size { return none }
   body = squeeze.compress(contents.bytes)
   if head_size + body.size > sizes.max_payload_size() { return none }
+  proof squeeze.comes_back(contents.bytes, sizes.page_size)
   Page {
     layout: sizes,
     level,
@@ -48,6 +69,8 @@ pub fn pack(sizes: Layout, level: u8, contents: Entries) -> Page? {
     body,
     expanded_body_size: contents.bytes.size,
     margin: [],
+    packed: contents.rows,
+    changes: proof_only([]),
   }
 }
 
@@ -55,12 +78,24 @@ pub fn pack(sizes: Layout, level: u8, contents: Entries) -> Page? {
 pub fn Page.edit_in_margin(edit self, change: Edit) -> Bool {
   claim @body == old @body
   claim result or identical(self, old self)
+  claim if result {
+    @entries.rows == entries.edited(old @entries.rows, change.key, change.value)
+  }
+
+  claim @level == old @level and @layout == old @layout
 
   var record: List<u8> = [if change.value is none { remove_mark } else { put_mark }]
   entries.put_entry(edit record, change.key, change.value else [])
   if record.size > @spare_room() or @entries.size_after(change) > @layout.page_size { return false }
   @margin.extend(record)
   @entries.apply(change)
+  spec made = Change {
+    is_put: change.value is not none,
+    row: entries.row_of(change.key, change.value else []),
+  }
+
+  proof one_more(@packed, @changes, made)
+  @changes = proof_only(@changes + [made])
   true
 }
 
@@ -80,6 +115,7 @@ pub fn Page.percent_full(self, fill_limit: Int) -> Int {
 
 pub fn Page.payload(self) -> List<u8> {
   claim result.size + layout.checksum_size <= @layout.slot_size
+  claim is_payload_of(result, self)
 
   var payload: List<u8> = [SlotKind.page.mark, @level]
   payload.put_le16(u16(@body.size))
@@ -91,6 +127,14 @@ pub fn Page.payload(self) -> List<u8> {
 
 // Reads what `payload` wrote. Returns none for anything else.
 pub fn unpack(sizes: Layout, payload: [u8]) -> Page? {
+  claim never panics
+  claim terminates
+  claim every page: Page {
+    if page.layout == sizes and is_payload_of(payload, page) {
+      result is some(back) and back.entries.rows == page.entries.rows and back.level == page.level
+    }
+  }
+
   if payload.size > sizes.max_payload_size() or payload.first() != SlotKind.page.mark {
     return none
   }
@@ -99,9 +143,76 @@ pub fn unpack(sizes: Layout, payload: [u8]) -> Page? {
   body = try payload.slice(head_size, body_end)
   margin = try payload.slice(body_end, body_end + Int(try payload.le16(4)))
 
-  var contents = try entries.parse(try squeeze.expand(body, sizes.page_size)), at = 0
-  expanded_body_size = contents.bytes.size
+  prove every page: Page {
+    if page.layout == sizes and is_payload_of(payload, page) {
+      body == page.body and margin == page.margin
+    }
+  }
+
+  expanded = try squeeze.expand(body, sizes.page_size)
+  prove every page: Page {
+    if page.layout == sizes and is_payload_of(payload, page) {
+      entries.are_valid(page.packed)
+        and expanded == entries.joined(page.packed)
+        and page.packed.size <= expanded.size
+        and page.changes.size <= margin.size
+    }
+  } by {
+    entries.rows_take_bytes(page.packed)
+    changes_take_bytes(page.changes)
+  }
+
+  var contents = try entries.parse(expanded)
+  (packed, expanded_body_size) = (contents.rows, contents.bytes.size)
+  changes = try replay(margin, edit contents)
+  if contents.bytes.size > sizes.page_size { return none }
+  Page {
+    layout: sizes,
+    level: payload[1],
+    entries: contents,
+    body,
+    expanded_body_size,
+    margin,
+    packed,
+    changes,
+  }
+}
+
+// Makes a margin's edits, and returns them. Returns none if the margin is malformed.
+fn replay(margin: [u8], edit contents: Entries) -> ProofOnly<List<Change>>? {
+  require margin.size <= 1 << 16, contents.bytes.size <= 1 << 16
+  claim never panics
+  claim if result is some(changes) {
+    (every change in changes { change.row.fits() })
+      and margin == records(changes)
+      and contents.rows == replayed(old contents.rows, changes)
+  }
+
+  claim every written: List<Change> {
+    if is_margin_of(margin, written) { result is some(changes) and changes == written }
+  }
+
+  var at = 0
+  spec var changes = List<Change>()
   while at < margin.size {
+    invariant 0 <= at <= margin.size and margin[..at] == records(changes)
+    invariant contents.bytes.size <= old contents.bytes.size + at
+    invariant every change in changes { change.row.fits() }
+    invariant contents.rows == replayed(old contents.rows, changes)
+    invariant every written: List<Change> {
+      if is_margin_of(margin, written) { changes.is_prefix_of(written) }
+    }
+
+    prove every written: List<Change> {
+      if is_margin_of(margin, written) {
+        changes.size < written.size
+          and margin[at] == mark_of(written[changes.size])
+          and entries.comes_next(margin, at + 1, entries.encoded(written[changes.size].row))
+      }
+    } by {
+      change_follows(written, changes.size)
+    }
+
     mark = margin[at]
     if mark != put_mark and mark != remove_mark { return none }
     at += 1
@@ -110,8 +221,17 @@ pub fn unpack(sizes: Layout, payload: [u8]) -> Page? {
       key: entry.key,
       value: if mark == put_mark { entry.value } else { none },
     })
+
+    spec made = Change { is_put: mark == put_mark, row: entries.row_of(entry.key, entry.value) }
+    proof one_more(old contents.rows, changes, made)
+    spec changes = changes + [made]
   }
 
-  if contents.bytes.size > sizes.page_size { return none }
-  Page { layout: sizes, level: payload[1], entries: contents, body, expanded_body_size, margin }
+  prove every written: List<Change> {
+    if is_margin_of(margin, written) { changes == written }
+  } by {
+    change_follows(written, changes.size)
+  }
+
+  proof_only(changes)
 }

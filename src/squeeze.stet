@@ -41,6 +41,7 @@ pub fn compress(input: [u8]) -> List<u8> {
 // Returns none if the block is malformed, or stands for more than `max_size` bytes.
 pub fn expand(block: [u8], max_size: Size) -> List<u8>? {
   require max_size <= max_input_size
+  claim if result is some(output) { output.size <= max_size }
 
   claim every input: List<u8> {
     if stands_for(block, input) and input.size <= max_size { result == input }
