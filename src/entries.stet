@@ -294,6 +294,18 @@ pub fn Entries.split_at(self, index: Int) -> (Entries, Entries) {
   (left, right)
 }
 
+// Returns the entries of both, or none unless the left's keys are all below the right's.
+pub fn join(left: Entries, right: Entries) -> Entries? {
+  claim if are_valid(left.rows + right.rows) {
+    result is some(both) and both.rows == left.rows + right.rows
+  }
+
+  spec rows = left.rows + right.rows
+  proof rows_take_bytes(rows)
+  prove joined(rows) == left.bytes + right.bytes by { cut_bytes(rows, left.rows.size) }
+  parse(left.bytes + right.bytes)
+}
+
 // Returns where to split for about half of the bytes on each side, and some on both.
 pub fn Entries.middle(self) -> Int {
   require @count() >= 2

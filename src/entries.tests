@@ -29,6 +29,8 @@ test "entries agree with a map, and survive being parsed and split" (steps: List
   for index in 0..=entries.count() {
     (left, right) = entries.split_at(index)
     expect left.count() == index and listed(left) + listed(right) == listed(entries)
+    expect join(left, right) is some(both) and listed(both) == listed(entries)
+    if 0 < index < entries.count() { expect join(right, left) is none }
   }
 }
 

@@ -4,7 +4,7 @@
 // in that child and whose value is the child's slot. So a branch's first key is the one that its
 // parent has for it, and the root's is empty. Branches are edited in the same way as leaves.
 import leb128
-import ./entries { Edit, Entries }
+import ./entries { Edit, Entries, Row }
 import ./layout { Damaged, Layout, SlotId }
 import ./page { Page }
 import ./pager { Pager }
@@ -181,6 +181,8 @@ fn split(edit pages: Pager, id: SlotId, level: u8, contents: Entries, index: Int
   }
 }
 
+spec fn rows_in(pieces: [Piece]) -> List<Row> { pieces.flat_map(piece => piece.page.entries.rows) }
+
 // Packs the entries on each side of `index`. A side that still doesn't fit is split again, as when
 // the entries that won't compress are all on that side.
 fn add_halves(
@@ -191,6 +193,9 @@ fn add_halves(
   contents: Entries,
   index: Int,
 ) {
+  // A split loses no row, repeats none, and keeps their order.
+  claim rows_in(pieces) == rows_in(old pieces) + contents.rows
+
   (left, right) = contents.split_at(index)
   boundary = if level == 0 {
     separator(contents.at(index - 1).key, right.at(0).key)
@@ -203,6 +208,8 @@ fn add_halves(
 }
 
 fn add_pieces(edit pieces: List<Piece>, sizes: Layout, level: u8, start: [u8], contents: Entries) {
+  claim rows_in(pieces) == rows_in(old pieces) + contents.rows
+
   match page.pack(sizes, level, contents) {
     some(packed) => pieces.push(Piece { start, page: packed })
     none => add_halves(edit pieces, sizes, level, start, contents, contents.middle())
@@ -212,8 +219,11 @@ fn add_pieces(edit pieces: List<Piece>, sizes: Layout, level: u8, start: [u8], c
 // Returns the shortest key that's above `low` and not above `high`.
 fn separator(low: [u8], high: [u8]) -> [u8] {
   require low < high
+  claim low < result <= high
 
-  high[..high.common_prefix(low).size + 1]
+  size = high.common_prefix(low).size + 1
+  proof less_past(high, high[..size], size)
+  high[..size]
 }
 
 fn add_root(edit pages: Pager, level: u8) {
@@ -256,7 +266,7 @@ fn merged(edit pages: Pager, left_id: SlotId, right_id: SlotId) -> Page? {
   }
 
   left = copy pages.page(left_id)
-  contents = entries.parse(left.entries.bytes + pages.page(right_id).entries.bytes)
+  contents = entries.join(left.entries, pages.page(right_id).entries)
     else fail Damaged { problem: "the keys of slots {left_id} and {right_id} are out of order" }
   page.pack(pages.layout, left.level, contents)
 }
