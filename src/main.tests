@@ -1,5 +1,5 @@
 // These tests run the real main on a simulated machine.
-import server/scenarios { CommandResult, read_file_bytes, run_command, write_file }
+import server/scenarios { CommandResult, main_host, read_file_bytes, run_command, write_file }
 import ./samples { noise, repetitive }
 
 with scenarios
@@ -63,6 +63,24 @@ test "a request that can't be met exits with 2" {
     }
 
     succeed("db create u --max-slack 12288")
+  })
+}
+
+test "a full disk refuses a change, or leaves it in the journal with a warning" {
+  with_table(() => {
+    main_host().edit_disk(disk => disk.free_bytes = 0)
+    refused = run_command("db put t k v")
+    expect refused.exit_code == 4 and printed("db scan t") == ""
+
+    // This is room for a journal of three slots, but not for the one that the table gains.
+    main_host().edit_disk(disk => disk.free_bytes = 3 * 512 + 100)
+    warned = run_command("db put t k v")
+    expect warned.exit_code == 0 and warned.stderr.starts_with("slots: the change is saved, but")
+    expect printed("db scan t") == "k\tv\n" and printed("db check t") == "ok\n"
+
+    main_host().edit_disk(disk => disk.free_bytes = 100_000)
+    succeed("db put t l w")
+    expect printed("db scan t") == "k\tv\nl\tw\n" and read_file_bytes("db/t.journal") is none
   })
 }
 

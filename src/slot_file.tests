@@ -98,6 +98,47 @@ test "a power cut can't leave half of a journal whose writer died before syncing
   expect shows("old") or shows("new")
 }
 
+test "readers are let in again as soon as a journal has been finished" {
+  leave_in_the_journal(writer_with_a_change())
+  writer = open_to_write("db", "t")
+  io.open("db/t.slots").lock(wait: 0s, shared: true)
+  writer.discard()
+}
+
+test "a header that was torn as a journal was applied is read from the journal" {
+  leave_in_the_journal(writer_with_a_change())
+  io.open_to_write("db/t.slots").write_at(0, List.filled(512, u8(0xff)))
+  expect shows("new")
+  open_to_write("db", "t").discard()
+  expect shows("new")
+}
+
+test "a journal that can't be opened isn't taken to be missing" {
+  leave_in_the_journal(writer_with_a_change())
+  Fs.denied = ["db/t.journal"]
+  expect open_to_read("db", "t") fails io.Error { reason: :denied, .. }
+  expect open_to_write("db", "t") fails io.Error { reason: :denied, .. }
+}
+
+test "a new table isn't made under an old one's journal" {
+  leave_in_the_journal(writer_with_a_change())
+  io.remove("db/t.slots")
+  expect create("db", "t", 512, "", "") fails Damaged { .. }
+  expect not io.exists("db/t.slots")
+}
+
+test "a table that's been said to exist survives a power cut" {
+  create("db", "t", 512, "old header", "old")
+
+  // This is how things stand if its maker was killed just after giving the file its name.
+  io.rename("db/t.slots", "db/unnamed")
+  io.rename("db/unnamed", "db/t.slots", durable: false)
+
+  expect create("db", "t", 512, "", "") fails TableError.exists
+  Disk.restart(0)
+  expect shows("old")
+}
+
 test "tables are made once, and have to exist to be opened" {
   expect open_to_read("db", "t") fails TableError.missing
   expect open_to_write("db", "t") fails TableError.missing
