@@ -46,3 +46,17 @@ test "a chain that's cut short or loops is damage" {
   pages.write_linked(3, :overflow, each(pager.end_of_chain, 1, 2), piece)
   expect value_of(edit pages, cell) fails Damaged { .. }
 }
+
+test "a cell with an unknown mark, or a size below its chain's, is damage" {
+  var pages = new_pager()
+  var cell = store(edit pages, "k", noise(1200))
+  cell[each(0, 9)] ^= 16  // The size becomes 1184.
+  expect value_of(edit pages, cell) fails Damaged { .. }
+}
+
+test "a value's slots aren't taken for free ones" {
+  var pages = new_pager()
+  _ = store(edit pages, "k", noise(1200))
+  pages.header.first_free = 2
+  expect pages.allocate() fails Damaged { problem: "slot 2 isn't the free slot that it should be" }
+}

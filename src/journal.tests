@@ -70,3 +70,10 @@ test "a damaged journal is reported, and kept" {
   expect recover() fails Damaged { .. }
   expect io.exists("journal")
 }
+
+test "a journal that has lost or gained bytes is reported" {
+  commit_a_change()
+  saved = io.read("journal")
+  io.save("journal", each(saved[..0], saved[..saved.size - 1], saved[..1040] + saved[1024..]))
+  expect open("journal") fails Damaged { .. }
+}

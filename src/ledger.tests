@@ -45,6 +45,24 @@ test "the first change starts a ledger, from the slots that are there" {
   expect saved.reader().read(2).starts_with("added")
 }
 
+test "the format, worked by hand" {
+  var saved = Saved()
+  _ = saved.change("x", added: 123)
+  file = slot_file.open_to_read("db", "t")
+  (first_leaf, second_leaf, top) = (file.read(125), file.read(126), file.read(127))
+
+  change = u64(1).le_bytes()
+  expect second_leaf.starts_with(concat([['L', 0], change, fingerprint(file.read(124)).le_bytes()]))
+  expect top.starts_with(concat([
+    ['L', 1],
+    change,
+    u64(125).le_bytes(),
+    fingerprint(first_leaf).le_bytes(),
+    u64(126).le_bytes(),
+    fingerprint(second_leaf).le_bytes(),
+  ]))
+}
+
 test "slots read back as the ledger grows, by a level at a time or by two at once" {
   // The last slot of the first leaf is 123, and the last under the first branch is 5083.
   steps = each([121, 1, 1, 4956, 1], [122, 1], [1, 5300])

@@ -122,11 +122,24 @@ test "a slot that's put back to an older version exits with 3, and gives no row"
 // in an overflow slot and a free slot.
 const table_with_no_ledger: [u8] = embed "golden/no_ledger.slots"
 
-test "a table with no ledger is read as it is, and gets one with its next change" {
-  numbers = List.filled_by(40, i => 10 + i).filter(number => number != 11)
-  rows = numbers.map(number => "{number}\tshipped from the north depot\n").join("")
-    + "long\t{"0123456789".repeat(300)}\n"
+// This is the same table after `put t new row`.
+const table_with_a_ledger: [u8] = embed "golden/with_ledger.slots"
 
+fn golden_rows() -> Text {
+  numbers = List.filled_by(40, i => 10 + i).filter(number => number != 11)
+  numbers.map(number => "{number}\tshipped from the north depot\n").join("")
+    + "long\t{"0123456789".repeat(300)}\n"
+}
+
+test "a table that an earlier build saved is still read" {
+  with_table(() => {
+    write_file("db/t.slots", table_with_a_ledger)
+    expect printed("db scan t") == golden_rows() + "new\trow\n" and printed("db check t") == "ok\n"
+  })
+}
+
+test "a table with no ledger is read as it is, and gets one with its next change" {
+  rows = golden_rows()
   with_table(() => {
     write_file("db/t.slots", table_with_no_ledger)
     expect printed("db scan t") == rows and printed("db check t") == "ok\n"

@@ -25,3 +25,12 @@ test "changed pages are saved, even those that left the cache" {
 
   expect reader.page(each(0, 6, 7)) fails Damaged { .. }
 }
+
+test "a header with impossible sizes is damage" {
+  (slot_size, slack_limit) = each((1024, 0), (512, 513))
+  header = Header { page_size: 1024, slack: Slack(slack_limit, 1) }
+  slot_file.create("db", "t", slot_size, bytes.encode(header), [])
+  expect Pager(slot_file.open_to_read("db", "t")) fails Damaged {
+    problem: "its header has impossible sizes",
+  }
+}

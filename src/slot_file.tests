@@ -151,3 +151,8 @@ test "a file of another kind isn't taken for a table" {
   Fs.files["db/t.slots"] = List.filled(each(0, 1024), u8(2))
   expect open_to_write("db", "t") fails Damaged { .. }
 }
+
+test "a file with another signature isn't taken for a table" {
+  Fs.files["db/t.slots"] = layout.seal(0, concat(["Hsqueeze9", u16(512).le_bytes()]), 512)
+  expect open_to_read("db", "t") fails Damaged { problem: "its file doesn't begin like a table's" }
+}
