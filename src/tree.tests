@@ -1,3 +1,4 @@
+import random
 import system { FakeDisk }
 import ./samples { noise, repetitive }
 import ./slot_file
@@ -156,4 +157,34 @@ test "pages that removals have thinned out are merged" {
 
   expect pages.header.counts.pages <= full / 3
   for i in 0..600 by 10 { expect get(edit pages, "{1000 + i}") == repetitive(40) }
+}
+
+test "a page with one row isn't split, however far that grows into the slack" {
+  var pages = new_tree(page_size: 1024, max_slack: 128)
+  for _ in 0..2 { pages.header.slack.record(has_failed: true) }
+  for size in [900, 1000] { put(edit pages, "a", repetitive(size)) }
+  expect pages.header.counts.pages == 1 and get(edit pages, "a") == repetitive(1000)
+}
+
+test "each edit of a page is counted once, and splits and merges add no recompressions" (
+  seed: Int,
+) {
+  set_time_limit(120s)
+
+  // These pages are too large to fill, so every split follows a failed recompression.
+  var pages = new_tree(page_size: 65_536), rng = random.new(seed)
+  var keys = List.filled_by(120, i => repetitive(100) + noise(28, i))
+  rng.shuffle(edit keys)
+  for key in keys {
+    put(edit pages, key, noise(150 + rng.below(150), rng.below(1000)))
+  }
+
+  expect height(edit pages) >= 3
+  rng.shuffle(edit keys)
+  for key in keys { remove(edit pages, key) }
+
+  // Each split and each merge is an edit of the page above.
+  counts = pages.header.counts
+  expect counts.margin_edits + counts.recompressions + counts.failed_recompressions
+    == 2 * keys.size + counts.splits + counts.merges
 }
