@@ -55,6 +55,14 @@ test "whatever fails, a table is made whole or not at all" {
   )
 }
 
+test "whatever fails, the change that starts a table's ledger is made or isn't" {
+  set_time_limit(120s)
+  scenarios.run(main.main, autostart: false, () => {
+    expect run_command("db create t --page-size 2048 --slot-size 512").exit_code == 0
+    check_all_or_nothing("db put t a first", reads: reads)
+  })
+}
+
 table Command | arguments: Str {
   put         | "db put t a new"
   delete      | "db delete t a c d"

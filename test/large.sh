@@ -36,6 +36,22 @@ test $((file_bytes * 2)) -lt "$row_bytes"
 "$PROGRAM" db scan orders --to order:00050000 | sed s/shipped/returned/ | "$PROGRAM" db load orders
 test "$("$PROGRAM" db scan orders | grep -c returned)" -eq 50000
 
+# Each slot that a put changes is refused if it's put back. They're the header, a leaf, and a slot
+# from each of the ledger's two levels.
+cp db/orders.slots before
+"$PROGRAM" db put orders order:00600000 new
+cp db/orders.slots after
+changed=$(cmp -l before after | awk '{ print int(($1 - 1) / 4096) }' | uniq)
+test "$(echo "$changed" | wc -l)" -eq 4
+for slot in $changed; do
+  dd if=before of=db/orders.slots bs=4096 skip="$slot" seek="$slot" count=1 conv=notrunc 2> /dev/null
+  code=0
+  "$PROGRAM" db get orders order:00600000 > out 2> /dev/null || code=$?
+  test "$code" -eq 3
+  test ! -s out
+  cp after db/orders.slots
+done
+
 # The smallest and largest pages and slots hold rows, and a long value that won't compress.
 orders 30000 > rows
 sort rows > sorted
