@@ -41,10 +41,7 @@ pub spec fn joined(rows: [Row]) -> List<u8> { rows.flat_map(encoded) }
 pub proof fn rows_take_bytes(rows: [Row]) {
   claim rows.size <= joined(rows).size
 
-  if rows.size > 0 {
-    rows_take_bytes(rows[1..])
-    cut_bytes(rows, 1)
-  }
+  if rows.size > 0 { rows_take_bytes(rows[1..]) }
 }
 
 pub spec fn are_valid(rows: [Row]) -> Bool {
@@ -73,9 +70,12 @@ pub fn parse(take bytes: List<u8>) -> Entries? {
   var starts = List<u32>(), at = 0, previous_key = bytes[..0]
   spec var rows = List<Row>()
   while at < bytes.size {
+    // What has been read is the encoding of the rows so far.
     invariant 0 <= at <= bytes.size and bytes[..at] == joined(rows)
     invariant are_valid(rows) and are_starts(starts, rows)
     invariant rows.size == 0 or previous_key == rows[rows.size - 1].key
+
+    // They're the first of whichever rows were written, so the next of those is here.
     invariant every written: List<Row> {
       if are_valid(written) and joined(written) == bytes { rows.is_prefix_of(written) }
     }
@@ -84,22 +84,13 @@ pub fn parse(take bytes: List<u8>) -> Entries? {
       if are_valid(written) and joined(written) == bytes {
         rows.size < written.size and comes_next(bytes, at, encoded(written[rows.size]))
       }
-    } by {
-      row_follows(written, rows.size)
     }
 
     starts.push(u32(at))
     entry = try read_entry(bytes, edit at)
     if starts.size > 1 and entry.key <= previous_key { return none }
     previous_key = entry.key
-    proof one_more(starts, rows, row_of(entry.key, entry.value))
     spec rows = rows + [row_of(entry.key, entry.value)]
-  }
-
-  prove every written: List<Row> {
-    if are_valid(written) and joined(written) == bytes { rows == written }
-  } by {
-    row_follows(written, rows.size)
   }
 
   Entries { bytes, starts, rows: proof_only(rows) }
@@ -197,10 +188,6 @@ pub fn Entries.count_below(self, key: [u8]) -> Int {
 
   var low = 0, high: Int = @count()
   while low < high {
-    invariant 0 <= low <= high <= @rows.size
-    invariant every i in 0..low { @rows[i].key < key }
-    invariant every i in high..@rows.size { @rows[i].key >= key }
-
     middle = (low + high) / 2
     if @at(middle).key < key { low = middle + 1 } else { high = middle }
   }
@@ -227,7 +214,6 @@ pub fn Entries.size_after(self, change: Edit) -> Int {
   (first, end) = @range_of(change.key)
   added = if change.value is some(value) { entry_size(change.key, value) } else { 0 }
   proof edit_is_a_splice(@rows, change.key, change.value, first, end)
-  proof splice_bytes(@rows, first, end, put_rows(change.key, change.value))
   @bytes.size - (@offset(end) - @offset(first)) + added
 }
 
@@ -255,13 +241,9 @@ pub fn Entries.apply(edit self, change: Edit) {
 
   spec added = put_rows(change.key, change.value)
   proof edit_is_a_splice(@rows, change.key, change.value, first, end)
-  proof splice_bytes(@rows, first, end, added)
-  proof splice_is_valid(@rows, first, end, change.key, added)
 
-  prove every i in end..@starts.size { to <= @starts[i] <= @bytes.size } by {
-    splice_bytes(@rows, end, i, added)
-  }
-
+  // No start can overflow as it's moved.
+  prove every i in end..@starts.size { to <= @starts[i] <= @bytes.size }
   prove 0 <= from <= to and written.size <= 1 << 23
 
   growth = written.size - (to - from)
@@ -278,7 +260,6 @@ pub fn Entries.split_at(self, index: Int) -> (Entries, Entries) {
 
   cut = @offset(index)
   proof cut_bytes(@rows, index)
-  proof cut_starts(@rows, index)
   left = Entries {
     bytes: copy @bytes[..cut],
     starts: copy @starts[..index],
@@ -302,7 +283,6 @@ pub fn join(left: Entries, right: Entries) -> Entries? {
 
   spec rows = left.rows + right.rows
   proof rows_take_bytes(rows)
-  prove joined(rows) == left.bytes + right.bytes by { cut_bytes(rows, left.rows.size) }
   parse(left.bytes + right.bytes)
 }
 

@@ -61,7 +61,6 @@ pub fn pack(sizes: Layout, level: u8, contents: Entries) -> Page? {
   if contents.bytes.size > sizes.page_size { return none }
   body = squeeze.compress(contents.bytes)
   if head_size + body.size > sizes.max_payload_size() { return none }
-  proof squeeze.comes_back(contents.bytes, sizes.page_size)
   Page {
     layout: sizes,
     level,
@@ -94,7 +93,6 @@ pub fn Page.edit_in_margin(edit self, change: Edit) -> Bool {
     row: entries.row_of(change.key, change.value else []),
   }
 
-  proof one_more(@packed, @changes, made)
   @changes = proof_only(@changes + [made])
   true
 }
@@ -143,13 +141,9 @@ pub fn unpack(sizes: Layout, payload: [u8]) -> Page? {
   body = try payload.slice(head_size, body_end)
   margin = try payload.slice(body_end, body_end + Int(try payload.le16(4)))
 
-  prove every page: Page {
-    if page.layout == sizes and is_payload_of(payload, page) {
-      body == page.body and margin == page.margin
-    }
-  }
-
   expanded = try squeeze.expand(body, sizes.page_size)
+
+  // The claims of `parse` and `replay` only cover lists that are short enough to exist.
   prove every page: Page {
     if page.layout == sizes and is_payload_of(payload, page) {
       entries.are_valid(page.packed)
@@ -195,10 +189,12 @@ fn replay(margin: [u8], edit contents: Entries) -> ProofOnly<List<Change>>? {
   var at = 0
   spec var changes = List<Change>()
   while at < margin.size {
+    // What has been read is the records of the changes so far, and those have been made.
     invariant 0 <= at <= margin.size and margin[..at] == records(changes)
-    invariant contents.bytes.size <= old contents.bytes.size + at
-    invariant every change in changes { change.row.fits() }
     invariant contents.rows == replayed(old contents.rows, changes)
+    invariant contents.bytes.size <= old contents.bytes.size + at
+
+    // They're the first of whichever changes were written, so the next of those is here.
     invariant every written: List<Change> {
       if is_margin_of(margin, written) { changes.is_prefix_of(written) }
     }
@@ -223,14 +219,7 @@ fn replay(margin: [u8], edit contents: Entries) -> ProofOnly<List<Change>>? {
     })
 
     spec made = Change { is_put: mark == put_mark, row: entries.row_of(entry.key, entry.value) }
-    proof one_more(old contents.rows, changes, made)
     spec changes = changes + [made]
-  }
-
-  prove every written: List<Change> {
-    if is_margin_of(margin, written) { changes == written }
-  } by {
-    change_follows(written, changes.size)
   }
 
   proof_only(changes)

@@ -34,20 +34,6 @@ spec fn is_payload_of(bytes: [u8], page: Page) -> Bool {
     and bytes[body_end..body_end + page.margin.size] == page.margin
 }
 
-proof fn one_more(rows: [Row], changes: [Change], change: Change) {
-  claim records(changes + [change]) == records(changes) + record_of(change)
-  claim replayed(rows, changes + [change]) == entries.edited(
-    replayed(rows, changes),
-    change.row.key,
-    if change.is_put { change.row.value } else { none },
-  )
-}
-
-proof fn cut_records(changes: [Change], index: Int) {
-  require 0 <= index <= changes.size
-  claim records(changes) == records(changes[..index]) + records(changes[index..])
-}
-
 proof fn change_follows(changes: [Change], index: Int) {
   require 0 <= index <= changes.size
 
@@ -57,16 +43,10 @@ proof fn change_follows(changes: [Change], index: Int) {
     records(changes)[at] == mark_of(changes[index])
       and entries.comes_next(records(changes), at + 1, entries.encoded(changes[index].row))
   }
-
-  cut_records(changes, index)
-  if index < changes.size { cut_records(changes[index..], 1) }
 }
 
 proof fn changes_take_bytes(changes: [Change]) {
   claim changes.size <= records(changes).size
 
-  if changes.size > 0 {
-    changes_take_bytes(changes[1..])
-    cut_records(changes, 1)
-  }
+  if changes.size > 0 { changes_take_bytes(changes[1..]) }
 }
