@@ -34,6 +34,16 @@ pub fn Slack.new(limit: Amount, step: Amount) -> Slack {
 pub fn Slack.record(edit self, has_failed: Bool) {
   claim @limit == old @limit
 
+  // A round ends at its 32nd trial, or at its second failure, and only the first kind is calm.
+  spec failures = old @failures + Int(has_failed)
+  claim if failures == 2 {
+    @trials == 0 and @failures == 0 and @calm_rounds == 0
+  } else if old @trials == 31 {
+    @trials == 0 and @failures == 0 and @calm_rounds == (old @calm_rounds + 1) % 4
+  } else {
+    @trials == old @trials + 1 and @failures == failures and @calm_rounds == old @calm_rounds
+  }
+
   // Frequent failures always bring more slack, unless that's at its limit already.
   claim if old @failures + Int(has_failed) >= frequent_failures {
     @size > old @size or @size == @limit
