@@ -2,8 +2,9 @@
 
 ## Open questions
 - **Is an older copy of a whole table damage?** Here it isn't, since nothing in the table's files can
-  tell it from a restored backup. The same goes for putting back the header together with every
-  other slot that a command reads, as an old `.journal` file does. Any less than that is reported.
+  tell it from a restored backup. Nor is it noticed if the header is put back together with every
+  other changed slot that a command reads, as restoring an old `.journal` file does. A command that
+  reads a mix of versions reports damage.
 - **What is "space saved" measured against?** Here it's the bytes of the keys and values, less the
   size of the table's file, so it's negative for a tiny table or for data that won't compress.
   Counting a whole page for each slot would flatter every table, even one of random bytes.
