@@ -158,3 +158,22 @@ test "any slot that's put back to any older version is reported, and changes no 
     }
   }
 }
+
+// Makes a change that stays in the journal, as if its writer had died just after committing it.
+fn leave_in_the_journal(work: fn(edit Table) fails Damaged | KeyTooLong | io.Error) -> List<u8> {
+  Disk.resize.answer_next(:failed(:full))
+  expect change("db", "t", work: work) is not none
+  io.read("db/t.journal")
+}
+
+test "an old journal that's put back is reported, and takes away no later row" {
+  create_small()
+  old_journal = leave_in_the_journal((edit opened) => opened.put("k", "old"))
+  _ = change("db", "t", work: (edit opened) => for i in 0..9 { opened.put("{i}", noise(300, i)) })
+  latest = io.read("db/t.slots")
+
+  io.save("db/t.journal", old_journal)
+  expect open("db", "t") fails Damaged { .. }
+  expect change("db", "t", work: (edit opened) => opened.remove("other")) fails Damaged { .. }
+  expect io.read("db/t.slots") == latest
+}
