@@ -177,3 +177,45 @@ test "an old journal that's put back is reported, and takes away no later row" {
   expect change("db", "t", work: (edit opened) => opened.remove("other")) fails Damaged { .. }
   expect io.read("db/t.slots") == latest
 }
+
+// One change to a table: its file before and after, and the journal that leads between them.
+type Step { before: List<u8>, journal: List<u8>, after: List<u8> }
+
+fn random_step(edit rng: random.Rng) -> Step {
+  before = io.read("db/t.slots")
+  value = noise([5, 300, 1200][rng.below(3)], rng.below(1 << 30))
+  journal = leave_in_the_journal((edit opened) => opened.put([u8(rng.below(3))], value))
+  _ = change("db", "t", work: (edit _opened) => {})
+  Step { before, journal, after: io.read("db/t.slots") }
+}
+
+test "a journal finishes its own change, and is refused beside any other file" (seed: Int) {
+  set_time_limit(120s)
+
+  // These are a table's changes, those of a copy that went its own way, and another table's.
+  var rng = random.new(seed), steps = List<Step>()
+  create_small()
+  for _ in 0..3 { steps.push(random_step(edit rng)) }
+  io.save("db/t.slots", steps[0].after)
+  for _ in 0..2 { steps.push(random_step(edit rng)) }
+  io.remove("db/t.slots")
+  create("db", "t", Layout { page_size: 2048, slot_size: 1024 }, 0)
+  steps.push(random_step(edit rng))
+
+  files = steps.map(step => copy step.before) + steps.map(step => copy step.after)
+  for step in steps {
+    for file in files {
+      io.save("db/t.slots", file)
+      io.save("db/t.journal", step.journal)
+      if file == step.before or file == step.after {
+        rows = scanned()
+        _ = change("db", "t", work: (edit _opened) => {})
+        expect io.read("db/t.slots") == step.after and scanned() == rows
+      } else {
+        expect open("db", "t") fails Damaged { .. }
+        expect change("db", "t", work: (edit _opened) => {}) fails Damaged { .. }
+        expect io.read("db/t.slots") == file and io.read("db/t.journal") == step.journal
+      }
+    }
+  }
+}
