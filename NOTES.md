@@ -3,8 +3,7 @@
 ## Open questions
 - **Is an older copy of a whole table damage?** Here it isn't, since nothing in the table's files can
   tell it from a restored backup. Nor is it noticed if the header is put back together with every
-  other changed slot that a command reads, as restoring an old `.journal` file does. A command that
-  reads a mix of versions reports damage.
+  other changed slot that a command reads. A command that reads a mix of versions reports damage.
 - **What is "space saved" measured against?** Here it's the bytes of the keys and values, less the
   size of the table's file, so it's negative for a tiny table or for data that won't compress.
   Counting a whole page for each slot would flatter every table, even one of random bytes.
@@ -44,4 +43,8 @@
 - A change needs disk room for its journal. If the disk fails after the journal is committed, the
   command warns and exits with 0. Readers see the change, and the next writer finishes it, so a
   table's `.journal` file belongs with its `.slots` file in any copy.
+- A journal is only used beside the version of the table that it was written for, or the one that it
+  makes. Beside any other, such as a restored backup, every command exits with 3 until the `.journal`
+  file is removed. For a journal from a build that didn't record the version, or a table whose header
+  is torn, only the file's length is checked. Those builds can't read a journal from this one.
 - After exit code 4, a change may or may not have been saved, but never a part of it.

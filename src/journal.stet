@@ -2,32 +2,43 @@
 //
 // It's written as a draft, which nothing else reads. Committing syncs the draft and renames it, so
 // a journal is always whole, and one that isn't has been damaged. Only then is the table's file
-// touched. The journal has the slots end to end, then the id of each, and then a footer:
+// touched. The journal has the slots end to end, then the id of each, then an 8-byte fingerprint of
+// the table's header as it was before, which early builds left out, and then a footer:
 //
 //   4 bytes  the slot size
 //   8 bytes  how many slots the table had before
 //   8 bytes  how many the journal has
-//   4 bytes  a checksum of the ids and the rest of the footer
+//   4 bytes  a checksum of the ids, the fingerprint and the rest of the footer
 import crc
 import io
+import xxh
 import ./layout { Damaged, SlotId, SlotSize }
 
 const footer_size = 24
 const id_size = 8
+const fingerprint_size = 8
 
 pub type Journal {
   pub readonly slot_size: SlotSize,
   old_slot_count: SlotId,
+  old_header_fingerprint: u64?,
   file: io.File,
   positions: Map<SlotId, Size>,  // in the order of the file
 }
 
-pub fn start_draft(path: Path, slot_size: SlotSize, old_slot_count: SlotId) -> Journal {
+// `old_header` is the whole of the table's slot 0.
+pub fn start_draft(
+  path: Path,
+  slot_size: SlotSize,
+  old_slot_count: SlotId,
+  old_header: [u8],
+) -> Journal {
   // A draft that a crash left behind was never committed.
   io.remove(path, durable: false)
   Journal {
     slot_size,
     old_slot_count,
+    old_header_fingerprint: xxh.xxh64(old_header),
     file: io.create_new(path, replacing: none),
     positions: Map(),
   }
@@ -45,16 +56,30 @@ fn read_index(take file: io.File) -> Journal? {
   slot_size = try SlotSize.of(footer.load_le32(0))
   old_slot_count = try SlotId.of(footer.load_le64(4))
   count = try SlotId.of(footer.load_le64(12))
-  if count * (slot_size + id_size) != footer_at { return none }
+  after_ids = footer_at - count * (slot_size + id_size)
+  if after_ids != fingerprint_size and after_ids != 0 { return none }
 
-  ids = try file.read_exact(count * slot_size, count * id_size)
-  if crc.crc32c(crc.crc32c(0, ids), footer[..20]) != footer.load_le32(20) { return none }
+  index = try file.read_exact(count * slot_size, count * id_size + after_ids)
+  if crc.crc32c(crc.crc32c(0, index), footer[..20]) != footer.load_le32(20) { return none }
   var positions = Map<SlotId, Size>()
   for position in 0..count {
-    positions[try SlotId.of(ids.load_le64(position * id_size))] = position
+    positions[try SlotId.of(index.load_le64(position * id_size))] = position
   }
 
-  Journal { slot_size, old_slot_count, file, positions }
+  old_header_fingerprint = index.le64(count * id_size)
+  Journal { slot_size, old_slot_count, old_header_fingerprint, file, positions }
+}
+
+// Whether a table's file is the one that the journal was written for, with none, some or all of the
+// journal applied. `header` is its slot 0, or none if that's torn. Every change writes a header
+// that's unlike those before it, so the header tells the versions of a table apart.
+pub fn Journal.is_for(self, file_size: Size, header: [u8]?) -> Bool {
+  last_id = file_size / @slot_size - 1
+  if last_id >= @old_slot_count and @positions.all((id, _) => id < last_id) { return false }
+
+  slot = header else return true
+  fingerprint = @old_header_fingerprint else return true
+  xxh.xxh64(slot) == fingerprint or @read(0) == slot
 }
 
 // A slot that's written again replaces its earlier copy.
@@ -82,6 +107,7 @@ pub fn Journal.commit(self, draft: Path, path: Path) {
 
   var index = List<u8>()
   for id, _ in @positions { index.put_le64(u64(id)) }
+  index.put_le64(@old_header_fingerprint else panic("a draft has a fingerprint"))
   index.put_le32(u32(@slot_size))
   index.put_le64(u64(@old_slot_count))
   index.put_le64(u64(@positions.size))

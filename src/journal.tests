@@ -9,7 +9,7 @@ fn slots(payloads: [Str]) -> List<u8> {
 // Commits a journal that turns the table a, b into a, B, C.
 fn commit_a_change() {
   io.save("table", slots(["a", "b"]))
-  var draft = start_draft("draft", 512, 2)
+  var draft = start_draft("draft", 512, 2, slots(["a"]))
   draft.write(2, "replaced")
   draft.write(1, "B")
   draft.write(2, "C")
@@ -43,7 +43,7 @@ test "slots that a failed sync lost are saved by the next attempt" {
   // The added slots reach a new block of the disk.
   payloads = "a b c d e f g h i j".words().list()
   io.save("table", slots(payloads[..2]))
-  var draft = start_draft("draft", 512, 2)
+  var draft = start_draft("draft", 512, 2, slots(["a"]))
   for id in 2..payloads.size { draft.write(id, payloads[id]) }
   draft.commit("draft", "journal")
 
@@ -65,7 +65,7 @@ test "a journal isn't applied to a table that has been cut short" {
 test "a damaged journal is reported, and kept" {
   commit_a_change()
   var saved = io.read("journal")
-  saved[each(5, 600, 1024, 1041, 1044, 1052, 1063)] ^= 1
+  saved[each(5, 600, 1024, 1041, 1049, 1052, 1060, 1071)] ^= 1
   io.save("journal", saved)
   expect recover() fails Damaged { .. }
   expect io.exists("journal")
@@ -76,4 +76,11 @@ test "a journal that has lost or gained bytes is reported" {
   saved = io.read("journal")
   io.save("journal", each(saved[..0], saved[..saved.size - 1], saved[..1040] + saved[1024..]))
   expect open("journal") fails Damaged { .. }
+}
+
+test "with no header to go by, a journal is for no file that's longer than the one it makes" {
+  commit_a_change()
+  journal = open("journal") else panic("it was committed")
+  expect journal.is_for(each(2 * 512, 2 * 512 + 100, 3 * 512), none)
+  expect not journal.is_for(4 * 512, none)
 }

@@ -125,6 +125,9 @@ const table_with_no_ledger: [u8] = embed "golden/no_ledger.slots"
 // This is the same table after `put t new row`.
 const table_with_a_ledger: [u8] = embed "golden/with_ledger.slots"
 
+// This is the journal of that put, from before journals said which version they were for.
+const journal_with_no_fingerprint: [u8] = embed "golden/no_fingerprint.journal"
+
 fn golden_rows() -> Text {
   numbers = List.filled_by(40, i => 10 + i).filter(number => number != 11)
   numbers.map(number => "{number}\tshipped from the north depot\n").join("")
@@ -135,6 +138,23 @@ test "a table that an earlier build saved is still read" {
   with_table(() => {
     write_file("db/t.slots", table_with_a_ledger)
     expect printed("db scan t") == golden_rows() + "new\trow\n" and printed("db check t") == "ok\n"
+  })
+}
+
+test "a journal that an earlier build left is finished, but not over a table that has grown" {
+  with_table(() => {
+    write_file("db/t.slots", table_with_no_ledger)
+    write_file("db/t.journal", journal_with_no_fingerprint)
+    expect printed("db scan t") == golden_rows() + "new\trow\n"
+    succeed("db delete t missing")
+    expect table_file() == table_with_a_ledger
+
+    succeed("db put t later", noise(2000))
+    write_file("db/t.journal", journal_with_no_fingerprint)
+    expect run_command("db delete t missing") == refusal(
+      3,
+      "the table is damaged: its journal is for another table, or another version of this one",
+    )
   })
 }
 

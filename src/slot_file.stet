@@ -69,10 +69,13 @@ pub fn open_to_read(store: Path, name: TableName) -> SlotFile {
   claim before journal.open(_) { io.File.lock returned _ }
   claim io.File.unlock never called
 
+  // Rows are only read from a journal that's for this table.
+  claim if succeeds and result.changes is not none { last Journal.is_for returned true }
+
   paths = Paths(store, name)
   file = io.open(paths.slots) catch io.Error { reason: :missing, .. } { fail TableError.missing }
   file.lock(shared: true)
-  changes = journal.open(paths.journal)
+  changes = open_journal(paths.journal, file)
   slot_size = changes?.slot_size else read_slot_size(file)
   SlotFile { slot_size, paths, file, writer_lock: none, changes }
 }
@@ -81,10 +84,13 @@ pub fn open_to_read(store: Path, name: TableName) -> SlotFile {
 pub fn open_to_write(store: Path, name: TableName) -> SlotFile {
   // Only the one writer looks for a journal, or starts a draft.
   claim before journal.open(_) { io.lock returned _ }
-  claim before journal.start_draft(_, _, _) { io.lock returned _ }
+  claim before journal.start_draft(_, _, _, _) { io.lock returned _ }
 
   // A table is never changed under a reader.
   claim before Journal.apply(_, _, table_file) { keeps_readers_out(table_file) }
+
+  // Nor is it changed by a journal that isn't its own.
+  claim before Journal.apply(_, _, _) { last Journal.is_for returned true }
 
   // A power cut can't take away a journal that has been partly applied.
   claim before Journal.apply(_, path, _) { io.sync_parent(path) returned _ }
@@ -95,7 +101,7 @@ pub fn open_to_write(store: Path, name: TableName) -> SlotFile {
   }
 
   writer_lock = io.lock(paths.lock)
-  if journal.open(paths.journal) is some(unfinished) {
+  if open_journal(paths.journal, file) is some(unfinished) {
     file.lock()
     io.sync_parent(paths.journal)  // Its writer may have been killed before doing this.
     unfinished.apply(paths.journal, file)
@@ -105,9 +111,10 @@ pub fn open_to_write(store: Path, name: TableName) -> SlotFile {
   slot_size = read_slot_size(file)
   slot_count = SlotId.of(file.size() / slot_size)
     else fail Damaged { problem: "its file is too large" }
+  old_header = read_slot(file, 0, slot_size)
   SlotFile {
     slot_size,
-    changes: journal.start_draft(paths.draft, slot_size, slot_count),
+    changes: journal.start_draft(paths.draft, slot_size, slot_count, old_header),
     paths,
     file,
     writer_lock,
@@ -119,6 +126,26 @@ spec fn keeps_readers_out(file: io.File) -> Bool {
     and last io.File.lock(locked, _, is_shared) returned _
     and locked.name == file.name
     and not is_shared
+}
+
+// Returns none if there's no journal.
+fn open_journal(path: Path, file: io.File) -> Journal? {
+  found = try journal.open(path)
+  if not found.is_for(file.size(), intact_header(file)) {
+    fail Damaged { problem: "its journal is for another table, or another version of this one" }
+  }
+
+  found
+}
+
+fn intact_header(file: io.File) -> List<u8>? {
+  slot = read_slot(file, 0, read_slot_size(file)) catch Damaged(_) { return none }
+  if layout.unseal(0, slot) is none { none } else { slot }
+}
+
+fn read_slot(file: io.File, id: SlotId, slot_size: SlotSize) -> List<u8> {
+  file.read_exact(id * slot_size, slot_size)
+    else fail Damaged { problem: "its file ends before slot {id} does" }
 }
 
 fn read_slot_size(file: io.File) -> SlotSize {
@@ -145,9 +172,7 @@ pub fn SlotFile.check_ends_by(self, slot_count: SlotId) {
 
 // Returns the slot's payload, with the zeros after it.
 pub fn SlotFile.read(self, id: SlotId) -> List<u8> {
-  slot = @changes?.read(id)
-    else @file.read_exact(id * @slot_size, @slot_size)
-    else fail Damaged { problem: "its file ends before slot {id} does" }
+  slot = @changes?.read(id) else read_slot(@file, id, @slot_size)
   copy (layout.unseal(id, slot) else fail Damaged { problem: "slot {id} has the wrong checksum" })
 }
 
