@@ -84,3 +84,12 @@ test "with no header to go by, a journal is for no file that's longer than the o
   expect journal.is_for(each(2 * 512, 2 * 512 + 100, 3 * 512), none)
   expect not journal.is_for(4 * 512, none)
 }
+
+test "a journal whose last slot is damaged doesn't overwrite the table's others" {
+  commit_a_change()
+  var saved = io.read("journal")
+  saved[5] ^= 1
+  io.save("journal", saved)
+  expect recover() fails Damaged { problem: "the journal's copy of slot 2 is wrong" }
+  expect io.read("table") == slots(["a", "b"])
+}
