@@ -62,13 +62,13 @@ test "a journal isn't applied to a table that has been cut short" {
   expect io.read("table") == slots(["a"]) and io.exists("journal")
 }
 
-test "a damaged journal is reported, and kept" {
+test "a journal with any byte damaged is reported and kept, and the table is left as it was" {
   commit_a_change()
   var saved = io.read("journal")
-  saved[each(5, 600, 1024, 1041, 1049, 1052, 1060, 1071)] ^= 1
+  saved[each(0..saved.size)] ^= 1
   io.save("journal", saved)
   expect recover() fails Damaged { .. }
-  expect io.exists("journal")
+  expect io.read("journal") == saved and io.read("table") == slots(["a", "b"])
 }
 
 test "a journal that has lost or gained bytes is reported" {
