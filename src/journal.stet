@@ -136,20 +136,26 @@ pub fn Journal.apply(self, path: Path, table_file: io.File) {
     resized.name == table_file.name and size == @old_slot_count * @slot_size
   }
 
+  // A damaged journal is refused whole, before the table loses anything to it.
+  for id, _ in @positions { _ = @intact_copy(id) }
+
   // If an earlier attempt failed to sync, the blocks that it added may never reach the disk, even
   // if they're written again. Cutting them off gets new ones.
   old_size = @old_slot_count * @slot_size
   if table_file.size() < old_size { fail Damaged { problem: "its file has been cut short" } }
   table_file.resize(old_size)
 
-  for id in @positions.keys().sorted() {
-    slot = @read(id) else panic("the id is one of the journal's")
-    if layout.unseal(id, slot) is none { fail damaged_copy(id) }
-    table_file.write_at(id * @slot_size, slot)
-  }
-
+  for id in @positions.keys().sorted() { table_file.write_at(id * @slot_size, @intact_copy(id)) }
   table_file.sync()
   io.remove(path)
+}
+
+fn Journal.intact_copy(self, id: SlotId) -> List<u8> {
+  claim if succeeds { result.size == @slot_size }
+
+  slot = @read(id) else panic("the id is one of the journal's")
+  if layout.unseal(id, slot) is none { fail damaged_copy(id) }
+  slot
 }
 
 fn damaged_copy(id: SlotId) -> Damaged {
