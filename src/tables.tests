@@ -219,3 +219,13 @@ test "a journal finishes its own change, and is refused beside any other file" (
     }
   }
 }
+
+test "a change that fills the disk as it's committed gives the room back" {
+  create_small()
+  Fs.free_bytes = 5000
+  expect change("db", "t", work: (edit opened) => {
+    for i in 0..20 { opened.put("{i}", noise(300, i)) }
+  }) fails io.Error { reason: :full, .. }
+
+  expect Fs.free_bytes == 5000
+}
