@@ -1,5 +1,6 @@
 import random
 import system { FakeDisk }
+import tasks
 import ./layout { Damaged }
 import ./samples { noise, repetitive }
 
@@ -228,4 +229,45 @@ test "a change that fills the disk as it's committed gives the room back" {
   }) fails io.Error { reason: :full, .. }
 
   expect Fs.free_bytes == 5000
+}
+
+test "wherever a change fails, it leaves no draft" {
+  create_small()
+  match each(0..3) {
+    0 => Fs.free_bytes = 256 * each(0..32)
+    1 => Fs.failing_changes = [each(0..32)]
+    else => io.open_to_write("db/t.slots").write_at(each(0, 100, 600), "damage")
+  }
+
+  _ = change("db", "t", work: (edit opened) => {
+    for key in ["a", "b"] { opened.put(key, noise(300, key[0])) }
+    opened.put("long", noise(600))
+  }) catch _ {
+    none
+  }
+
+  expect not io.exists("db/t.draft")
+}
+
+test "a change that fails leaves the next writer's draft alone" {
+  create_small()
+  simulate(only: [], () => {
+    _ = tasks.all(
+      () => {
+        expect change(
+          "db",
+          "t",
+          work: (edit opened) => opened.put(noise(129), "v"),
+        ) fails KeyTooLong { .. }
+      },
+      () => {
+        expect change("db", "t", work: (edit opened) => {
+          opened.put("k", "v")
+          _ = tasks.sleep(1s)
+        }) is none
+      },
+    )
+  })
+
+  expect scanned() == [(copy "k".bytes, copy "v".bytes)]
 }
