@@ -121,6 +121,17 @@ pub fn open_to_write(store: Path, name: TableName) -> SlotFile {
   }
 }
 
+// Gives back the room that a failed writer's draft takes up. If another writer has started since,
+// that one has done so, and the draft is its own.
+pub fn remove_abandoned_draft(store: Path, name: TableName) {
+  claim before io.remove(_, _) { io.lock returned _ }
+
+  paths = Paths(store, name)
+  if not io.exists(paths.draft) { return }
+  _lock = io.lock(paths.lock, wait: 0s) catch io.Error { reason: :busy, .. } { return }
+  io.remove(paths.draft, durable: false)
+}
+
 spec fn keeps_readers_out(file: io.File) -> Bool {
   not io.File.unlock called
     and last io.File.lock(locked, _, is_shared) returned _

@@ -6,7 +6,7 @@ import ./layout { Layout }
 import ./pager { Pager }
 import ./report
 import ./slack { Slack }
-import ./slot_file { TableName }
+import ./slot_file { SlotFile, TableName }
 import ./tree
 
 // How many steps of slack would take up a whole page.
@@ -38,13 +38,16 @@ pub fn change<E>(
   cache_size: Size = pager.default_cache_size,
   work: fn(edit Table) fails E,
 ) -> io.Error? {
-  var opened = Table { pages: Pager(slot_file.open_to_write(store, name), cache_size) }
-  work(edit opened) catch e {
+  attempt(slot_file.open_to_write(store, name), cache_size, work) catch e {
     // The first failure is the one to report, and the next writer removes any draft that's left.
-    (take opened.pages).discard() catch io.Error(_) {}
+    slot_file.remove_abandoned_draft(store, name) catch _ {}
     fail e
   }
+}
 
+fn attempt<E>(take file: SlotFile, cache_size: Size, work: fn(edit Table) fails E) -> io.Error? {
+  var opened = Table { pages: Pager(file, cache_size) }
+  work(edit opened)
   if opened.has_changed { return (take opened.pages).commit() }
   (take opened.pages).discard()
   none
