@@ -1,3 +1,4 @@
+import file_details
 import system { FakeDisk }
 import tasks
 
@@ -155,4 +156,18 @@ test "a file of another kind isn't taken for a table" {
 test "a file with another signature isn't taken for a table" {
   Fs.files["db/t.slots"] = layout.seal(0, concat(["Hsqueeze9", u16(512).le_bytes()]), 512)
   expect open_to_read("db", "t") fails Damaged { problem: "its file doesn't begin like a table's" }
+}
+
+fn mode_of(path: Path) -> Int? { file_details.metadata(path, follow: false)?.mode }
+
+test "a draft and a journal can be read by just those who can read the table" {
+  create("db", "t", 512, "old header", "old")
+  (mode, umask) = each((0o600, 0o022), (0o644, 0o077))
+  file_details.chmod("db/t.slots", mode)
+  Fs.default_umask = umask
+
+  writer = change_table()
+  expect mode_of("db/t.draft") == mode
+  leave_in_the_journal(writer)
+  expect mode_of("db/t.journal") == mode
 }
