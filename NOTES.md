@@ -47,4 +47,6 @@
   makes. Beside any other, such as a restored backup, every command exits with 3 until the `.journal`
   file is removed. For a journal from a build that didn't record the version, or a table whose header
   is torn, only the file's length is checked. Those builds can't read a journal from this one.
+- A change is gathered in a `.draft` file, which becomes the journal and has the permissions of the
+  `.slots` file. A command that fails removes it. One that's killed leaves it for the next writer.
 - After exit code 4, a change may or may not have been saved, but never a part of it.

@@ -26,9 +26,11 @@ pub type Journal {
   positions: Map<SlotId, Size>,  // in the order of the file
 }
 
-// `old_header` is the whole of the table's slot 0.
+// The draft gets the permissions of the table's file. `old_header` is the whole of that one's
+// slot 0.
 pub fn start_draft(
   path: Path,
+  table_path: Path,
   slot_size: SlotSize,
   old_slot_count: SlotId,
   old_header: [u8],
@@ -39,7 +41,7 @@ pub fn start_draft(
     slot_size,
     old_slot_count,
     old_header_fingerprint: xxh.xxh64(old_header),
-    file: io.create_new(path, replacing: none),
+    file: io.create_new(path, replacing: table_path),
     positions: Map(),
   }
 }

@@ -84,7 +84,7 @@ pub fn open_to_read(store: Path, name: TableName) -> SlotFile {
 pub fn open_to_write(store: Path, name: TableName) -> SlotFile {
   // Only the one writer looks for a journal, or starts a draft.
   claim before journal.open(_) { io.lock returned _ }
-  claim before journal.start_draft(_, _, _, _) { io.lock returned _ }
+  claim before journal.start_draft(_, _, _, _, _) { io.lock returned _ }
 
   // A table is never changed under a reader.
   claim before Journal.apply(_, _, table_file) { keeps_readers_out(table_file) }
@@ -114,7 +114,7 @@ pub fn open_to_write(store: Path, name: TableName) -> SlotFile {
   old_header = read_slot(file, 0, slot_size)
   SlotFile {
     slot_size,
-    changes: journal.start_draft(paths.draft, slot_size, slot_count, old_header),
+    changes: journal.start_draft(paths.draft, paths.slots, slot_size, slot_count, old_header),
     paths,
     file,
     writer_lock,
