@@ -34,5 +34,10 @@ expect_exit 1 "$PROGRAM" db get t missing
 expect_exit 2 "$PROGRAM" db get missing k
 expect_exit 4 "$PROGRAM" random create t
 
+# Output that can't be written is a failed write, whichever command it's from.
+for command in "get t k" "scan t" "stats" "stats t" "check t"; do
+  expect_exit 4 sh -c '"$0" db $1 >&-' "$PROGRAM" "$command"
+done
+
 expect_exit 0 "$PROGRAM" --help
 expect_text out usage
