@@ -85,6 +85,9 @@ fn complain(exit: Exit, message: Str) -> u8 {
 }
 
 fn run(store: Path, command: Command, is_escaped: Bool) {
+  // Console's prints can't fail, so lost output would get no exit code of ours.
+  claim never uses Console except [io.with_stdout]
+
   match command {
     :create(name, sizes) => {
       shape = Layout { page_size: sizes.page_size, slot_size: sizes.slot_size }
