@@ -113,7 +113,7 @@ fn run(store: Path, command: Command, is_escaped: Bool) {
     :check(name) => {
       var opened = tables.open(store, name)
       opened.check()
-      Console.print("ok")
+      io.with_stdout(print => print("ok\n"))
     }
     :stats(only) =>
       print_reports(store, if only is some(name) { [name] } else { slot_file.table_names(store) })
@@ -148,11 +148,13 @@ fn scan(store: Path, name: TableName, from: [u8], to: [u8]?) {
 }
 
 fn print_reports(store: Path, names: [TableName]) {
-  for index, name in names {
-    if index > 0 { Console.print("") }
-    Console.print("table: {name}")
-    Console.print(tables.open(store, name).report())
-  }
+  io.with_stdout(
+    print => for index, name in names {
+      if index > 0 { print("\n") }
+      print("table: {name}\n")
+      print("{tables.open(store, name).report()}\n")
+    }
+  )
 }
 
 fn too_long(key: KeyTooLong) -> Text {
