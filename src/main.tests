@@ -257,6 +257,15 @@ test "the report after a split and a merge, worked by hand" {
   })
 }
 
+test "stats doesn't report on a file that has been cut short" {
+  with_table(() => {
+    succeed("db put t small v")
+    succeed("db put t long", noise(2000))
+    write_file("db/t.slots", table_file()[..3 * 512])
+    expect run_command("db stats t").exit_code == 3
+  })
+}
+
 test "each table learns its own slack, and remembers it from one command to the next" {
   with_table(() => {
     succeed("db create u --page-size 2048 --slot-size 512 --max-slack 70")
