@@ -271,3 +271,23 @@ test "a change that fails leaves the next writer's draft alone" {
 
   expect scanned() == [(copy "k".bytes, copy "v".bytes)]
 }
+
+fn stats() -> Text { open("db", "t").report() }
+
+test "a report gives the true size of the table's file, or there's no report" {
+  create_small()
+  _ = change("db", "t", work: (edit opened) => opened.put("small", "v"))
+  _ = change("db", "t", work: (edit opened) => opened.put("long", noise(2000)))
+  size = io.read("db/t.slots").size
+  if each(false, true) {
+    _ = leave_in_the_journal((edit opened) => opened.put("small", "w"))
+  }
+
+  new_size = 512 * each(1..12) + each(-1, 0, 1)
+  io.open_to_write("db/t.slots").resize(new_size)
+  if new_size == size {
+    expect stats().contains("\nfile bytes: {size}\n")
+  } else {
+    expect stats() fails Damaged { .. }
+  }
+}
