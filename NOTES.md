@@ -29,6 +29,8 @@
   recompression ends it, and adds 1/64 of a page of slack. Four calm rounds in a row take that away.
 - A page that outgrows its size less the slack is split, and that isn't a failed recompression.
   "Recompressions" counts only those that fit, and not the packing of a split's halves or a merge.
+- "File bytes" is the size of the `.slots` file, with any journal applied. If the file has another
+  size than it should, `stats` exits with 3. With no NAME, it stops at the first damaged table.
 - Deleting a missing row, or putting a value that's already there, succeeds and changes nothing.
 - In a load, a key's last line wins, and one bad line refuses the whole load. The last line needs no
   newline, and a carriage return before a newline is part of the value.

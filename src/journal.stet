@@ -20,7 +20,7 @@ const fingerprint_size = 8
 
 pub type Journal {
   pub readonly slot_size: SlotSize,
-  old_slot_count: SlotId,
+  pub readonly old_slot_count: SlotId,
   old_header_fingerprint: u64?,
   file: io.File,
   positions: Map<SlotId, Size>,  // in the order of the file

@@ -181,6 +181,14 @@ pub fn SlotFile.check_ends_by(self, slot_count: SlotId) {
   }
 }
 
+// Fails unless the file has just that many slots, or will once its journal has been applied.
+pub fn SlotFile.check_size(self, slot_count: SlotId) {
+  @check_ends_by(slot_count)
+  if @file.size() < (@changes?.old_slot_count else slot_count) * @slot_size {
+    fail Damaged { problem: "its file has been cut short" }
+  }
+}
+
 // Returns the slot's payload, with the zeros after it.
 pub fn SlotFile.read(self, id: SlotId) -> List<u8> {
   slot = @changes?.read(id) else read_slot(@file, id, @slot_size)

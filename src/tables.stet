@@ -107,7 +107,10 @@ pub fn Table.scan<E>(edit self, from: [u8], to: [u8]?, visit: fn([u8], [u8]) fai
   }
 }
 
-pub fn Table.report(self) -> Text { report.text(@pages.layout, @pages.header) }
+pub fn Table.report(self) -> Text {
+  @pages.check_file_size()
+  report.text(@pages.layout, @pages.header)
+}
 
 // Reads the whole table, and fails if it's damaged.
 pub fn Table.check(edit self) { audit.check(edit @pages) }
