@@ -188,3 +188,17 @@ test "each edit of a page is counted once, and splits and merges add no recompre
   expect counts.margin_edits + counts.recompressions + counts.failed_recompressions
     == 2 * keys.size + counts.splits + counts.merges
 }
+
+// Long keys that won't compress, in pairs that only their last byte tells apart. A branch holds
+// few.
+fn long_keys(count: Size, seed: Int) -> List<List<u8>> {
+  List.filled_by(count, i => noise(126, seed + i / 2) + [u8(i % 2)]).sorted()
+}
+
+test "removing long keys from the last to the first frees their pages" {
+  var pages = new_tree(page_size: 1024)
+  keys = long_keys(200, 0)
+  for i, key in keys { put(edit pages, key, noise(300, i)) }
+  for key in reverse keys { remove(edit pages, key) }
+  expect pages.header.counts.pages == 1
+}
