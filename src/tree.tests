@@ -202,3 +202,40 @@ test "removing long keys from the last to the first frees their pages" {
   for key in reverse keys { remove(edit pages, key) }
   expect pages.header.counts.pages == 1
 }
+
+fn has_an_empty_leaf(edit pages: Pager) -> Bool {
+  var next: List<u8>? = List<u8>()
+  while next is some(start) {
+    (leaf, end) = leaf_at(edit pages, start)
+    if leaf.count() == 0 { return true }
+    next = end
+  }
+
+  false
+}
+
+test "no leaf is kept without a row, whatever the order of puts and removals" (seed: Int) {
+  set_time_limit(120s)
+  var pages = new_tree(page_size: 1024), rng = random.new(seed), kept = List<List<u8>>()
+  for share_to_keep in [3, 1, 0] {
+    var added = long_keys(40, rng.below(1 << 30))
+    if rng.below(2) == 0 { rng.shuffle(edit added) }
+    for i, key in added { put(edit pages, key, key + noise(rng.below(2) * 200, i)) }
+
+    kept = (kept + added).sorted()
+    match rng.below(3) {
+      0 => kept.reverse()
+      1 => rng.shuffle(edit kept)
+      else => {}
+    }
+
+    for key in kept.split_off(kept.size * share_to_keep / 4) {
+      expect get(edit pages, key) is some(value) and value.starts_with(key)
+      remove(edit pages, key)
+      expect get(edit pages, key) is none
+      expect pages.header.counts.pages == 1 or not has_an_empty_leaf(edit pages)
+    }
+  }
+
+  expect pages.header.counts.pages == 1
+}
