@@ -34,6 +34,7 @@
 - Deleting a missing row, or putting a value that's already there, succeeds and changes nothing.
 - In a load, a key's last line wins, and one bad line refuses the whole load. The last line needs no
   newline, and a carriage return before a newline is part of the value.
+- A page that loses its last row is freed. Empty pages that an earlier build left behind may stay.
 - Freed slots are used again, but a table's file never shrinks. Scan it into a new table for that.
 - A table's file holds a ledger of what was last written to each slot. That takes about 4 bytes for
   each slot, and at least one slot, which counts in "file bytes".

@@ -42,6 +42,7 @@ pub fn put(edit pages: Pager, key: [u8], value: [u8]) {
 // The key has to be in the tree.
 pub fn remove(edit pages: Pager, key: [u8]) {
   edit_page(edit pages, 0, Edit { key, value: none })
+  drop_if_empty(edit pages, key)
 
   var level: u8 = 0
   while level < root_level(edit pages) {
@@ -233,6 +234,45 @@ fn add_root(edit pages: Pager, level: u8) {
   pages.header.root = pages.add_page(root)
 }
 
+// Frees the leaf for `key` if it has no rows, unless it's the root. An only child has no neighbor
+// to merge with, so first each branch above it gets another child, from the top down.
+fn drop_if_empty(edit pages: Pager, key: [u8]) {
+  while root_level(edit pages) > 0 and entry_count(edit pages, 0, key) == 0 {
+    var level: u8 = 0
+    while entry_count(edit pages, level + 1, key) == 1 { level += 1 }
+    if level > 0 {
+      share_children(edit pages, level, key)
+    } else if not merge_if_sparse(edit pages, 0, key) {
+      panic("an empty leaf merges with any neighbor")
+    }
+
+    shorten(edit pages)
+  }
+}
+
+fn entry_count(edit pages: Pager, level: u8, key: [u8]) -> Int {
+  place = find(edit pages, level, key)
+  pages.page(place.id).entries.count()
+}
+
+// Merges a branch that has one child with a neighbor. If they don't fit in one page, they're split
+// again so that the child has one sibling. Three keys always fit, so the other side gets some too.
+fn share_children(edit pages: Pager, level: u8, key: [u8]) {
+  parent = find(edit pages, level + 1, key).id
+  children = copy pages.page(parent).entries
+  index = child_index(children, key)
+  right = children.at(max(index, 1))
+  (left_id, right_id) = (child_id(children.at(max(index, 1) - 1).value), child_id(right.value))
+
+  contents = entries_of_both(edit pages, left_id, right_id)
+  remove_merged(edit pages, level, right.key, right_id)
+  match page.pack(pages.layout, level, contents) {
+    some(both) => pages.replace_page(left_id, both)
+    none =>
+      split(edit pages, left_id, level, contents, if index == 0 { 2 } else { contents.count() - 2 })
+  }
+}
+
 // Returns true if it merged the page that has `key` with one of its neighbors.
 fn merge_if_sparse(edit pages: Pager, level: u8, key: [u8]) -> Bool {
   id = find(edit pages, level, key).id
@@ -245,16 +285,19 @@ fn merge_if_sparse(edit pages: Pager, level: u8, key: [u8]) -> Bool {
     right = children.at(right_index)
     (left_id, right_id) = (child_id(children.at(right_index - 1).value), child_id(right.value))
     both = merged(edit pages, left_id, right_id) else continue
-
-    // The left page stays, so a branch never loses its first key.
     pages.replace_page(left_id, both)
-    pages.remove_page(right_id)
-    pages.header.counts.merges += 1
-    edit_page(edit pages, level + 1, Edit { key: right.key, value: none })
+    remove_merged(edit pages, level, right.key, right_id)
     return true
   }
 
   false
+}
+
+// Of two pages that are merged, the right one goes, so a branch never loses its first key.
+fn remove_merged(edit pages: Pager, level: u8, start: [u8], id: SlotId) {
+  pages.remove_page(id)
+  pages.header.counts.merges += 1
+  edit_page(edit pages, level + 1, Edit { key: start, value: none })
 }
 
 // Returns one page with the entries of both, unless it would be too full.
@@ -265,10 +308,15 @@ fn merged(edit pages: Pager, left_id: SlotId, right_id: SlotId) -> Page? {
     return none
   }
 
-  left = copy pages.page(left_id)
-  contents = entries.join(left.entries, pages.page(right_id).entries)
+  contents = entries_of_both(edit pages, left_id, right_id)
+  level = pages.page(left_id).level
+  page.pack(pages.layout, level, contents)
+}
+
+fn entries_of_both(edit pages: Pager, left_id: SlotId, right_id: SlotId) -> Entries {
+  left = copy pages.page(left_id).entries
+  entries.join(left, pages.page(right_id).entries)
     else fail Damaged { problem: "the keys of slots {left_id} and {right_id} are out of order" }
-  page.pack(pages.layout, left.level, contents)
 }
 
 fn percent_full(edit pages: Pager, id: SlotId) -> Int {
