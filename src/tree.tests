@@ -239,3 +239,21 @@ test "no leaf is kept without a row, whatever the order of puts and removals" (s
 
   expect pages.header.counts.pages == 1
 }
+
+test "a branch that's emptied beside a full one, on either side, takes a child from it" {
+  // These come in order and share long prefixes that won't compress, so the branches are full.
+  var pages = new_tree(page_size: 1024)
+  var keys = long_keys(200, 0), values = Map<List<u8>, List<u8>>()
+  for i, key in keys {
+    values[key] = noise(300, i + 1000)
+    put(edit pages, key, values[key])
+  }
+
+  if each(false, true) { keys.reverse() }
+  for key in keys.split_off(each(20, 50, 101)) {
+    remove(edit pages, key)
+    expect not has_an_empty_leaf(edit pages)
+  }
+
+  for key in keys { expect get(edit pages, key) == values[key] }
+}
