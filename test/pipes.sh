@@ -1,0 +1,37 @@
+#!/bin/sh
+# Pipes a table's scan into a load of the same table, with the built program, $PROGRAM. The scan
+# keeps its lock until its rows have been read, so the load can't wait for anything before that.
+set -eu
+export LC_ALL=C
+
+# These are many times what a pipe holds.
+new_table() {
+  rm -rf db
+  "$PROGRAM" db create t
+  seq 100000 160000 | sed 's/$/\tshipped from the north depot/' | "$PROGRAM" db load t
+}
+
+# The limit on a file's size leaves room for the journal, but not for the table's last slots.
+leave_a_journal() {
+  (trap '' XFSZ && ulimit -f 200 && "$PROGRAM" db put t other row 2> /dev/null)
+  test -e db/t.journal
+}
+
+# Rewrites all rows but the first. The argument is run once the scan has begun, before the load.
+rewrite() {
+  timeout 60 "$PROGRAM" db scan t --to other | {
+    read -r _
+    "$1"
+    sed s/shipped/returned/ | timeout 30 "$PROGRAM" db load t
+    wait
+  }
+
+  test "$("$PROGRAM" db scan t | grep -c 'returned from the north depot$')" -eq 60000
+  test "$("$PROGRAM" db get t other)" = row
+  "$PROGRAM" db check t
+  test "$(ls -A db | xargs)" = "t.lock t.slots"
+}
+
+new_table
+leave_a_journal
+rewrite true
