@@ -17,6 +17,12 @@ leave_a_journal() {
   test -e db/t.journal
 }
 
+# This writer takes its lock, and then has to wait for the scan.
+start_a_writer() {
+  timeout 60 "$PROGRAM" db put t other row &
+  sleep 0.5
+}
+
 # Rewrites all rows but the first. The argument is run once the scan has begun, before the load.
 rewrite() {
   timeout 60 "$PROGRAM" db scan t --to other | {
@@ -32,6 +38,12 @@ rewrite() {
   test "$(ls -A db | xargs)" = "t.lock t.slots"
 }
 
+# A load can be held up by a journal, by another writer, or by a writer that a journal holds up.
 new_table
-leave_a_journal
-rewrite true
+rewrite start_a_writer
+
+for meanwhile in true start_a_writer; do
+  new_table
+  leave_a_journal
+  rewrite "$meanwhile"
+done
