@@ -43,6 +43,8 @@
   damaged. Builds from before ledgers can't read it after that.
 - A table has one writer at a time, and others wait. Readers see the last committed state, and a
   writer waits for them to finish before it commits.
+- A load from a pipe that's kept from starting for a second first copies the rest of its input to an
+  unnamed file in the store, which takes that much room. So a table's scan can always feed its load.
 - A change needs disk room for its journal. If the disk fails after the journal is committed, the
   command warns and exits with 0. Readers see the change, and the next writer finishes it, so a
   table's `.journal` file belongs with its `.slots` file in any copy.

@@ -52,6 +52,8 @@ data Range {
 
 Range is cli.Cli { from as "--from KEY", to as "--to KEY" }
 
+const wait_with_unread_pipe = 1s
+
 data NoSuchRow {}
 data BadLine { number: Int, problem: Text }
 
@@ -69,6 +71,7 @@ fn main() -> u8 {
       NoSuchRow(_) => complain(:no_such_row, "there's no such row")
       TableError(:missing) => complain(:bad_request, "there's no such table")
       TableError(:exists) => complain(:bad_request, "that table already exists")
+      TableError(:busy) => complain(:io_failed, "the table is busy")
       KeyTooLong(key) => complain(:bad_request, too_long(key))
       lines.Problem(problem) => complain(:bad_request, problem.message)
       BadLine(line) => complain(:bad_request, "line {line.number}: {line.problem}")
@@ -105,7 +108,7 @@ fn run(store: Path, command: Command, is_escaped: Bool) {
     :delete(name, keys) => change(store, name, (edit opened) => {
       for key in keys { opened.remove(operand_bytes(key, is_escaped)) }
     })
-    :load(name) => change(store, name, (edit opened) => load(edit opened))
+    :load(name) => load(store, name)
     :scan(name, range) => {
       to = range.to.map(key => operand_bytes(key, is_escaped))
       scan(store, name, operand_bytes(range.from, is_escaped), to)
@@ -125,9 +128,27 @@ fn operand_bytes(operand: Str, is_escaped: Bool) -> List<u8> {
   if is_escaped { lines.unescape(bytes) } else { bytes }
 }
 
-fn load(edit opened: Table) {
+// A pipe may be fed by a scan of this table, which keeps its lock until its rows have been read. So
+// a load that's held up sets the whole of a pipe aside before it waits any longer.
+fn load(store: Path, name: TableName) {
+  var input = io.stdin()
+  wait = if input.size() is none { wait_with_unread_pipe } else { forever }
+  change(
+    store,
+    name,
+    (edit opened) => put_lines(edit opened, edit input),
+    wait,
+  ) catch TableError(:busy) {
+    scratch = slot_file.scratch_file(store, name)
+    while input.next() is some(chunk) { scratch.add(chunk) }
+    var set_aside = scratch.into_reader()
+    change(store, name, (edit opened) => put_lines(edit opened, edit set_aside))
+  }
+}
+
+fn put_lines(edit opened: Table, edit input: io.Reader) {
   // Reading by lines would drop a carriage return or a byte-order mark that's part of a row.
-  var input = io.stdin(), number = 0
+  var number = 0
   while input.read_until('\n') is some(line) {
     number += 1
     (key, value) = lines.parse(line) catch problem {
@@ -161,8 +182,8 @@ fn too_long(key: KeyTooLong) -> Text {
   "a key has {key.size} bytes, and this table's limit is {key.limit}"
 }
 
-fn change<E>(store: Path, name: TableName, work: fn(edit Table) fails E) {
-  if tables.change(store, name, work: work) is some(error) {
+fn change<E>(store: Path, name: TableName, work: fn(edit Table) fails E, wait: Duration = forever) {
+  if tables.change(store, name, wait: wait, work: work) is some(error) {
     io.print_error(
       "slots: the change is saved, but stays in the journal until the next one: {error}"
     )

@@ -195,6 +195,24 @@ test "one bad line refuses the whole load" {
   })
 }
 
+test "a load that's held up keeps every byte of its input, or fails if there's no room for it" {
+  has_room = each(true, false)
+  with_table(() => {
+    slow = scenarios.start_command("db load t")
+    slow.type_text("a\t1\n")
+    scenarios.wait(1s)
+    if not has_room { main_host().edit_disk(disk => disk.free_bytes = 2) }
+
+    held_up = scenarios.start_command("db load t", piped_input: "b\t2\r\nc\t3".bytes)
+    scenarios.wait(5s)
+    main_host().edit_disk(disk => disk.free_bytes = 100_000)
+    slow.close_input()
+    expect slow.wait_for_exit(5s) == 0
+    expect held_up.wait_for_exit(5s) == if has_room { 0 } else { 4 }
+    expect printed("db scan t") == if has_room { "a\t1\nb\t2\\r\nc\t3\n" } else { "a\t1\n" }
+  })
+}
+
 test "the report, worked by hand" {
   with_table(() => {
     // Four of these rows fit in the first margin, and three in each later one. The twentieth is

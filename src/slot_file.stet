@@ -6,6 +6,7 @@
 //   NAME.journal  a change that's committed, but may not be in NAME.slots yet
 //
 // Slot 0 begins with 'H', a signature and the slot size, and the rest of it is the caller's header.
+import codec
 import io
 import ./journal { Journal }
 import ./layout { Damaged, SlotId, SlotKind, SlotSize }
@@ -15,7 +16,7 @@ pub type TableName = Text
   where 1 <= it.size <= 200 and it.bytes.all(byte => byte is 'a'..='z' | '0'..='9' | '_' | '-'),
     "must be 1 to 200 lower-case letters, digits, _ or -"
 
-pub type TableError = missing | exists
+pub type TableError = missing | exists | busy
 
 const signature = "squeeze1"
 const prefix_size = 1 + signature.size + 2
@@ -80,8 +81,9 @@ pub fn open_to_read(store: Path, name: TableName) -> SlotFile {
   SlotFile { slot_size, paths, file, writer_lock: none, changes }
 }
 
-// Waits for any other writer, and finishes a change that a crash interrupted.
-pub fn open_to_write(store: Path, name: TableName) -> SlotFile {
+// Waits for any other writer, and finishes a change that a crash interrupted. If either holds it up
+// for longer than `wait`, it fails with `busy`, and has changed nothing.
+pub fn open_to_write(store: Path, name: TableName, wait: Duration = forever) -> SlotFile {
   // Only the one writer looks for a journal, or starts a draft.
   claim before journal.open(_) { io.lock returned _ }
   claim before journal.start_draft(_, _, _, _, _) { io.lock returned _ }
@@ -100,9 +102,12 @@ pub fn open_to_write(store: Path, name: TableName) -> SlotFile {
     fail TableError.missing
   }
 
-  writer_lock = io.lock(paths.lock)
+  writer_lock = io.lock(paths.lock, wait) catch io.Error { reason: :busy, .. } {
+    fail TableError.busy
+  }
+
   if open_journal(paths.journal, file) is some(unfinished) {
-    file.lock()
+    file.lock(wait) catch io.Error { reason: :busy, .. } { fail TableError.busy }
     io.sync_parent(paths.journal)  // Its writer may have been killed before doing this.
     unfinished.apply(paths.journal, file)
     file.unlock()
@@ -130,6 +135,14 @@ pub fn remove_abandoned_draft(store: Path, name: TableName) {
   if not io.exists(paths.draft) { return }
   _lock = io.lock(paths.lock, wait: 0s) catch io.Error { reason: :busy, .. } { return }
   io.remove(paths.draft, durable: false)
+}
+
+// Makes a file that has no name, and so goes when it's closed, on the table's disk.
+pub fn scratch_file(store: Path, name: TableName) -> io.File {
+  path: Path = "{store}/{name}.{codec.hex(Random.bytes(8))}.scratch"
+  file = io.create_new(path, replacing: Paths(store, name).slots)
+  io.remove(path, durable: false)
+  file
 }
 
 spec fn keeps_readers_out(file: io.File) -> Bool {

@@ -31,14 +31,15 @@ pub fn open(store: Path, name: TableName) -> Table {
 }
 
 // Saves all that `work` does to a table, or none of it if that fails. Returns an error if the
-// change is saved, but had to be left in the journal.
+// change is saved, but had to be left in the journal. `wait` is as for `slot_file.open_to_write`.
 pub fn change<E>(
   store: Path,
   name: TableName,
   cache_size: Size = pager.default_cache_size,
+  wait: Duration = forever,
   work: fn(edit Table) fails E,
 ) -> io.Error? {
-  attempt(slot_file.open_to_write(store, name), cache_size, work) catch e {
+  attempt(slot_file.open_to_write(store, name, wait), cache_size, work) catch e {
     // The first failure is the one to report, and the next writer removes any draft that's left.
     slot_file.remove_abandoned_draft(store, name) catch _ {}
     fail e
