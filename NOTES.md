@@ -4,6 +4,16 @@
 - **Is an older copy of a whole table damage?** Here it isn't, since nothing in the table's files can
   tell it from a restored backup. Nor is it noticed if the header is put back together with every
   other changed slot that a command reads. A command that reads a mix of versions reports damage.
+- **Should a command that feeds another be able to hold it up for good?** Here it can. A commit waits
+  for readers, and a scan reads until its output has been taken. So `scan | cut -f1 | xargs delete`
+  on one table hangs once the pipe is full, and scans that keep overlapping keep a writer out. A load
+  also keeps other writers out while it reads, even one that's part of what feeds it. The alternatives
+  are for a stalled scan to copy its rows to disk, for changes to pile up in the journal while there
+  are readers, or for a wait to end in an error. The first two take disk room.
+- **Should a table with no ledger be trusted when it gets one?** Here it is, so a slot that was put back
+  before then goes on giving its old rows. Nothing in such a file says which version is the latest.
+- **May several users change one store?** Here only the user who made a table's `.lock` file, and root,
+  can change that table, unless that file's mode is widened by hand. Readers don't need that file.
 - **What is "space saved" measured against?** Here it's the bytes of the keys and values, less the
   size of the table's file, so it's negative for a tiny table or for data that won't compress.
   Counting a whole page for each slot would flatter every table, even one of random bytes.
