@@ -85,8 +85,8 @@ pub fn open_to_read(store: Path, name: TableName) -> SlotFile {
 // for longer than `wait`, it fails with `busy`, and has changed nothing.
 pub fn open_to_write(store: Path, name: TableName, wait: Duration = forever) -> SlotFile {
   // Only the one writer looks for a journal, or starts a draft.
-  claim before journal.open(_) { io.lock returned _ }
-  claim before journal.start_draft(_, _, _, _, _) { io.lock returned _ }
+  claim before journal.open(_) { io.lock(shared: false) returned _ }
+  claim before journal.start_draft(_, _, _, _, _) { io.lock(shared: false) returned _ }
 
   // A table is never changed under a reader.
   claim before Journal.apply(_, _, table_file) { keeps_readers_out(table_file) }
@@ -129,7 +129,7 @@ pub fn open_to_write(store: Path, name: TableName, wait: Duration = forever) -> 
 // Gives back the room that a failed writer's draft takes up. If another writer has started since,
 // that one has done so, and the draft is its own.
 pub fn remove_abandoned_draft(store: Path, name: TableName) {
-  claim before io.remove(_, _) { io.lock returned _ }
+  claim before io.remove(_, _) { io.lock(shared: false) returned _ }
 
   paths = Paths(store, name)
   if not io.exists(paths.draft) { return }
