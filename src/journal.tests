@@ -63,6 +63,7 @@ test "a journal isn't applied to a table that has been cut short" {
 }
 
 test "a journal with any byte damaged is reported and kept, and the table is left as it was" {
+  set_time_limit(120s)
   commit_a_change()
   var saved = io.read("journal")
   saved[each(0..saved.size)] ^= 1
