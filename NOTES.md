@@ -1,26 +1,14 @@
 # Notes
 
 ## Open questions
-- **Is an older copy of a whole table damage?** Here it isn't, since nothing in the table's files can
-  tell it from a restored backup. Nor is it noticed if the header is put back together with every
-  other changed slot that a command reads. A command that reads a mix of versions reports damage.
 - **Should a command that feeds another be able to hold it up for good?** Here it can. A commit waits
   for readers, and a scan reads until its output has been taken. So `scan | cut -f1 | xargs delete`
   on one table hangs once the pipe is full, and scans that keep overlapping keep a writer out. A load
   also keeps other writers out while it reads, even one that's part of what feeds it. The alternatives
   are for a stalled scan to copy its rows to disk, for changes to pile up in the journal while there
   are readers, or for a wait to end in an error. The first two take disk room.
-- **Should a table with no ledger be trusted when it gets one?** Here it is, so a slot that was put back
-  before then goes on giving its old rows. Nothing in such a file says which version is the latest.
 - **May several users change one store?** Here only the user who made a table's `.lock` file, and root,
   can change that table, unless that file's mode is widened by hand. Readers don't need that file.
-- **What is "space saved" measured against?** Here it's the bytes of the keys and values, less the
-  size of the table's file, so it's negative for a tiny table or for data that won't compress.
-  Counting a whole page for each slot would flatter every table, even one of random bytes.
-- **What is "slack"?** Here it's the part of an uncompressed page that's kept empty. A page that
-  would grow into it is split at once, without an attempt to compress it that would likely fail.
-- **May a key be of any length?** The spec gives no limit, but a branch page has to hold several
-  keys that may not compress. So a key is at most a quarter of a slot. Values have no limit.
 
 ## Rules that must always hold
 1. Every row comes back byte for byte, whether or not it compresses.
@@ -35,10 +23,14 @@
 - A table's name is 1 to 200 lower-case letters, digits, `_` or `-`. Its sizes are fixed when it's made.
 - A slot is a power of two from 512 to 32768 bytes, and a page is at least twice that, up to 65536.
   The limit on slack is at most their difference.
+- A key is at most a quarter of a slot. Values have no limit.
+- Slack is room that's kept empty in an uncompressed page.
+- An edit goes in the margin whenever the slot and the page, less its slack, have room for it.
 - Each time that a page fills up is a trial, and a round is 32 trials. A round's second failed
   recompression ends it, and adds 1/64 of a page of slack. Four calm rounds in a row take that away.
 - A page that outgrows its size less the slack is split, and that isn't a failed recompression.
   "Recompressions" counts only those that fit, and not the packing of a split's halves or a merge.
+- Space saved is the bytes of the keys and values less the file's bytes, so it can be negative.
 - "File bytes" is the size of the `.slots` file, with any journal applied. If the file has another
   size than it should, `stats` exits with 3. With no NAME, it stops at the first damaged table.
 - Deleting a missing row, or putting a value that's already there, succeeds and changes nothing.
@@ -48,6 +40,9 @@
 - Freed slots are used again, but a table's file never shrinks. Scan it into a new table for that.
 - A table's file holds a ledger of what was last written to each slot. That takes about 4 bytes for
   each slot, and at least one slot, which counts in "file bytes".
+- An older copy of all that a command reads is a restored backup, and not damage. A command that reads
+  a mix of versions reports damage.
+- A table with no ledger is trusted when it gets one, even if a slot was put back before then.
 - A table that was saved before there were ledgers is read as it is, so a slot that's been put back
   isn't noticed there. Its next change reads every slot to start a ledger, and is refused if one is
   damaged. Builds from before ledgers can't read it after that.
