@@ -275,6 +275,15 @@ test "the report after a split and a merge, worked by hand" {
   })
 }
 
+test "a wide slot's margin takes all of the rows that fit" {
+  with_table(() => {
+    succeed("db create wide --page-size 65536 --slot-size 32768")
+    rows = ["a", "b", "c", "d", "e", "f"].map(key => "{key}\t{"x".repeat(1000)}\n")
+    succeed("db load wide", rows.join(""))
+    expect printed("db stats wide").contains("\nmargin edits: 6\nrecompressions: 0\n")
+  })
+}
+
 test "stats doesn't report on a file that has been cut short" {
   with_table(() => {
     succeed("db put t small v")

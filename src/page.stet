@@ -83,6 +83,9 @@ pub fn Page.edit_in_margin(edit self, change: Edit) -> Bool {
 
   claim @level == old @level and @layout == old @layout
 
+  // An edit is made whenever the slot and the page have room for it.
+  claim result == has_room_for(old self, change)
+
   var record: List<u8> = [if change.value is none { remove_mark } else { put_mark }]
   entries.put_entry(edit record, change.key, change.value else [])
   if record.size > @spare_room() or @entries.size_after(change) > @layout.page_size { return false }
@@ -95,6 +98,13 @@ pub fn Page.edit_in_margin(edit self, change: Edit) -> Bool {
 
   @changes = proof_only(@changes + [made])
   true
+}
+
+spec fn has_room_for(page: Page, change: Edit) -> Bool {
+  used = layout.checksum_size + head_size + page.body.size + page.margin.size
+  record_size = 1 + entries.encoded(entries.row_of(change.key, change.value else [])).size
+  rows = entries.edited(page.entries.rows, change.key, change.value)
+  used + record_size <= page.layout.slot_size and entries.joined(rows).size <= page.layout.page_size
 }
 
 fn Page.spare_room(self) -> Int {

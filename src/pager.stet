@@ -91,6 +91,8 @@ pub fn Pager.page(edit self, id: SlotId) -> edit Page fails Damaged | io.Error {
 
 // Returns false, and changes nothing, if the page has no room for the edit.
 pub fn Pager.edit_in_margin(edit self, id: SlotId, change: Edit) -> Bool {
+  claim if succeeds and not result { Page.edit_in_margin returned false }
+
   if not @page(id).edit_in_margin(change) { return false }
   @unwritten.add(id)
   true

@@ -97,6 +97,7 @@ fn child_value(id: SlotId) -> List<u8> {
 // Makes the edit in the cheapest way that works: in the margin, by recompressing, or by splitting.
 fn edit_page(edit pages: Pager, level: u8, change: Edit) {
   claim before split(_, _, _, _, _) { Slack.record called }
+  claim before recompress(_, _, _, _) { Pager.edit_in_margin returned false }
 
   place = find(edit pages, level, change.key)
   fill_limit = pages.fill_limit()

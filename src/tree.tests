@@ -257,3 +257,32 @@ test "a branch that's emptied beside a full one, on either side, takes a child f
 
   for key in keys { expect get(edit pages, key) == values[key] }
 }
+
+test "an edit goes in the margin just when the slot and the page have room for it" (seed: Int) {
+  set_time_limit(120s)
+  var rng = random.new(seed)
+  slot_size = 512 << rng.below(7)
+  page_size = min(slot_size * (2 + rng.below(3)), 65_536)
+  pager.create("db", "t", Layout { page_size, slot_size }, Slack(page_size / 2, page_size / 64))
+  var pages = Pager(slot_file.open_to_write("db", "t"))
+  for _ in 0..40 {
+    key = [u8(rng.below(24))]
+    id = find(edit pages, 0, key).id
+    leaf = copy pages.page(id)
+    slot_room = slot_size - 4 - leaf.payload().size
+    page_room = max(page_size - pages.header.slack.size - leaf.entries.bytes.size, 0)
+
+    // Most of the values are within a few bytes of filling the slot or the page.
+    aim = [slot_room, page_room, rng.below(slot_size / 2)][rng.below(3)]
+    value = repetitive((aim - rng.below(10)).clamp(0, slot_size))
+    is_removal = leaf.entries.get(key) is not none and rng.below(4) == 0
+    change = Edit { key, value: if is_removal { none } else { value[..] } }
+    fits = 1 + entries.entry_size(key, change.value else []) <= slot_room
+      and leaf.entries.size_after(change) - leaf.entries.bytes.size <= page_room
+
+    was = copy pages.header.counts
+    edit_page(edit pages, 0, change)
+    expect fits
+      == (pages.header.counts == pager.Counts { ..was, margin_edits: was.margin_edits + 1 })
+  }
+}
