@@ -293,6 +293,18 @@ test "stats doesn't report on a file that has been cut short" {
   })
 }
 
+test "a damaged table doesn't hide the report of a sound one" {
+  with_table(() => {
+    write_file("db/broken.slots", "this is not a table's file\n")
+    expect run_command("db stats") == CommandResult {
+      ..refusal(3, "broken: the table is damaged: its file doesn't begin like a table's"),
+      stdout: printed("db stats t"),
+    }
+
+    expect run_command("db stats nope") == refusal(2, "nope: there's no such table")
+  })
+}
+
 test "each table learns its own slack, and remembers it from one command to the next" {
   with_table(() => {
     succeed("db create u --page-size 2048 --slot-size 512 --max-slack 70")
