@@ -305,6 +305,41 @@ test "a damaged table doesn't hide the report of a sound one" {
   })
 }
 
+table Condition | exit_code: Int {
+  sound         | 0
+  overwritten   | 3
+  too_long      | 3
+  unreadable    | 4
+}
+
+test "stats reports just the sound tables, names the others, and exits as the first of those does" {
+  store = ["a", "b", "c"].map(name => (name, each(Condition.all)))
+  scenarios.run(main, autostart: false, () => {
+    var reports = List<Text>(), complaints = "", exit_code = 0
+    for (name, condition) in store {
+      succeed("db create {name} --page-size 2048 --slot-size 512")
+      match condition {
+        :sound => {
+          reports.push(printed("db stats {name}"))
+          continue
+        }
+        :overwritten => write_file("db/{name}.slots", noise(1024))
+        :too_long => main_host().edit_disk(disk => disk.files["db/{name}.slots"].push(0))
+        :unreadable => main_host().edit_disk(disk => disk.denied.push("db/{name}.slots"))
+      }
+
+      alone = run_command("db stats {name}")
+      expect alone.exit_code == condition.exit_code and alone.stdout == ""
+      expect alone.stderr.starts_with("slots: {name}: ")
+      complaints.add(alone.stderr)
+      if exit_code == 0 { exit_code = condition.exit_code }
+    }
+
+    expect run_command("db stats")
+      == CommandResult { exit_code, stdout: reports.join("\n"), stderr: complaints }
+  })
+}
+
 test "each table learns its own slack, and remembers it from one command to the next" {
   with_table(() => {
     succeed("db create u --page-size 2048 --slot-size 512 --max-slack 70")
