@@ -32,7 +32,9 @@
   "Recompressions" counts only those that fit, and not the packing of a split's halves or a merge.
 - Space saved is the bytes of the keys and values less the file's bytes, so it can be negative.
 - "File bytes" is the size of the `.slots` file, with any journal applied. If the file has another
-  size than it should, `stats` exits with 3. With no NAME, it stops at the first damaged table.
+  size than it should, `stats` exits with 3.
+- `stats` prints each sound table's report, with a blank line between them. A table that it can't
+  report is named on standard error alone, with the reason, and the first such gives the exit code.
 - Deleting a missing row, or putting a value that's already there, succeeds and changes nothing.
 - In a load, a key's last line wins, and one bad line refuses the whole load. The last line needs no
   newline, and a carriage return before a newline is part of the value.

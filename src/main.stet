@@ -66,28 +66,33 @@ table Exit    | code: u8 {
 
 fn main() -> u8 {
   options = cli.read<Options>("slots") catch e { return cli.report(e) }
-  run(options.store.path(), options.command, options.escaped) catch e {
-    return match e {
-      NoSuchRow(_) => complain(:no_such_row, "there's no such row")
-      TableError(:missing) => complain(:bad_request, "there's no such table")
-      TableError(:exists) => complain(:bad_request, "that table already exists")
-      TableError(:busy) => complain(:io_failed, "the table is busy")
-      KeyTooLong(key) => complain(:bad_request, too_long(key))
-      lines.Problem(problem) => complain(:bad_request, problem.message)
-      BadLine(line) => complain(:bad_request, "line {line.number}: {line.problem}")
-      Damaged(damage) => complain(:damaged, "the table is damaged: {damage.problem}")
-      io.Error(error) => complain(:io_failed, "{error}")
+  exit_code_of(work: () => run(options.store.path(), options.command, options.escaped))
+}
+
+// Returns the exit code that `work` does. If that fails, this says why after `prefix`, and returns
+// the failure's code.
+fn exit_code_of(
+  prefix: Str = "",
+  work: fn() -> u8 fails NoSuchRow | TableError | KeyTooLong | lines.Problem | BadLine | Damaged | io.Error,
+) -> u8 {
+  work() catch e {
+    (exit, message): (Exit, Text) = match e {
+      NoSuchRow(_) => (:no_such_row, "there's no such row")
+      TableError(:missing) => (:bad_request, "there's no such table")
+      TableError(:exists) => (:bad_request, "that table already exists")
+      TableError(:busy) => (:io_failed, "the table is busy")
+      KeyTooLong(key) => (:bad_request, too_long(key))
+      lines.Problem(problem) => (:bad_request, problem.message)
+      BadLine(line) => (:bad_request, "line {line.number}: {line.problem}")
+      Damaged(damage) => (:damaged, "the table is damaged: {damage.problem}")
+      io.Error(error) => (:io_failed, "{error}")
     }
+
+    io.report(exit.code, "slots: {system.unquoted_line(prefix + message)}")
   }
-
-  0
 }
 
-fn complain(exit: Exit, message: Str) -> u8 {
-  io.report(exit.code, "slots: {system.unquoted_line(message)}")
-}
-
-fn run(store: Path, command: Command, is_escaped: Bool) {
+fn run(store: Path, command: Command, is_escaped: Bool) -> u8 {
   // Console's prints can't fail, so lost output would get no exit code of ours.
   claim never uses Console except [io.with_stdout]
 
@@ -118,9 +123,11 @@ fn run(store: Path, command: Command, is_escaped: Bool) {
       opened.check()
       io.with_stdout(print => print("ok\n"))
     }
-    :stats(only) =>
-      print_reports(store, if only is some(name) { [name] } else { slot_file.table_names(store) })
+    :stats(some(name)) => return print_reports(store, [name])
+    :stats(none) => return print_reports(store, slot_file.table_names(store))
   }
+
+  0
 }
 
 fn operand_bytes(operand: Str, is_escaped: Bool) -> List<u8> {
@@ -168,14 +175,21 @@ fn scan(store: Path, name: TableName, from: [u8], to: [u8]?) {
   }))
 }
 
-fn print_reports(store: Path, names: [TableName]) {
-  io.with_stdout(
-    print => for index, name in names {
-      if index > 0 { print("\n") }
-      print("table: {name}\n")
-      print("{tables.open(store, name).report()}\n")
-    }
-  )
+// Goes on past a table that it can't report, and returns the exit code of the first.
+fn print_reports(store: Path, names: [TableName]) -> u8 {
+  var first_code: u8 = 0, separator = ""
+  for name in names {
+    code = exit_code_of("{name}: ", () => {
+      report = tables.open(store, name).report()
+      io.with_stdout(print => print("{separator}table: {name}\n{report}\n"))
+      separator = "\n"
+      0
+    })
+
+    if first_code == 0 { first_code = code }
+  }
+
+  first_code
 }
 
 fn too_long(key: KeyTooLong) -> Text {
