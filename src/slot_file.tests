@@ -171,3 +171,9 @@ test "a draft and a journal can be read by just those who can read the table" {
   leave_in_the_journal(writer)
   expect mode_of("db/t.journal") == mode
 }
+
+test "a table that's made for a group has a lock that the group can take" {
+  Fs.default_umask = 0o002
+  create("db", "t", 512, "", "")
+  expect mode_of("db/t.slots") == 0o664 and mode_of("db/t.lock") == 0o664
+}
