@@ -177,3 +177,36 @@ test "a table that's made for a group has a lock that the group can take" {
   create("db", "t", 512, "", "")
   expect mode_of("db/t.slots") == 0o664 and mode_of("db/t.lock") == 0o664
 }
+
+test "whatever makes a file for a table gives it the permissions of the table's own" {
+  Fs.default_umask = each(0o002, 0o022, 0o077)
+  create("db", "t", 512, "old header", "old")
+  expect_one_set_of_permissions()
+
+  // This is a table that was restored without its lock, and given to another group.
+  io.remove("db/t.lock")
+  file_details.chmod("db/t.slots", each(0o600, 0o660, 0o666))
+  file_details.chown("db/t.slots", user: 7, group: 8)
+  match each(0..4) {
+    0 => expect create("db", "t", 512, "", "") fails TableError.exists
+    1 => _ = change_table()
+    2 => leave_in_the_journal(change_table())
+    else => {
+      io.save("db/t.draft", "abandoned")
+      remove_abandoned_draft("db", "t")
+    }
+  }
+
+  expect_one_set_of_permissions()
+}
+
+fn expect_one_set_of_permissions() {
+  for name in io.list_names("db") {
+    expect permissions_of("db/{name}") == permissions_of("db/t.slots")
+  }
+}
+
+fn permissions_of(path: Path) -> (Int, Int, Int)? {
+  details = try file_details.metadata(path, follow: false)
+  (details.mode, details.user, details.group)
+}
