@@ -7,8 +7,9 @@
   also keeps other writers out while it reads, even one that's part of what feeds it. The alternatives
   are for a stalled scan to copy its rows to disk, for changes to pile up in the journal while there
   are readers, or for a wait to end in an error. The first two take disk room.
-- **May several users change one store?** Here only the user who made a table's `.lock` file, and root,
-  can change that table, unless that file's mode is widened by hand. Readers don't need that file.
+- **Should a lock follow its table when that's given other permissions?** Here a `.lock` file gets them
+  only when it's made, so a later `chmod` or `chgrp` has to name both files, as README.md says. A user
+  who can't open the lock can't tell whether a writer holds it, so can't safely replace it.
 
 ## Rules that must always hold
 1. Every row comes back byte for byte, whether or not it compresses.
@@ -50,6 +51,8 @@
   damaged. Builds from before ledgers can't read it after that.
 - A table has one writer at a time, and others wait. Readers see the last committed state, and a
   writer waits for them to finish before it commits.
+- Whoever may write a table's `.slots` file and the store's folder may change the table. A `.lock` file
+  is made with the permissions of the `.slots` file, and readers don't need it.
 - A load from a pipe that's kept from starting for a second first copies the rest of its input to an
   unnamed file in the store, which takes that much room. So a table's scan can always feed its load.
 - A change needs disk room for its journal. If the disk fails after the journal is committed, the

@@ -47,7 +47,7 @@ pub type SlotFile {
 pub fn create(store: Path, name: TableName, slot_size: SlotSize, header: [u8], payload: [u8]) {
   paths = Paths(store, name)
   io.make_folders(store)
-  _lock = io.lock(paths.lock)
+  _lock = lock_out_writers(paths, forever)
   if io.exists(paths.slots) {
     io.sync_parent(paths.slots)  // Whoever made it may have been killed before doing this.
     fail TableError.exists
@@ -102,10 +102,7 @@ pub fn open_to_write(store: Path, name: TableName, wait: Duration = forever) -> 
     fail TableError.missing
   }
 
-  writer_lock = io.lock(paths.lock, wait) catch io.Error { reason: :busy, .. } {
-    fail TableError.busy
-  }
-
+  writer_lock = lock_out_writers(paths, wait)
   if open_journal(paths.journal, file) is some(unfinished) {
     file.lock(wait) catch io.Error { reason: :busy, .. } { fail TableError.busy }
     io.sync_parent(paths.journal)  // Its writer may have been killed before doing this.
@@ -133,8 +130,18 @@ pub fn remove_abandoned_draft(store: Path, name: TableName) {
 
   paths = Paths(store, name)
   if not io.exists(paths.draft) { return }
-  _lock = io.lock(paths.lock, wait: 0s) catch io.Error { reason: :busy, .. } { return }
+  _lock = lock_out_writers(paths, 0s) catch TableError(:busy) { return }
   io.remove(paths.draft, durable: false)
+}
+
+fn lock_out_writers(paths: Paths, wait: Duration) -> io.Lock {
+  // `io.lock` would make a file that's private to this user. If there's no table yet, this one gets
+  // the permissions of any new file, as the table's will.
+  if not io.exists(paths.lock) {
+    _ = io.create_new(paths.lock, replacing: paths.slots) catch io.Error { reason: :exists, .. } {}
+  }
+
+  io.lock(paths.lock, wait) catch io.Error { reason: :busy, .. } { fail TableError.busy }
 }
 
 // Makes a file that has no name, and so goes when it's closed, on the table's disk.
