@@ -1,12 +1,6 @@
 # Notes
 
 ## Open questions
-- **Should a command that feeds another be able to hold it up for good?** Here it can. A commit waits
-  for readers, and a scan reads until its output has been taken. So `scan | cut -f1 | xargs delete`
-  on one table hangs once the pipe is full, and scans that keep overlapping keep a writer out. A load
-  also keeps other writers out while it reads, even one that's part of what feeds it. The alternatives
-  are for a stalled scan to copy its rows to disk, for changes to pile up in the journal while there
-  are readers, or for a wait to end in an error. The first two take disk room.
 - **Should a lock follow its table when that's given other permissions?** Here a `.lock` file gets them
   only when it's made, so a later `chmod` or `chgrp` has to name both files, as README.md says. A user
   who can't open the lock can't tell whether a writer holds it, so can't safely replace it.
@@ -19,6 +13,8 @@
 4. A table whose recompressions often fail is given more slack, but never more than its limit.
 5. Damage to a file is reported, and never passed off as rows.
 6. The report tells the truth about the space saved and the recompressions made.
+7. No command is held up by another for much longer than its `--wait`.
+8. A command that exits with 5 has changed no row.
 
 ## Other rules
 - A table's name is 1 to 200 lower-case letters, digits, `_` or `-`. Its sizes are fixed when it's made.
@@ -54,7 +50,10 @@
 - Whoever may write a table's `.slots` file and the store's folder may change the table. A `.lock` file
   is made with the permissions of the `.slots` file, and readers don't need it.
 - A load from a pipe that's kept from starting for a second first copies the rest of its input to an
-  unnamed file in the store, which takes that much room. So a table's scan can always feed its load.
+  unnamed file in the store, which takes that much room. That's a wait for input, so it doesn't count
+  against `--wait`. With a `--wait` of 0 or 1, it gives up instead.
+- `--wait` is written in digits alone, and has no upper limit. `stats` has one for all of its tables,
+  and once that's used up, still reports those that aren't busy.
 - A change needs disk room for its journal. If the disk fails after the journal is committed, the
   command warns and exits with 0. Readers see the change, and the next writer finishes it, so a
   table's `.journal` file belongs with its `.slots` file in any copy.

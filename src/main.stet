@@ -2,8 +2,10 @@
 import cli
 import io
 import system
+import ./journal { Journal }
 import ./layout { Damaged, Layout, PageSize, SlotSize }
 import ./lines
+import ./patience { Allowance, Busy, Patience }
 import ./slot_file { TableError, TableName }
 import ./tables { KeyTooLong, Table }
 
@@ -11,11 +13,28 @@ import ./tables { KeyTooLong, Table }
 data Options {
   store: cli.File,
   escaped: Bool,  // read escapes such as \x00 in the keys and values given here
+  wait: Seconds = Seconds { time: 60s },  // give up once others have held this command up that long
   command: Command,
 }
 
 Options is cli.Cli {
-  store as "STORE", escaped as "-e --escaped", command as "COMMAND"
+  store as "STORE", escaped as "-e --escaped", wait as "--wait SECONDS", command as "COMMAND"
+}
+
+data Seconds { time: Duration }
+
+Seconds is Shown {
+  fn text(self) -> Text { "{@time.seconds()}" }
+}
+
+Seconds is FromText {
+  misfit = "must be a whole number from 0"
+
+  // A number that's too large to count is as good as forever.
+  fn read(text: Str) -> Seconds? {
+    if text.is_empty() or not text.bytes.all(byte => byte.is_digit()) { return none }
+    Seconds { time: text.to_int().map(count => Duration.from_seconds(count)) else forever }
+  }
 }
 
 type Command =
@@ -62,25 +81,28 @@ table Exit    | code: u8 {
   bad_request | 2
   damaged     | 3
   io_failed   | 4
+  busy        | 5
 }
 
 fn main() -> u8 {
   options = cli.read<Options>("slots") catch e { return cli.report(e) }
-  exit_code_of(work: () => run(options.store.path(), options.command, options.escaped))
+  with Patience = Allowance { time: options.wait.time } {
+    exit_code_of(work: () => run(options.store.path(), options.command, options.escaped))
+  }
 }
 
 // Returns the exit code that `work` does. If that fails, this says why after `prefix`, and returns
 // the failure's code.
 fn exit_code_of(
   prefix: Str = "",
-  work: fn() -> u8 fails NoSuchRow | TableError | KeyTooLong | lines.Problem | BadLine | Damaged | io.Error,
+  work: fn() -> u8 fails NoSuchRow | TableError | Busy | KeyTooLong | lines.Problem | BadLine | Damaged | io.Error,
 ) -> u8 {
   work() catch e {
     (exit, message): (Exit, Text) = match e {
       NoSuchRow(_) => (:no_such_row, "there's no such row")
       TableError(:missing) => (:bad_request, "there's no such table")
       TableError(:exists) => (:bad_request, "that table already exists")
-      TableError(:busy) => (:io_failed, "the table is busy")
+      Busy(_) => (:busy, "the table is busy")
       KeyTooLong(key) => (:bad_request, too_long(key))
       lines.Problem(problem) => (:bad_request, problem.message)
       BadLine(line) => (:bad_request, "line {line.number}: {line.problem}")
@@ -95,6 +117,12 @@ fn exit_code_of(
 fn run(store: Path, command: Command, is_escaped: Bool) -> u8 {
   // Console's prints can't fail, so lost output would get no exit code of ours.
   claim never uses Console except [io.with_stdout]
+
+  // Every wait for another command counts against --wait.
+  claim never uses Timer.sleep except [patience.lock]
+
+  // A command that fails as busy has committed nothing.
+  claim if fails Busy(_) { Journal.commit never called }
 
   match command {
     :create(name, sizes) => {
@@ -135,17 +163,17 @@ fn operand_bytes(operand: Str, is_escaped: Bool) -> List<u8> {
   if is_escaped { lines.unescape(bytes) } else { bytes }
 }
 
-// A pipe may be fed by a scan of this table, which keeps its lock until its rows have been read. So
-// a load that's held up sets the whole of a pipe aside before it waits any longer.
+// A pipe may be fed by the command that's holding this one up. So a load that can't start sets the
+// whole of a pipe aside before it waits any longer.
 fn load(store: Path, name: TableName) {
   var input = io.stdin()
-  wait = if input.size() is none { wait_with_unread_pipe } else { forever }
-  change(
-    store,
-    name,
-    (edit opened) => put_lines(edit opened, edit input),
-    wait,
-  ) catch TableError(:busy) {
+  var may_set_aside = input.size() is none and Patience.left() > wait_with_unread_pipe
+  wait = if may_set_aside { wait_with_unread_pipe } else { forever }
+  change(store, name, (edit opened) => {
+    may_set_aside = false  // Lines that have been read can't be read again.
+    put_lines(edit opened, edit input)
+  }, wait) catch Busy(busy) {
+    if not may_set_aside { fail busy }
     scratch = slot_file.scratch_file(store, name)
     while input.next() is some(chunk) { scratch.add(chunk) }
     var set_aside = scratch.into_reader()

@@ -10,13 +10,14 @@ import codec
 import io
 import ./journal { Journal }
 import ./layout { Damaged, SlotId, SlotKind, SlotSize }
+import ./patience { Busy }
 
 // A name is part of a file's name. It has no capitals, since some disks ignore their case.
 pub type TableName = Text
   where 1 <= it.size <= 200 and it.bytes.all(byte => byte is 'a'..='z' | '0'..='9' | '_' | '-'),
     "must be 1 to 200 lower-case letters, digits, _ or -"
 
-pub type TableError = missing | exists | busy
+pub type TableError = missing | exists
 
 const signature = "squeeze1"
 const prefix_size = 1 + signature.size + 2
@@ -36,7 +37,7 @@ pub type SlotFile {
   pub readonly slot_size: SlotSize,
   paths: Paths,
   file: io.File,
-  writer_lock: io.Lock?,
+  writer_lock: io.File?,
 
   // The slots that stand in for the file's. A writer has its draft here. A reader has any journal
   // that a crash left, so it needn't write, and works on a disk that's full.
@@ -47,7 +48,8 @@ pub type SlotFile {
 pub fn create(store: Path, name: TableName, slot_size: SlotSize, header: [u8], payload: [u8]) {
   paths = Paths(store, name)
   io.make_folders(store)
-  _lock = lock_out_writers(paths, forever)
+  _lock = lock_out_writers(paths)
+  io.remove(paths.draft, durable: false)  // A writer that has just failed leaves this to us.
   if io.exists(paths.slots) {
     io.sync_parent(paths.slots)  // Whoever made it may have been killed before doing this.
     fail TableError.exists
@@ -75,18 +77,18 @@ pub fn open_to_read(store: Path, name: TableName) -> SlotFile {
 
   paths = Paths(store, name)
   file = io.open(paths.slots) catch io.Error { reason: :missing, .. } { fail TableError.missing }
-  file.lock(shared: true)
+  patience.lock(file, shared: true)
   changes = open_journal(paths.journal, file)
   slot_size = changes?.slot_size else read_slot_size(file)
   SlotFile { slot_size, paths, file, writer_lock: none, changes }
 }
 
 // Waits for any other writer, and finishes a change that a crash interrupted. If either holds it up
-// for longer than `wait`, it fails with `busy`, and has changed nothing.
+// for longer than `wait`, it fails with `Busy`, and has changed nothing.
 pub fn open_to_write(store: Path, name: TableName, wait: Duration = forever) -> SlotFile {
   // Only the one writer looks for a journal, or starts a draft.
-  claim before journal.open(_) { io.lock(shared: false) returned _ }
-  claim before journal.start_draft(_, _, _, _, _) { io.lock(shared: false) returned _ }
+  claim before journal.open(_) { lock_out_writers returned _ }
+  claim before journal.start_draft(_, _, _, _, _) { lock_out_writers returned _ }
 
   // A table is never changed under a reader.
   claim before Journal.apply(_, _, table_file) { keeps_readers_out(table_file) }
@@ -104,7 +106,7 @@ pub fn open_to_write(store: Path, name: TableName, wait: Duration = forever) -> 
 
   writer_lock = lock_out_writers(paths, wait)
   if open_journal(paths.journal, file) is some(unfinished) {
-    file.lock(wait) catch io.Error { reason: :busy, .. } { fail TableError.busy }
+    patience.lock(file, wait: wait)
     io.sync_parent(paths.journal)  // Its writer may have been killed before doing this.
     unfinished.apply(paths.journal, file)
     file.unlock()
@@ -126,22 +128,31 @@ pub fn open_to_write(store: Path, name: TableName, wait: Duration = forever) -> 
 // Gives back the room that a failed writer's draft takes up. If another writer has started since,
 // that one has done so, and the draft is its own.
 pub fn remove_abandoned_draft(store: Path, name: TableName) {
-  claim before io.remove(_, _) { io.lock(shared: false) returned _ }
+  claim before io.remove(_, _) { lock_out_writers returned _ }
 
   paths = Paths(store, name)
   if not io.exists(paths.draft) { return }
-  _lock = lock_out_writers(paths, 0s) catch TableError(:busy) { return }
+  _lock = lock_out_writers(paths, 0s) catch Busy(_) { return }
   io.remove(paths.draft, durable: false)
 }
 
-fn lock_out_writers(paths: Paths, wait: Duration) -> io.Lock {
-  // `io.lock` would make a file that's private to this user. If there's no table yet, this one gets
-  // the permissions of any new file, as the table's will.
+// The lock lasts until the result is dropped.
+fn lock_out_writers(paths: Paths, wait: Duration = forever) -> io.File {
+  claim if succeeds {
+    last io.File.lock(locked, _, is_shared) returned _
+      and locked.name == result.name
+      and result.name == paths.lock.display()
+      and not is_shared
+  }
+
+  // If there's no table yet, this gets the permissions of any new file, as the table's will.
   if not io.exists(paths.lock) {
     _ = io.create_new(paths.lock, replacing: paths.slots) catch io.Error { reason: :exists, .. } {}
   }
 
-  io.lock(paths.lock, wait) catch io.Error { reason: :busy, .. } { fail TableError.busy }
+  file = io.open_to_write(paths.lock, create: false)
+  patience.lock(file, wait: wait)
+  file
 }
 
 // Makes a file that has no name, and so goes when it's closed, on the table's disk.
@@ -240,7 +251,7 @@ pub fn SlotFile.commit(take self) -> io.Error? {
   claim if succeeds { Journal.commit returned _ }
 
   draft = @changes else panic("a writer has a draft")
-  @file.lock()
+  patience.lock(@file)
   draft.commit(@paths.draft, @paths.journal)
   draft.apply(@paths.journal, @file) catch io.Error(e) { return e }
   none

@@ -1,7 +1,9 @@
 // Commands that hold each other up, on a simulated machine.
 import io
+import tasks
 import server/scenarios { CommandResult, main_host, read_file_bytes, run_command, start_command }
 import ./main
+import ./samples { noise }
 
 with scenarios
 
@@ -35,10 +37,13 @@ fn hold(path: Path, shared: Bool = false) -> io.Lock {
   main_host().run_function(() => io.lock(path, 0s, shared) catch e { panic("{e}") })
 }
 
+// The limit on a file's size leaves room for the journal, but not for the table to grow.
 fn leave_a_journal() {
-  main_host().edit_disk(disk => disk.free_bytes = 5 * 512 + 100)
-  expect run_command("db put t long {"0123456789".repeat(300)}").exit_code == 0
-  main_host().edit_disk(disk => disk.free_bytes = 100_000)
+  expect run_command("db put t long", noise(3000)).exit_code == 0
+  main_host().edit_disk(disk => disk.max_file_size = disk.files["db/t.slots"].size)
+  expect run_command("db put t later", noise(600)).exit_code == 0
+  main_host().edit_disk(disk => disk.max_file_size = 1 << 30)
+  expect read_file_bytes("db/t.journal") is not none
 }
 
 table Command | arguments: Str | reads: Bool | changes: Bool {
@@ -72,7 +77,6 @@ test "whatever holds a command up, it waits as long as it may, and then changes 
   (option, limit) = each(("", 60s), ("--wait 0", 0s), ("--wait 1", 1s), ("--wait 7", 7s))
   with_a_row(() => {
     if has_journal { leave_a_journal() }
-    expect has_journal == (read_file_bytes("db/t.journal") is not none)
     rows = run_command("db scan t").stdout
 
     held = holder.hold()
@@ -89,5 +93,83 @@ test "whatever holds a command up, it waits as long as it may, and then changes 
     expect read_file_bytes("db/t.draft") is none
     _ = take held
     expect run_command("db scan t").stdout == rows
+  })
+}
+
+test "a command's waits are added up, and it goes on if they're within its limit" {
+  set_time_limit(120s)
+  (command, limit) = (each(Command.put, Command.load), each(5s, 7s))
+  has_journal = each(false, true)
+  with_a_row(() => {
+    if has_journal { leave_a_journal() }
+    (writer, reader) = (Holder.writer.hold(), Holder.reader.hold())
+    running =
+      start_command("db --wait {limit.seconds()} {command.arguments}", piped_input: "k\tnew".bytes)
+    scenarios.wait(3s)
+    _ = take writer
+    scenarios.wait(3s)
+    _ = take reader
+    expect running.wait_for_exit(1s) == if limit > 6s { 0 } else { busy.exit_code }
+    expect run_command("db get t k").stdout == if limit > 6s { "new" } else { "old" }
+  })
+}
+
+test "stats has one limit for all of its tables, and still reports those that aren't busy" {
+  with_a_row(() => {
+    for name in ["a", "b"] { expect run_command("db create {name}").exit_code == 0 }
+    _held = (hold("db/a.slots"), hold("db/b.slots"))
+    running = start_command("db stats --wait 4")
+    expect running.wait_for_exit(5s) == busy.exit_code
+    expect running.stdout() == run_command("db stats t").stdout
+    expect running.stderr() == "slots: a: the table is busy\nslots: b: the table is busy\n"
+  })
+}
+
+test "a wait for input doesn't count, even if the load was held up before it" {
+  is_held_up = each(false, true)
+  with_a_row(() => {
+    writer = if is_held_up { Holder.writer.hold() } else { none }
+    load = start_command("db load t --wait 4")
+    scenarios.wait(30s)
+    _ = take writer
+
+    reader = Holder.reader.hold()
+    load.type_text("k\tnew\n")
+    load.close_input()
+    scenarios.wait(2s)
+    _ = take reader
+    expect load.wait_for_exit(1s) == 0 and run_command("db get t k").stdout == "new"
+  })
+}
+
+test "of several writers at once that won't wait, just those that succeed are saved" {
+  set_time_limit(120s)
+  with_a_row(() => {
+    commands = ["put t a v", "put t b v", "create t"]
+    codes = simulate(only: [], () => {
+      tasks.map(commands, command => run_command("db --wait 0 {command}").exit_code)
+    })
+
+    for i, key in ["a", "b"] {
+      expect (codes[i], run_command("db get t {key}").exit_code) is (0, 0) | (5, 1)
+    }
+
+    expect codes[2] is 2 | 5 and read_file_bytes("db/t.draft") is none
+  })
+}
+
+test "--wait takes a whole number from 0, before or after the command" {
+  with_a_row(() => {
+    for seconds in ["0", "5", "007", "9".repeat(18), "9".repeat(40)] {
+      expect run_command("db --wait {seconds} put t k {seconds}") == CommandResult {}
+      expect run_command("db get t --wait {seconds} k") == CommandResult { stdout: seconds }
+    }
+
+    for seconds in ["soon", "-1", "+1", "1.5", "1s", "1e3", "' 1'", "''", ""] {
+      refused = run_command("db delete t k --wait {seconds}")
+      expect refused.exit_code == 2 and refused.stderr.contains("--wait")
+    }
+
+    expect run_command("db get t k").exit_code == 0
   })
 }
