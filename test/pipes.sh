@@ -47,3 +47,10 @@ for meanwhile in true start_a_writer; do
   leave_a_journal
   rewrite "$meanwhile"
 done
+
+# A scan can feed commands that change the rows that it prints.
+rm -rf db
+"$PROGRAM" db create t
+seq 100000 | sed 's/$/\tshipped from the north depot by parcel post/' | "$PROGRAM" db load t
+"$PROGRAM" db scan t | cut -f1 | xargs "$PROGRAM" db --wait 20 delete t
+test -z "$("$PROGRAM" db scan t)"
