@@ -15,6 +15,7 @@
 6. The report tells the truth about the space saved and the recompressions made.
 7. No command is held up by another for much longer than its `--wait`.
 8. A command that exits with 5 has changed no row.
+9. A reader prints one committed version of the table, whatever is committed meanwhile.
 
 ## Other rules
 - A table's name is 1 to 200 lower-case letters, digits, `_` or `-`. Its sizes are fixed when it's made.
@@ -46,7 +47,10 @@
   isn't noticed there. Its next change reads every slot to start a ledger, and is refused if one is
   damaged. Builds from before ledgers can't read it after that.
 - A table has one writer at a time, and others wait. Readers see the last committed state, and a
-  writer waits for them to finish before it commits.
+  writer waits for them to finish before it commits. Only a scan prints before it has finished.
+- A scan that's keeping a writer waiting copies the table to a private, unnamed file in the store, and
+  goes on from that. If it lacks the room, or may not write in the store, it tries again each second,
+  and meanwhile the writer waits. A kill just as that file is made can leave it there, empty.
 - Whoever may write a table's `.slots` file and the store's folder may change the table. A `.lock` file
   is made with the permissions of the `.slots` file, and readers don't need it.
 - A load from a pipe that's kept from starting for a second first copies the rest of its input to an

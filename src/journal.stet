@@ -26,8 +26,14 @@ pub type Journal {
   positions: Map<SlotId, Size>,  // in the order of the file
 }
 
-// The draft gets the permissions of the table's file. `old_header` is the whole of that one's
-// slot 0.
+// Makes an empty file with the permissions of the table's.
+pub fn blank_draft(path: Path, table_path: Path) -> io.File {
+  // A draft that a crash left behind was never committed.
+  io.remove(path, durable: false)
+  io.create_new(path, replacing: table_path)
+}
+
+// `old_header` is the whole of the table's slot 0.
 pub fn start_draft(
   path: Path,
   table_path: Path,
@@ -35,13 +41,11 @@ pub fn start_draft(
   old_slot_count: SlotId,
   old_header: [u8],
 ) -> Journal {
-  // A draft that a crash left behind was never committed.
-  io.remove(path, durable: false)
   Journal {
     slot_size,
     old_slot_count,
     old_header_fingerprint: xxh.xxh64(old_header),
-    file: io.create_new(path, replacing: table_path),
+    file: blank_draft(path, table_path),
     positions: Map(),
   }
 }
@@ -96,6 +100,13 @@ pub fn Journal.write(edit self, id: SlotId, payload: [u8]) {
 pub fn Journal.read(self, id: SlotId) -> List<u8>? {
   position = try @positions.get(id)
   @file.read_exact(position * @slot_size, @slot_size) else fail damaged_copy(id)
+}
+
+// Writes the slots into a copy of the table's file as they are, for its reader to check.
+pub fn Journal.copy_into(self, table_copy: io.File) {
+  for id, _ in @positions {
+    table_copy.write_at(id * @slot_size, @read(id) else panic("the id is one of the journal's"))
+  }
 }
 
 // Once this returns, the change survives a power cut.

@@ -104,6 +104,8 @@ pub fn Ledger.commit(take self, header: [u8]) -> io.Error? {
 
 pub fn Ledger.discard(take self) { (take @file).discard() }
 
+pub fn Ledger.make_way(edit self) { @file.make_way() }
+
 pub fn Ledger.check_size(self, slot_count: SlotId) { @file.check_size(slot_count) }
 
 // Checks the whole ledger and the size of the file, and returns the slots that the ledger takes up.

@@ -1,5 +1,6 @@
 // The command that drives the storage engine.
 import cli
+import file_changes
 import io
 import system
 import ./journal { Journal }
@@ -72,6 +73,7 @@ data Range {
 Range is cli.Cli { from as "--from KEY", to as "--to KEY" }
 
 const wait_with_unread_pipe = 1s
+const output_chunk_size = 64 << 10
 
 data NoSuchRow {}
 data BadLine { number: Int, problem: Text }
@@ -116,10 +118,10 @@ fn exit_code_of(
 
 fn run(store: Path, command: Command, is_escaped: Bool) -> u8 {
   // Console's prints can't fail, so lost output would get no exit code of ours.
-  claim never uses Console except [io.with_stdout]
+  claim never uses Console except [io.with_stdout, io.write_stdout]
 
   // Every wait for another command counts against --wait.
-  claim never uses Timer.sleep except [patience.lock]
+  claim never uses Timer.sleep except [patience.lock, Table.keep_making_way]
 
   // A command that fails as busy has committed nothing.
   claim if fails Busy(_) { Journal.commit never called }
@@ -136,6 +138,7 @@ fn run(store: Path, command: Command, is_escaped: Bool) -> u8 {
     :get(name, key) => {
       var opened = tables.open(store, name)
       value = opened.get(operand_bytes(key, is_escaped)) else fail NoSuchRow {}
+      _ = take opened
       io.with_stdout(print => print(value))
     }
     :delete(name, keys) => change(store, name, (edit opened) => {
@@ -149,6 +152,7 @@ fn run(store: Path, command: Command, is_escaped: Bool) -> u8 {
     :check(name) => {
       var opened = tables.open(store, name)
       opened.check()
+      _ = take opened
       io.with_stdout(print => print("ok\n"))
     }
     :stats(some(name)) => return print_reports(store, [name])
@@ -174,7 +178,7 @@ fn load(store: Path, name: TableName) {
     put_lines(edit opened, edit input)
   }, wait) catch Busy(busy) {
     if not may_set_aside { fail busy }
-    scratch = slot_file.scratch_file(store, name)
+    scratch = file_changes.create_unnamed(store)
     while input.next() is some(chunk) { scratch.add(chunk) }
     var set_aside = scratch.into_reader()
     change(store, name, (edit opened) => put_lines(edit opened, edit set_aside))
@@ -195,12 +199,31 @@ fn put_lines(edit opened: Table, edit input: io.Reader) {
 }
 
 fn scan(store: Path, name: TableName, from: [u8], to: [u8]?) {
-  var opened = tables.open(store, name), line = List<u8>()
-  io.with_stdout(print => opened.scan(from, to, (key, value) => {
-    line.clear()
-    lines.put_row(edit line, key, value)
-    print(line)
-  }))
+  var unprinted = List<u8>()
+  print_full_chunks(tables.open(store, name), from, to, edit unprinted) catch e {
+    flush(edit unprinted) catch _ {}  // The first failure is the one to report.
+    fail e
+  }
+
+  flush(edit unprinted)
+}
+
+fn print_full_chunks(take opened: Table, from: [u8], to: [u8]?, edit unprinted: List<u8>) {
+  opened.scan(from, to, (edit reader, key, value) => {
+    lines.put_row(edit unprinted, key, value)
+    if unprinted.size >= output_chunk_size { reader.idle_during(() => flush(edit unprinted)) }
+  })
+}
+
+// Unlike `io.with_stdout`, this lets other tasks run while the output isn't being taken.
+fn flush(edit unprinted: List<u8>) {
+  chunk = replace(edit unprinted, [])
+  if chunk.is_empty() { return }
+  io.write_stdout(chunk) catch e {
+    // After `| head`, an ordinary print ends the program quietly, as in the other commands.
+    if e.reason is :closed { io.with_stdout(print => print(chunk)) }
+    fail e
+  }
 }
 
 // Goes on past a table that it can't report, and returns the exit code of the first.

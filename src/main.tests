@@ -97,6 +97,18 @@ test "a damaged slot exits with 3, and gives no row" {
   })
 }
 
+test "a scan prints the rows that come before the damage" {
+  with_table(() => {
+    succeed("db put t a first")
+    succeed("db put t b", noise(600))
+    write_file("db/t.slots", table_file()[..3 * 512])
+    expect run_command("db scan t") == CommandResult {
+      ..refusal(3, "the table is damaged: its file ends before slot 3 does"),
+      stdout: "a\tfirst\n",
+    }
+  })
+}
+
 fn table_file() -> List<u8> {
   read_file_bytes("db/t.slots") else panic("the table has a file")
 }

@@ -78,6 +78,8 @@ pub fn Pager.new(take file: SlotFile, cache_size: Size = default_cache_size) -> 
   Pager { header, layout: sizes, file: checked, cache, unwritten: Set() }
 }
 
+pub fn Pager.make_way(edit self) { @file.make_way() }
+
 pub fn Pager.check_file_size(self) { @file.check_size(@header.slot_count) }
 
 // Checks the ledger and the size of the file, and returns the slots that the ledger takes up.

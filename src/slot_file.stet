@@ -2,12 +2,14 @@
 //
 //   NAME.slots    the slots. Readers share a lock on it, and a writer takes that lock only to commit
 //   NAME.lock     held by the one writer for as long as it runs
-//   NAME.draft    the slots that the writer has changed so far
+//   NAME.draft    the slots that the writer has changed so far. It locks this while it waits for
+//                 readers, which asks them to make way
 //   NAME.journal  a change that's committed, but may not be in NAME.slots yet
 //
 // Slot 0 begins with 'H', a signature and the slot size, and the rest of it is the caller's header.
-import codec
+import file_changes
 import io
+import system { Disk }
 import ./journal { Journal }
 import ./layout { Damaged, SlotId, SlotKind, SlotSize }
 import ./patience { Busy }
@@ -21,11 +23,14 @@ pub type TableError = missing | exists
 
 const signature = "squeeze1"
 const prefix_size = 1 + signature.size + 2
+const copy_chunk_size = 256 << 10
+const pause_between_copies = 1s
 
-type Paths { slots: Path, lock: Path, draft: Path, journal: Path }
+type Paths { store: Path, slots: Path, lock: Path, draft: Path, journal: Path }
 
 fn Paths.new(store: Path, name: TableName) -> Paths {
   Paths {
+    store,
     slots: "{store}/{name}.slots",
     lock: "{store}/{name}.lock",
     draft: "{store}/{name}.draft",
@@ -33,11 +38,16 @@ fn Paths.new(store: Path, name: TableName) -> Paths {
   }
 }
 
+type Role =
+  | writer(lock: io.File)
+  | reader(next_copy: MonotonicTime)  // it won't try to copy the table before then
+  | reader_of_copy
+
 pub type SlotFile {
   pub readonly slot_size: SlotSize,
   paths: Paths,
   file: io.File,
-  writer_lock: io.File?,
+  role: Role,
 
   // The slots that stand in for the file's. A writer has its draft here. A reader has any journal
   // that a crash left, so it needn't write, and works on a disk that's full.
@@ -80,7 +90,7 @@ pub fn open_to_read(store: Path, name: TableName) -> SlotFile {
   patience.lock(file, shared: true)
   changes = open_journal(paths.journal, file)
   slot_size = changes?.slot_size else read_slot_size(file)
-  SlotFile { slot_size, paths, file, writer_lock: none, changes }
+  SlotFile { slot_size, paths, file, role: :reader(Clock.monotonic()), changes }
 }
 
 // Waits for any other writer, and finishes a change that a crash interrupted. If either holds it up
@@ -106,7 +116,8 @@ pub fn open_to_write(store: Path, name: TableName, wait: Duration = forever) -> 
 
   writer_lock = lock_out_writers(paths, wait)
   if open_journal(paths.journal, file) is some(unfinished) {
-    patience.lock(file, wait: wait)
+    _ = journal.blank_draft(paths.draft, paths.slots)
+    lock_out_readers(paths, file, wait)
     io.sync_parent(paths.journal)  // Its writer may have been killed before doing this.
     unfinished.apply(paths.journal, file)
     file.unlock()
@@ -121,7 +132,7 @@ pub fn open_to_write(store: Path, name: TableName, wait: Duration = forever) -> 
     changes: journal.start_draft(paths.draft, paths.slots, slot_size, slot_count, old_header),
     paths,
     file,
-    writer_lock,
+    role: :writer(writer_lock),
   }
 }
 
@@ -155,12 +166,18 @@ fn lock_out_writers(paths: Paths, wait: Duration = forever) -> io.File {
   file
 }
 
-// Makes a file that has no name, and so goes when it's closed, on the table's disk.
-pub fn scratch_file(store: Path, name: TableName) -> io.File {
-  path: Path = "{store}/{name}.{codec.hex(Random.bytes(8))}.scratch"
-  file = io.create_new(path, replacing: Paths(store, name).slots)
-  io.remove(path, durable: false)
-  file
+// There has to be a draft.
+fn lock_out_readers(paths: Paths, file: io.File, wait: Duration = forever) {
+  draft = io.open_to_write(paths.draft, create: false)
+  patience.lock(draft, wait: wait)
+  patience.lock(file, wait: wait)
+}
+
+// A draft that isn't locked is still being written, or was left by a crash.
+fn is_writer_waiting(paths: Paths) -> Bool {
+  draft = io.open(paths.draft) catch io.Error { reason: :missing, .. } { return false }
+  patience.lock(draft, shared: true, wait: 0s) catch Busy(_) { return true }
+  false
 }
 
 spec fn keeps_readers_out(file: io.File) -> Bool {
@@ -204,7 +221,42 @@ fn header_payload(slot_size: SlotSize, header: [u8]) -> List<u8> {
   concat([[SlotKind.header.mark], signature, u16(slot_size).le_bytes(), header])
 }
 
-pub fn SlotFile.is_writer(self) -> Bool { @writer_lock is not none }
+pub fn SlotFile.is_writer(self) -> Bool { @role is :writer(_) }
+
+// If a writer is waiting for this reader, it goes on with a copy of the table, and lets go of the
+// table itself. If it can't, the writer has to wait.
+pub fn SlotFile.make_way(edit self) {
+  claim before file_changes.create_unnamed(_) { last is_writer_waiting returned true }
+
+  :reader(next_copy) = @role else return
+  if Clock.monotonic() < next_copy { return }
+  {
+    if is_writer_waiting(@paths) {
+      (@file, @changes, @role) = (@unnamed_copy(), none, :reader_of_copy)
+    }
+  } catch _ {
+    @role = :reader(Clock.monotonic() + pause_between_copies)
+  }
+}
+
+// The copy has any journal applied. None of these calls is a wait, so a cancel can't stop it.
+fn SlotFile.unnamed_copy(self) -> io.File {
+  size = @file.size()
+  table_copy = file_changes.create_unnamed(@paths.store)
+
+  // Filling the disk just to find that out could make other changes fail.
+  if Disk.free_space(table_copy.handle) is :ok(room) and room < size {
+    fail table_copy.error(:full)
+  }
+
+  for at in 0..size by copy_chunk_size {
+    chunk = @file.read_exact(at, min(copy_chunk_size, size - at)) else fail @file.error(:changed)
+    table_copy.write_at(at, chunk)
+  }
+
+  if @changes is some(unfinished) { unfinished.copy_into(table_copy) }
+  table_copy
+}
 
 pub fn SlotFile.check_ends_by(self, slot_count: SlotId) {
   if @file.size() > slot_count * @slot_size {
@@ -227,7 +279,7 @@ pub fn SlotFile.read(self, id: SlotId) -> List<u8> {
 }
 
 pub fn SlotFile.write(edit self, id: SlotId, payload: [u8]) {
-  require @writer_lock is not none, payload.size <= @slot_size - layout.checksum_size
+  require @is_writer(), payload.size <= @slot_size - layout.checksum_size
 
   edit draft = @changes else panic("a writer has a draft")
   draft.write(id, payload)
@@ -242,7 +294,7 @@ pub fn SlotFile.write_header(edit self, header: [u8]) {
 // Saves all that was written, or none of it. A failure that comes once the change is safe in the
 // journal doesn't undo it, so that's returned instead, and the next writer finishes the work.
 pub fn SlotFile.commit(take self) -> io.Error? {
-  require @writer_lock is not none
+  require @is_writer()
   claim before Journal.commit(_, _, _) { keeps_readers_out(old @file) }
   claim before Journal.apply(_, _, table_file) { keeps_readers_out(table_file) }
 
@@ -251,7 +303,7 @@ pub fn SlotFile.commit(take self) -> io.Error? {
   claim if succeeds { Journal.commit returned _ }
 
   draft = @changes else panic("a writer has a draft")
-  patience.lock(@file)
+  lock_out_readers(@paths, @file)
   draft.commit(@paths.draft, @paths.journal)
   draft.apply(@paths.journal, @file) catch io.Error(e) { return e }
   none
@@ -259,7 +311,7 @@ pub fn SlotFile.commit(take self) -> io.Error? {
 
 // Drops all that was written.
 pub fn SlotFile.discard(take self) {
-  require @writer_lock is not none
+  require @is_writer()
 
   io.remove(@paths.draft, durable: false)
 }

@@ -210,3 +210,19 @@ fn permissions_of(path: Path) -> (Int, Int, Int)? {
   details = try file_details.metadata(path, follow: false)
   (details.mode, details.user, details.group)
 }
+
+test "a reader's copy is private, and is the table's file with any journal applied" {
+  leave_in_the_journal(writer_with_a_change())
+  var reader = open_to_read("db", "t")
+  _ = tasks.all(
+    () => {
+      _ = tasks.sleep(1s)
+      reader.make_way()
+    },
+    () => open_to_write("db", "t").discard(),
+  )
+
+  expect reader.file.read_all() == io.read("db/t.slots") and reader.changes is none
+  expect file_details.metadata_of(reader.file).mode == 0o600
+  expect io.list_names("db") == ["t.lock", "t.slots"]
+}

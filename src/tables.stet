@@ -1,5 +1,6 @@
 // The storage engine's interface: tables of rows, each a key and a value of any bytes.
 import io
+import tasks
 import ./audit
 import ./cell
 import ./layout { Layout }
@@ -11,6 +12,8 @@ import ./tree
 
 // How many steps of slack would take up a whole page.
 const slack_steps_per_page = 64
+
+const pause_between_looks = 50ms
 
 pub data KeyTooLong { size: Size, limit: Size }
 
@@ -25,7 +28,8 @@ pub fn create(store: Path, name: TableName, sizes: Layout, slack_limit: Int) {
   pager.create(store, name, sizes, Slack(slack_limit, sizes.page_size / slack_steps_per_page))
 }
 
-// Opens a table only to read it. No change is committed for as long as it's open.
+// Opens a table only to read it. Its rows stay as they are for as long as it's open, which holds up
+// any change. So before waiting for anything, drop it or use `idle_during`.
 pub fn open(store: Path, name: TableName) -> Table {
   Table { pages: Pager(slot_file.open_to_read(store, name)) }
 }
@@ -93,19 +97,31 @@ fn Table.forget(edit self, key: [u8], stored: [u8]) {
   @pages.header.counts.row_bytes -= key.size + cell.value_size(stored)
 }
 
-// Visits the rows in the order of their keys, from `from` up to but not including `to`.
-pub fn Table.scan<E>(edit self, from: [u8], to: [u8]?, visit: fn([u8], [u8]) fails E) {
+// Visits the rows in the order of their keys, from `from` up to but not including `to`. `visit`
+// is lent the table, and mustn't change its rows.
+pub fn Table.scan<E>(edit self, from: [u8], to: [u8]?, visit: fn(edit Table, [u8], [u8]) fails E) {
   var start = copy from
   loop {
     (leaf, end) = tree.leaf_at(edit @pages, start)
     for index in leaf.count_below(start)..leaf.count() {
       row = leaf.at(index)
       if to is some(limit) and row.key >= limit { return }
-      visit(row.key, cell.value_of(edit @pages, row.value))
+      value = cell.value_of(edit @pages, row.value)
+      visit(edit self, row.key, value)
     }
 
     start = end else return
   }
+}
+
+// Runs `wait`, and meanwhile makes way for any change that this reader is holding up.
+pub fn Table.idle_during<E>(edit self, wait: fn() fails E) {
+  tasks.cancel_when_with(edit self, wait, (edit idle) => idle.keep_making_way())
+}
+
+fn Table.keep_making_way(edit self) {
+  @pages.make_way()
+  while tasks.sleep(pause_between_looks) is :woke { @pages.make_way() }
 }
 
 pub fn Table.report(self) -> Text {

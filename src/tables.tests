@@ -2,6 +2,7 @@ import random
 import system { FakeDisk }
 import tasks
 import ./layout { Damaged }
+import ./patience { Allowance, Busy, Patience }
 import ./samples { noise, repetitive }
 
 with Fs, Disk, FileInfo, FileControl = FakeDisk.new()
@@ -14,7 +15,7 @@ fn create_small(page_size: Int = 2048) {
 
 fn scanned(from: [u8] = [], to: [u8]? = none) -> List<(List<u8>, List<u8>)> {
   var rows = List<(List<u8>, List<u8>)>(), reader = open("db", "t")
-  reader.scan(from, to, (key, value) => rows.push((copy key, copy value)))
+  reader.scan(from, to, (edit _reader, key, value) => rows.push((copy key, copy value)))
   rows
 }
 
@@ -290,4 +291,88 @@ test "a report gives the true size of the table's file, or there's no report" {
   } else {
     expect stats() fails Damaged { .. }
   }
+}
+
+fn put_one(key: [u8], value: [u8]) {
+  outcome = change("db", "t", work: (edit opened) => opened.put(key, value))
+  expect outcome is none
+}
+
+test "slow readers each see one version, and let several writers through" (seed: Int) {
+  set_time_limit(120s)
+  var rng = random.new(seed), model: Model = Map()
+  _ = history(edit rng, edit model)
+  put_one("last", noise(600))
+  if rng.below(2) == 0 {
+    _ = leave_in_the_journal((edit opened) => opened.put("more", noise(900)))
+  }
+
+  // Each writer gives every row a value of its own.
+  before = scanned()
+  versions = [copy before] + [1, 2].map(i => before.map(row => (copy row.0, noise(300 * i, i))))
+  starts = List.filled_by(5, _ => 20ms * rng.below(8))
+  started = Clock.monotonic()
+  _ = tasks.map_index(starts.size, i => {
+    _ = tasks.sleep(starts[i])
+    if i is 1 | 2 {
+      expect change("db", "t", work: (edit opened) => {
+        for (key, value) in versions[i] { opened.put(key, value) }
+      }) is none
+
+      expect Clock.monotonic() < started + 1s
+    } else {
+      var rows = List<(List<u8>, List<u8>)>(), reader = open("db", "t")
+      first = scanned()
+      reader.scan([], none, (edit idle, key, value) => {
+        rows.push((copy key, copy value))
+        idle.idle_during(() => _ = tasks.sleep(2s))
+      })
+
+      expect rows == first and versions.has(rows)
+    }
+  })
+}
+
+// Returns whether a change gets past the reader within two seconds.
+fn gets_past(edit reader: Table) -> Bool {
+  var is_saved = true
+  reader.idle_during(() => with Patience = Allowance { time: 2s } {
+    put_one("added", "row") catch Busy(_) { is_saved = false }
+  })
+
+  is_saved
+}
+
+fn reader_of_a_long_value() -> Table {
+  create_small()
+  put_one("k", noise(20_000))
+  open("db", "t")
+}
+
+test "a reader only copies the table for a change that it's holding up" {
+  var reader = reader_of_a_long_value()
+  writes = Disk.write_at.calls.size
+
+  // Neither a draft that a crash left nor a change that's still at work is waiting for it.
+  io.save("db/t.draft", "")
+  reader.idle_during(() => {
+    _ = tasks.sleep(5s)
+    _ = change("db", "t", work: (edit _opened) => _ = tasks.sleep(5s))
+  })
+
+  expect Disk.write_at.calls.size == writes
+  expect gets_past(edit reader) and reader.get("added") is none
+  expect io.list_names("db") == ["t.lock", "t.slots"]
+}
+
+test "a reader that can't copy the table keeps its rows, and makes way once it can" {
+  var reader = reader_of_a_long_value()
+  if each(true, false) { Fs.free_bytes = 10_000 } else { Fs.max_file_size = 10_000 }
+
+  expect not gets_past(edit reader) and scanned().size == 1
+  expect io.list_names("db") == ["t.lock", "t.slots"]
+
+  (Fs.free_bytes, Fs.max_file_size) = (100_000, 100_000)
+  expect gets_past(edit reader) and scanned().size == 2
+  expect reader.get("k") == noise(20_000) and reader.get("added") is none
 }

@@ -1,6 +1,5 @@
 #!/bin/sh
-# Pipes a table's scan into a load of the same table, with the built program, $PROGRAM. The scan
-# keeps its lock until its rows have been read, so the load can't wait for anything before that.
+# Pipes a table's scan into commands that change the same table, with the built program, $PROGRAM.
 set -eu
 export LC_ALL=C
 

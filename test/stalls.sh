@@ -73,3 +73,27 @@ for reader in "scan t --to 100001" "get t 100000" "stats" "check t"; do
     cat > /dev/null
   }
 done
+
+# A scan that has no room for a copy still prints everything, and the change gives up.
+new_table
+"$PROGRAM" db scan t > expected
+(trap '' XFSZ && ulimit -f 200 && timeout 100 "$PROGRAM" db scan t) | {
+  dd bs=1 count=1 2> /dev/null
+  "$PROGRAM" db --wait 2 put t other row 2> /dev/null || echo $? > code
+  cat
+} | cmp - expected
+test "$(cat code)" -eq 5
+test "$(ls -A db | xargs)" = "t.lock t.slots"
+
+# A scan that's killed leaves no copy behind.
+sh -c 'echo $$ > pid && exec "$PROGRAM" db scan t' | {
+  read -r _
+  change
+  kill -KILL "$(cat pid)"
+  cat > /dev/null
+}
+test "$(ls -A db | xargs)" = "t.lock t.slots"
+
+# A scan whose output is no longer wanted ends as any program does.
+{ "$PROGRAM" db scan t 2> /dev/null || echo $? > code; } | head -n 1 > /dev/null
+test "$(cat code)" -eq 141
