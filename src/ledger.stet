@@ -19,6 +19,9 @@ const head_size = 10
 const fingerprint_size = 4
 const link_size = 8 + fingerprint_size
 
+// A reader forgets the nodes below the top once it has this many.
+const max_nodes_for_reading = 64
+
 // One version of a ledger slot.
 pub data Link { id: SlotId, fingerprint: u32 }
 
@@ -33,7 +36,7 @@ type Node { id: SlotId?, payload: List<u8>, has_changed: Bool = false }
 pub type Ledger {
   file: SlotFile,
   top: Place?,              // none for a reader of a table that has no ledger yet
-  nodes: Map<Place, Node>,  // those that have been needed so far, which includes the top
+  nodes: Map<Place, Node>,  // those that have been needed, which includes the top
   change_number: u64 = 0,
 }
 
@@ -64,6 +67,11 @@ pub fn start(take file: SlotFile, slot_count: SlotId) -> Ledger {
 
 // Returns the slot's payload, with the zeros after it.
 pub fn Ledger.read(edit self, id: SlotId) -> List<u8> {
+  if @nodes.size >= max_nodes_for_reading and not @file.is_writer() {
+    top = @top
+    @nodes.retain((place, _) => place == top)
+  }
+
   payload = @file.read(id)
   if @top is not none and @recorded(id) != fingerprint(payload) { fail out_of_date(id) }
   payload

@@ -123,3 +123,20 @@ test "two versions of a slot are told apart, even if they have the same checksum
   put_back(earlier, 1)
   expect saved.reader().read(1) fails Damaged { .. }
 }
+
+test "a reader keeps few nodes however many slots it reads, and still checks each" {
+  set_time_limit(120s)
+  var saved = Saved()
+  ids = saved.change("old", added: 9000)
+  earlier = io.read("db/t.slots")
+  _ = saved.change("new", ids: [ids[0]])
+  put_back(earlier, ids[0])
+
+  var reader = saved.reader()
+  for i in reverse 50..ids.size by 50 {
+    expect reader.read(ids[i]).starts_with("old") and reader.nodes.size <= 64 + 1
+  }
+
+  expect reader.read(ids[0]) fails Damaged { .. }
+  expect reader.own_slots(saved.slot_count).size == saved.slot_count - 2 - ids.size
+}

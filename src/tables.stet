@@ -13,6 +13,9 @@ import ./tree
 // How many steps of slack would take up a whole page.
 const slack_steps_per_page = 64
 
+// A scan reads each leaf once, so this only has to hold the branches above one.
+const reader_cache_size = 1 << 20
+
 const pause_between_looks = 50ms
 
 pub data KeyTooLong { size: Size, limit: Size }
@@ -31,7 +34,7 @@ pub fn create(store: Path, name: TableName, sizes: Layout, slack_limit: Int) {
 // Opens a table only to read it. Its rows stay as they are for as long as it's open, which holds up
 // any change. So before waiting for anything, drop it or use `idle_during`.
 pub fn open(store: Path, name: TableName) -> Table {
-  Table { pages: Pager(slot_file.open_to_read(store, name)) }
+  Table { pages: Pager(slot_file.open_to_read(store, name), reader_cache_size) }
 }
 
 // Saves all that `work` does to a table, or none of it if that fails. Returns an error if the
