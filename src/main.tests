@@ -291,8 +291,30 @@ test "a wide slot's margin takes all of the rows that fit" {
   with_table(() => {
     succeed("db create wide --page-size 65536 --slot-size 32768")
     rows = ["a", "b", "c", "d", "e", "f"].map(key => "{key}\t{"x".repeat(1000)}\n")
-    succeed("db load wide", rows.join(""))
-    expect printed("db stats wide").contains("\nmargin edits: 6\nrecompressions: 0\n")
+    succeed("db --wait 0 load wide", rows.join(""))
+    expect printed("db stats wide") == """
+      table: wide
+      rows: 6
+      row bytes: 6006
+      file bytes: 98304
+      bytes saved: -92298
+      page size: 65536
+      slot size: 32768
+      pages: 1
+      overflow slots: 0
+      free slots: 0
+      margin edits: 6
+      recompressions: 0
+      failed recompressions: 0
+      splits: 0
+      merges: 0
+      slack: 0
+      max slack: 32768
+
+      """
+
+    succeed("db delete wide --wait 5 a b c d e")
+    expect printed("db --wait 0 scan wide") == rows[5]
   })
 }
 
