@@ -4,6 +4,8 @@
 - **Should a lock follow its table when that's given other permissions?** Here a `.lock` file gets them
   only when it's made, so a later `chmod` or `chgrp` has to name both files, as README.md says. A user
   who can't open the lock can't tell whether a writer holds it, so can't safely replace it.
+- **Should a scan by a user who may only read the store make way too?** Here its copy goes in the store,
+  which is all that the program may touch, so such a scan keeps a change waiting until that gives up.
 
 ## Rules that must always hold
 1. Every row comes back byte for byte, whether or not it compresses.
@@ -51,6 +53,7 @@
 - A scan that's keeping a writer waiting copies the table to a private, unnamed file in the store, and
   goes on from that. If it lacks the room, or may not write in the store, it tries again each second,
   and meanwhile the writer waits. A kill just as that file is made can leave it there, empty.
+- A scan takes a moment to notice a waiting writer, so a change with `--wait 0` is refused behind one.
 - Whoever may write a table's `.slots` file and the store's folder may change the table. A `.lock` file
   is made with the permissions of the `.slots` file, and readers don't need it.
 - A load from a pipe that's kept from starting for a second first copies the rest of its input to an

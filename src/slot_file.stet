@@ -59,7 +59,9 @@ pub fn create(store: Path, name: TableName, slot_size: SlotSize, header: [u8], p
   paths = Paths(store, name)
   io.make_folders(store)
   _lock = lock_out_writers(paths)
-  io.remove(paths.draft, durable: false)  // A writer that has just failed leaves this to us.
+
+  // A writer that has just failed leaves its draft to whoever has the lock.
+  io.remove(paths.draft, durable: false)
   if io.exists(paths.slots) {
     io.sync_parent(paths.slots)  // Whoever made it may have been killed before doing this.
     fail TableError.exists
@@ -166,7 +168,7 @@ fn lock_out_writers(paths: Paths, wait: Duration = forever) -> io.File {
   file
 }
 
-// There has to be a draft.
+// The draft has to exist. It's locked meanwhile, for `is_writer_waiting` to see.
 fn lock_out_readers(paths: Paths, file: io.File, wait: Duration = forever) {
   draft = io.open_to_write(paths.draft, create: false)
   patience.lock(draft, wait: wait)
@@ -223,8 +225,8 @@ fn header_payload(slot_size: SlotSize, header: [u8]) -> List<u8> {
 
 pub fn SlotFile.is_writer(self) -> Bool { @role is :writer(_) }
 
-// If a writer is waiting for this reader, it goes on with a copy of the table, and lets go of the
-// table itself. If it can't, the writer has to wait.
+// A reader that's keeping a writer waiting goes on with a copy of the table, and lets go of the
+// table itself. If it can't make one, the writer has to wait.
 pub fn SlotFile.make_way(edit self) {
   claim before file_changes.create_unnamed(_) { last is_writer_waiting returned true }
 
