@@ -5,6 +5,7 @@ import ./audit
 import ./cell
 import ./layout { Layout }
 import ./pager { Pager }
+import ./patience
 import ./report
 import ./slack { Slack }
 import ./slot_file { SlotFile, TableName }
@@ -123,6 +124,9 @@ pub fn Table.idle_during<E>(edit self, wait: fn() fails E) {
 }
 
 fn Table.keep_making_way(edit self) {
+  claim never uses io.lock
+  claim never uses io.File.lock except [patience.lock]
+
   @pages.make_way()
   while tasks.sleep(pause_between_looks) is :woke { @pages.make_way() }
 }
