@@ -1,11 +1,7 @@
 # Notes
 
 ## Open questions
-- **Should a lock follow its table when that's given other permissions?** Here a `.lock` file gets them
-  only when it's made, so a later `chmod` or `chgrp` has to name both files, as README.md says. A user
-  who can't open the lock can't tell whether a writer holds it, so can't safely replace it.
-- **Should a scan by a user who may only read the store make way too?** Here its copy goes in the store,
-  which is all that the program may touch, so such a scan keeps a change waiting until that gives up.
+None.
 
 ## Rules that must always hold
 1. Every row comes back byte for byte, whether or not it compresses.
@@ -18,9 +14,13 @@
 7. No command is held up by another for much longer than its `--wait`.
 8. A command that exits with 5 has changed no row.
 9. A reader prints one committed version of the table, whatever is committed meanwhile.
+10. Compacting changes no row: a scan prints the same bytes before and after it, even if it's killed or
+    the power fails.
+11. No change that was reported as saved is lost to a compaction.
+12. If nothing changes in between, a dry run's numbers are exactly the real compaction's.
 
 ## Other rules
-- A table's name is 1 to 200 lower-case letters, digits, `_` or `-`. Its sizes are fixed when it's made.
+- A table's name is 1 to 200 lower-case letters, digits, `_` or `-`. Only `compact` changes its sizes.
 - A slot is a power of two from 512 to 32768 bytes, and a page is at least twice that, up to 65536.
   The limit on slack is at most their difference.
 - A key is at most a quarter of a slot. Values have no limit.
@@ -39,9 +39,10 @@
 - In a load, a key's last line wins, and one bad line refuses the whole load. The last line needs no
   newline, and a carriage return before a newline is part of the value.
 - A page that loses its last row is freed. Empty pages that an earlier build left behind may stay.
-- Freed slots are used again, but a table's file never shrinks. Scan it into a new table for that.
+- Freed slots are used again, but only `compact` shrinks a table's file.
 - A table's file holds a ledger of what was last written to each slot. That takes about 4 bytes for
-  each slot, and at least one slot, which counts in "file bytes".
+  each slot, and at least one slot, which counts in "file bytes". The report's pages, overflow slots,
+  free slots and ledger slots, with one for the header, add up to the file.
 - An older copy of all that a command reads is a restored backup, and not damage. A command that reads
   a mix of versions reports damage.
 - A table with no ledger is trusted when it gets one, even if a slot was put back before then.
@@ -51,11 +52,13 @@
 - A table has one writer at a time, and others wait. Readers see the last committed state, and a
   writer waits for them to finish before it commits. Only a scan prints before it has finished.
 - A scan that's keeping a writer waiting copies the table to a private, unnamed file in the store, and
-  goes on from that. If it lacks the room, or may not write in the store, it tries again each second,
-  and meanwhile the writer waits. A kill just as that file is made can leave it there, empty.
+  goes on from that. If it lacks the room, it tries again each second, and meanwhile the writer waits.
+  A kill just as that file is made can leave it there, empty.
+- A scan that may not write in the store needn't make way, so a change behind it may give up.
 - A scan takes a moment to notice a waiting writer, so a change with `--wait 0` is refused behind one.
 - Whoever may write a table's `.slots` file and the store's folder may change the table. A `.lock` file
   is made with the permissions of the `.slots` file, and readers don't need it.
+- A lock doesn't follow a later change of its table's permissions.
 - A load from a pipe that's kept from starting for a second first copies the rest of its input to an
   unnamed file in the store, which takes that much room. That's a wait for input, so it doesn't count
   against `--wait`. With a `--wait` of 0 or 1, it gives up instead.
@@ -71,3 +74,22 @@
 - A change is gathered in a `.draft` file, which becomes the journal and has the permissions of the
   `.slots` file. A command that fails removes it. One that's killed leaves it for the next writer.
 - After exit code 4, a change may or may not have been saved, but never a part of it.
+
+### Compacting
+- It fills each page as far as its slot and the table's slack allow, and leaves no slot free. A table
+  with no slack ends no larger, within 1%, than a new one of the same sizes loaded from its scan.
+- A page or slot size that isn't given stays. Without `--max-slack`, the limit keeps its share of the
+  page, rounded down, and is cut to page size less slot size. Sizes that `create` would refuse exit with 2.
+- If all three sizes stay and the table wouldn't shrink, nothing changes. With any new size it goes
+  ahead, even if the table grows. A size that's given but is what the table has isn't new.
+- The learned slack is kept, cut to the new limit. With a new page or slot size, it starts again from 0.
+- The counts of margin edits, recompressions, failed recompressions, splits and merges stay as they were.
+- It's refused for bad sizes (2), then for any damage that `check` finds (3), and then for a key that's
+  too long for the new slot (2), where it gives the size of the longest. A refusal prints nothing on
+  standard output, and changes nothing.
+- A dry run prints and refuses as the real one would. It's a reader, and needs no disk room.
+- It's a change like any other, and leaves the table's permissions and group as they were. A change that
+  was waiting behind it is made to the compacted table, under the new sizes.
+- Shrinking needs spare disk of about the table's new size. If that runs out, it exits with 4, with the
+  table as it was and the room given back. Room that a killed one holds comes back at the next change.
+- It takes at most about the time and memory of a `check` plus a `load` of the rows.
