@@ -175,6 +175,7 @@ test "a table with no ledger is read as it is, and gets one with its next change
   with_table(() => {
     write_file("db/t.slots", table_with_no_ledger)
     expect printed("db scan t") == rows and printed("db check t") == "ok\n"
+    expect printed("db stats t").contains("\nledger slots: 0\n")
     expect table_file() == table_with_no_ledger
 
     succeed("db put t new row")
@@ -243,6 +244,7 @@ test "the report, worked by hand" {
       pages: 3
       overflow slots: 1
       free slots: 0
+      ledger slots: 1
       margin edits: 17
       recompressions: 4
       failed recompressions: 0
@@ -274,6 +276,7 @@ test "the report after a split and a merge, worked by hand" {
       pages: 1
       overflow slots: 0
       free slots: 2
+      ledger slots: 1
       margin edits: 4
       recompressions: 0
       failed recompressions: 1
@@ -303,6 +306,7 @@ test "a wide slot's margin takes all of the rows that fit" {
       pages: 1
       overflow slots: 0
       free slots: 0
+      ledger slots: 1
       margin edits: 6
       recompressions: 0
       failed recompressions: 0

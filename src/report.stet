@@ -7,6 +7,9 @@ pub fn text(sizes: Layout, header: Header) -> Text {
   file_bytes = header.slot_count * sizes.slot_size
   saved = counts.row_bytes - file_bytes
   share = if saved > 0 { " ({saved * 100 / counts.row_bytes}%)" } else { "" }
+
+  // The header takes one slot, and the ledger takes all of those that it doesn't count.
+  ledger_slots = header.slot_count - 1 - counts.pages - counts.overflow_slots - counts.free_slots
   """
     rows: {counts.rows}
     row bytes: {counts.row_bytes}
@@ -17,6 +20,7 @@ pub fn text(sizes: Layout, header: Header) -> Text {
     pages: {counts.pages}
     overflow slots: {counts.overflow_slots}
     free slots: {counts.free_slots}
+    ledger slots: {ledger_slots}
     margin edits: {counts.margin_edits}
     recompressions: {counts.recompressions}
     failed recompressions: {counts.failed_recompressions}

@@ -28,6 +28,7 @@ test "each number is printed under its own name" {
     pages: 11
     overflow slots: 5
     free slots: 2
+    ledger slots: 1
     margin edits: 90
     recompressions: 23
     failed recompressions: 7

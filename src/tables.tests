@@ -25,6 +25,7 @@ fn expect_holds(model: Model) {
   reader.check()
   expect io.read("db/t.slots").size == reader.pages.header.slot_count * 512
   counts = reader.pages.header.counts
+  expect reader.report().contains("\nledger slots: {reader.pages.ledger_slots().size}\n")
   expect counts.rows == model.size
   expect counts.row_bytes == model.map((key, value) => key.size + value.size).sum()
 
