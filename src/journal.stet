@@ -6,7 +6,7 @@
 // the table's header as it was before, which early builds left out, and then a footer:
 //
 //   4 bytes  the slot size
-//   8 bytes  how many slots the table had before
+//   8 bytes  how many slots the table had before, or 0 if the journal replaces them all
 //   8 bytes  how many the journal has
 //   4 bytes  a checksum of the ids, the fingerprint and the rest of the footer
 import crc
@@ -20,7 +20,7 @@ const fingerprint_size = 8
 
 pub type Journal {
   pub readonly slot_size: SlotSize,
-  pub readonly old_slot_count: SlotId,
+  pub readonly kept_slot_count: SlotId,
   old_header_fingerprint: u64?,
   file: io.File,
   positions: Map<SlotId, Size>,  // in the order of the file
@@ -38,17 +38,29 @@ pub fn start_draft(
   path: Path,
   table_path: Path,
   slot_size: SlotSize,
-  old_slot_count: SlotId,
+  kept_slot_count: SlotId,
   old_header: [u8],
 ) -> Journal {
   Journal {
     slot_size,
-    old_slot_count,
+    kept_slot_count,
     old_header_fingerprint: xxh.xxh64(old_header),
     file: blank_draft(path, table_path),
     positions: Map(),
   }
 }
+
+// Turns a blank draft into that of a whole new table, whose slots may have another size.
+pub fn Journal.start_over(edit self, slot_size: SlotSize) {
+  require @positions.is_empty()
+
+  (@slot_size, @kept_slot_count) = (slot_size, 0)
+}
+
+pub fn Journal.is_whole_table(self) -> Bool { @kept_slot_count == 0 }
+
+// How many bytes its slots take up.
+pub fn Journal.slots_size(self) -> Size { @positions.size * @slot_size }
 
 // Returns none if there's no journal.
 pub fn open(path: Path) -> Journal? {
@@ -60,7 +72,7 @@ fn read_index(take file: io.File) -> Journal? {
   footer_at = try Size.of(file.size() - footer_size)
   footer = try file.read_exact(footer_at, footer_size)
   slot_size = try SlotSize.of(footer.load_le32(0))
-  old_slot_count = try SlotId.of(footer.load_le64(4))
+  kept_slot_count = try SlotId.of(footer.load_le64(4))
   count = try SlotId.of(footer.load_le64(12))
   after_ids = footer_at - count * (slot_size + id_size)
   if after_ids != fingerprint_size and after_ids != 0 { return none }
@@ -73,7 +85,7 @@ fn read_index(take file: io.File) -> Journal? {
   }
 
   old_header_fingerprint = index.le64(count * id_size)
-  Journal { slot_size, old_slot_count, old_header_fingerprint, file, positions }
+  Journal { slot_size, kept_slot_count, old_header_fingerprint, file, positions }
 }
 
 // Whether a table's file is the one that the journal was written for, with none, some or all of the
@@ -81,7 +93,8 @@ fn read_index(take file: io.File) -> Journal? {
 // that's unlike those before it, so the header tells the versions of a table apart.
 pub fn Journal.is_for(self, file_size: Size, header: [u8]?) -> Bool {
   last_id = file_size / @slot_size - 1
-  if last_id >= @old_slot_count and @positions.all((id, _) => id < last_id) { return false }
+  is_too_long = last_id >= @kept_slot_count and @positions.all((id, _) => id < last_id)
+  if is_too_long and not @is_whole_table() { return false }
 
   slot = header else return true
   fingerprint = @old_header_fingerprint else return true
@@ -122,10 +135,10 @@ pub fn Journal.commit(self, draft: Path, path: Path) {
   for id, _ in @positions { index.put_le64(u64(id)) }
   index.put_le64(@old_header_fingerprint else panic("a draft has a fingerprint"))
   index.put_le32(u32(@slot_size))
-  index.put_le64(u64(@old_slot_count))
+  index.put_le64(u64(@kept_slot_count))
   index.put_le64(u64(@positions.size))
   index.put_le32(crc.crc32c(0, index))
-  @file.write_at(@positions.size * @slot_size, index)
+  @file.write_at(@slots_size(), index)
   @file.sync()
   io.rename(draft, path)
 }
@@ -143,10 +156,10 @@ pub fn Journal.apply(self, path: Path, table_file: io.File) {
 
   claim before io.File.write_at(_, _, _) { not io.File.sync called }
 
-  // Whatever an earlier attempt added is cut off first, and nothing else is.
+  // All that isn't kept, such as what an earlier attempt added, is cut off first. Nothing else is.
   claim before io.File.write_at(_, _, _) { io.File.resize returned _ }
   claim before io.File.resize(resized, size) {
-    resized.name == table_file.name and size == @old_slot_count * @slot_size
+    resized.name == table_file.name and size == @kept_slot_count * @slot_size
   }
 
   // A damaged journal is refused whole, before the table loses anything to it.
@@ -154,9 +167,9 @@ pub fn Journal.apply(self, path: Path, table_file: io.File) {
 
   // If an earlier attempt failed to sync, the blocks that it added may never reach the disk, even
   // if they're written again. Cutting them off gets new ones.
-  old_size = @old_slot_count * @slot_size
-  if table_file.size() < old_size { fail Damaged { problem: "its file has been cut short" } }
-  table_file.resize(old_size)
+  kept_size = @kept_slot_count * @slot_size
+  if table_file.size() < kept_size { fail Damaged { problem: "its file has been cut short" } }
+  table_file.resize(kept_size)
 
   for id in @positions.keys().sorted() { table_file.write_at(id * @slot_size, @intact_copy(id)) }
   table_file.sync()

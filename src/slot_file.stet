@@ -243,14 +243,9 @@ pub fn SlotFile.make_way(edit self) {
 
 // The copy has any journal applied. None of these calls is a wait, so a cancel can't stop it.
 fn SlotFile.unnamed_copy(self) -> io.File {
-  size = @file.size()
+  size = @size_in_use()
   table_copy = file_changes.create_unnamed(@paths.store)
-
-  // Filling the disk just to find that out could make other changes fail.
-  if Disk.free_space(table_copy.handle) is :ok(room) and room < size {
-    fail table_copy.error(:full)
-  }
-
+  check_room(table_copy, max(size, @changes?.slots_size() else 0))
   for at in 0..size by copy_chunk_size {
     chunk = @file.read_exact(at, min(copy_chunk_size, size - at)) else fail @file.error(:changed)
     table_copy.write_at(at, chunk)
@@ -260,8 +255,18 @@ fn SlotFile.unnamed_copy(self) -> io.File {
   table_copy
 }
 
+// Filling the disk just to find that it's short of room could make other changes fail.
+fn check_room(file: io.File, growth: Int) {
+  if Disk.free_space(file.handle) is :ok(room) and room < growth { fail file.error(:full) }
+}
+
+// The size of the file, unless a journal stands in for all of it.
+fn SlotFile.size_in_use(self) -> Size {
+  if @changes is some(unfinished) and unfinished.is_whole_table() { 0 } else { @file.size() }
+}
+
 pub fn SlotFile.check_ends_by(self, slot_count: SlotId) {
-  if @file.size() > slot_count * @slot_size {
+  if @size_in_use() > slot_count * @slot_size {
     fail Damaged { problem: "its file is longer than its header says" }
   }
 }
@@ -269,9 +274,19 @@ pub fn SlotFile.check_ends_by(self, slot_count: SlotId) {
 // Fails unless the file has just that many slots, or will once its journal has been applied.
 pub fn SlotFile.check_size(self, slot_count: SlotId) {
   @check_ends_by(slot_count)
-  if @file.size() < (@changes?.old_slot_count else slot_count) * @slot_size {
+  if @file.size() < (@changes?.kept_slot_count else slot_count) * @slot_size {
     fail Damaged { problem: "its file has been cut short" }
   }
+}
+
+// Goes on as a table that has no slots yet, which a commit puts in the place of the whole file.
+// Nothing may have been written so far.
+pub fn SlotFile.start_over(edit self, slot_size: SlotSize) {
+  require @is_writer()
+
+  edit draft = @changes else panic("a writer has a draft")
+  draft.start_over(slot_size)
+  @slot_size = slot_size
 }
 
 // Returns the slot's payload, with the zeros after it.
@@ -306,6 +321,9 @@ pub fn SlotFile.commit(take self) -> io.Error? {
 
   draft = @changes else panic("a writer has a draft")
   lock_out_readers(@paths, @file)
+
+  // A new table that was left in the journal would hold up every change until there was room.
+  if draft.is_whole_table() { check_room(@file, draft.slots_size() - @file.size()) }
   draft.commit(@paths.draft, @paths.journal)
   draft.apply(@paths.journal, @file) catch io.Error(e) { return e }
   none

@@ -226,3 +226,71 @@ test "a reader's copy is private, and is the table's file with any journal appli
   expect file_details.metadata_of(reader.file).mode == 0o600
   expect io.list_names("db") == ["t.lock", "t.slots"]
 }
+
+// The table has four slots of 1024 bytes, and the writer has a new one of two slots.
+fn writer_of_a_new_table(slot_size: SlotSize) -> SlotFile {
+  create("db", "t", 1024, "old header", "old")
+  var grower = open_to_write("db", "t")
+  for id in 2..4 { grower.write(id, "added") }
+  expect grower.commit() is none
+
+  var writer = open_to_write("db", "t")
+  writer.start_over(slot_size)
+  writer.write(1, "new")
+  writer.write_header("new header")
+  writer
+}
+
+fn leave_unapplied(take writer: SlotFile) {
+  Disk.resize.answer_next(:failed(:full))
+  expect writer.commit() is not none
+}
+
+test "a new table takes the place of the whole file, at once or from the journal" {
+  slot_size = each(512, 1024, 4096)
+  writer = writer_of_a_new_table(slot_size)
+  expect shows("old")
+  if each(false, true) {
+    leave_unapplied(writer)
+    expect shows("new") and io.read("db/t.slots").size == 4 * 1024
+    open_to_read("db", "t").check_size(2)
+    open_to_write("db", "t").discard()
+  } else {
+    expect writer.commit() is none
+  }
+
+  expect shows("new") and io.read("db/t.slots").size == 2 * slot_size
+  expect io.list_names("db") == ["t.lock", "t.slots"]
+}
+
+test "a new table survives a power cut while it's applied" {
+  slot_size = each(512, 4096)
+  leave_unapplied(writer_of_a_new_table(slot_size))
+  Disk.garbles_torn_writes = true
+  Disk.power_loss_after = each(0..10)
+  open_to_write("db", "t").discard() catch io.Error(_) {}
+  Disk.restart(each(0..8))
+  expect shows("new")
+
+  open_to_write("db", "t").discard()
+  expect shows("new") and io.read("db/t.slots").size == 2 * slot_size
+}
+
+test "a new table isn't committed if the file has no room to grow to it" {
+  writer = writer_of_a_new_table(4096)
+  Fs.free_bytes = 4000
+  expect writer.commit() fails io.Error { reason: :full, .. }
+  expect shows("old") and not io.exists("db/t.journal")
+}
+
+test "a reader of a new table that's in the journal copies none of the old one" {
+  leave_unapplied(writer_of_a_new_table(512))
+  reader = open_to_read("db", "t")
+  Fs.free_bytes = 2 * 512 - 1
+  writes = Disk.write_at.calls.size
+  expect reader.unnamed_copy() fails io.Error { reason: :full, .. }
+  expect Disk.write_at.calls.size == writes
+
+  Fs.free_bytes = 2 * 512
+  expect reader.unnamed_copy().size() == 2 * 512
+}
