@@ -65,6 +65,13 @@ pub fn start(take file: SlotFile, slot_count: SlotId) -> Ledger {
   started
 }
 
+// Starts the ledger of a table that has no slots yet, and is to take this one's place.
+pub fn Ledger.successor(self, take file: SlotFile) -> Ledger {
+  var started = Ledger { file, top: none, nodes: Map(), change_number: @change_number }
+  started.add_top(0)
+  started
+}
+
 // Returns the slot's payload, with the zeros after it.
 pub fn Ledger.read(edit self, id: SlotId) -> List<u8> {
   if @nodes.size >= max_nodes_for_reading and not @file.is_writer() {

@@ -78,6 +78,28 @@ pub fn Pager.new(take file: SlotFile, cache_size: Size = default_cache_size) -> 
   Pager { header, layout: sizes, file: checked, cache, unwritten: Set() }
 }
 
+// Starts a table to take this one's place, which keeps the counts of what has been done to it.
+// `file` is a second opening of this table. The caller has to fill the root's slot.
+pub fn Pager.successor(self, take file: SlotFile, sizes: Layout, take slack: Slack) -> Pager {
+  counts = Counts {
+    ..@header.counts,
+    rows: 0,
+    row_bytes: 0,
+    pages: 1,
+    overflow_slots: 0,
+    free_slots: 0,
+  }
+
+  file.start_over(sizes.slot_size)
+  Pager {
+    header: Header { page_size: sizes.page_size, slack, counts },
+    layout: sizes,
+    file: @file.successor(file),
+    cache: lru.Lru.new<SlotId, Page>(1, 0),
+    unwritten: Set(),
+  }
+}
+
 pub fn Pager.make_way(edit self) { @file.make_way() }
 
 pub fn Pager.check_file_size(self) { @file.check_size(@header.slot_count) }

@@ -88,7 +88,7 @@ pub fn child_id(value: [u8]) -> SlotId {
   fail Damaged { problem: "a branch names an impossible slot" }
 }
 
-fn child_value(id: SlotId) -> List<u8> {
+pub fn child_value(id: SlotId) -> List<u8> {
   var value = List<u8>()
   leb128.put(edit value, u64(id))
   value
@@ -123,7 +123,7 @@ fn edit_page(edit pages: Pager, level: u8, change: Edit) {
 
 // Returns true if the edit would make the page grow past the limit. One that's past it already,
 // from when there was less slack, is left alone until it grows. So is one with a single entry.
-fn outgrows(contents: Entries, change: Edit, limit: Int) -> Bool {
+pub fn outgrows(contents: Entries, change: Edit, limit: Int) -> Bool {
   size = contents.size_after(change)
   if size <= max(limit, contents.bytes.size) { return false }
   contents.count() > Int(contents.get(change.key) is not none)
@@ -219,7 +219,7 @@ fn add_pieces(edit pieces: List<Piece>, sizes: Layout, level: u8, start: [u8], c
 }
 
 // Returns the shortest key that's above `low` and not above `high`.
-fn separator(low: [u8], high: [u8]) -> [u8] {
+pub fn separator(low: [u8], high: [u8]) -> [u8] {
   require low < high
   claim low < result <= high
 
