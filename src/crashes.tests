@@ -89,3 +89,48 @@ test "no row is lost when several writers run at once" {
     expect run_command("db check t").stdout == "ok\n"
   })
 }
+
+// The table has free slots too.
+fn with_room_to_spare(scene: fn()) {
+  with_rows(() => {
+    expect run_command("db load t", rows(["e", "f"], 700)).exit_code == 0
+    expect run_command("db delete t e f").exit_code == 0
+    scene()
+  })
+}
+
+test "whatever fails, a compaction is made or isn't" {
+  set_time_limit(120s)
+  with_room_to_spare(() => check_all_or_nothing("db compact t", reads: reads))
+}
+
+test "a compaction and another command at once act as if one ran after the other" {
+  set_time_limit(120s)
+  (compact, other) =
+    ("db compact t", each("db compact t", "db put t a new", "db delete t a c d", "db scan t"))
+  (first, second) = each((compact, other), (other, compact))
+  with_room_to_spare(() => check_concurrent(first, second, reads: reads))
+}
+
+test "no row is lost when several writers and compactions run at once" {
+  set_time_limit(120s)
+  keys = ["x", "y"]
+  with_room_to_spare(() => {
+    before = run_command("db scan t").stdout
+    simulate(only: [], () => {
+      _ = tasks.map_index(4, i => {
+        outcome = if i % 2 == 0 {
+          run_command("db compact t")
+        } else {
+          run_command("db load t", rows([keys[i / 2]], 400))
+        }
+
+        expect outcome.exit_code == 0
+      })
+    })
+
+    expect run_command("db scan t --to x").stdout == before
+    expect run_command("db scan t --from x").stdout.bytes == rows(keys, 400)
+    expect run_command("db check t").stdout == "ok\n"
+  })
+}

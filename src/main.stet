@@ -3,6 +3,7 @@ import cli
 import file_changes
 import io
 import system
+import ./compaction
 import ./journal { Journal }
 import ./layout { Damaged, Layout, PageSize, SlotSize }
 import ./lines
@@ -47,6 +48,7 @@ type Command =
   | scan(name: TableName, Range)  // print rows in the order of their keys, as load reads them
   | stats(name: TableName?)  // report space saved and recompressions, for one table or all
   | check(name: TableName)  // read every slot, and report any damage
+  | compact(name: TableName)  // rewrite a table with full pages, and give the rest back to the disk
 
 type Keys = List<Text> where it.size > 0
 
@@ -155,6 +157,13 @@ fn run(store: Path, command: Command, is_escaped: Bool) -> u8 {
       _ = take opened
       io.with_stdout(print => print("ok\n"))
     }
+    :compact(name) => {
+      outcome = compaction.compact(store, name)
+      warn_if_unapplied(outcome.warning)
+      io.with_stdout(print => {
+        print("file bytes before: {outcome.before}\nfile bytes after: {outcome.after}\n")
+      })
+    }
     :stats(some(name)) => return print_reports(store, [name])
     :stats(none) => return print_reports(store, slot_file.table_names(store))
   }
@@ -248,7 +257,11 @@ fn too_long(key: KeyTooLong) -> Text {
 }
 
 fn change<E>(store: Path, name: TableName, work: fn(edit Table) fails E, wait: Duration = forever) {
-  if tables.change(store, name, wait: wait, work: work) is some(error) {
+  warn_if_unapplied(tables.change(store, name, wait: wait, work: work))
+}
+
+fn warn_if_unapplied(failure: io.Error?) {
+  if failure is some(error) {
     io.print_error(
       "slots: the change is saved, but stays in the journal until the next one: {error}"
     )

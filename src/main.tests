@@ -46,7 +46,7 @@ test "rows are put, replaced, read and deleted" {
 test "a request that can't be met exits with 2" {
   with_table(() => {
     expect run_command("db create t") == refusal(2, "that table already exists")
-    for command in ["db get u k", "db put u k v", "other put t k v"] {
+    for command in ["db get u k", "db put u k v", "db compact u", "other put t k v"] {
       expect run_command(command) == refusal(2, "there's no such table")
     }
 
@@ -432,5 +432,26 @@ test "check finds damage in a slot of any kind" {
     write_file("db/t.slots", file + [0])
     expect run_command("db check t")
       == refusal(3, "the table is damaged: its file is longer than its header says")
+  })
+}
+
+fn file_bytes(before: Int, after: Int) -> Text {
+  "file bytes before: {before}\nfile bytes after: {after}\n"
+}
+
+test "a table from an earlier build is compacted, with any journal that it has" {
+  (file, has_journal) =
+    each((table_with_no_ledger, false), (table_with_no_ledger, true), (table_with_a_ledger, false))
+  with_table(() => {
+    write_file("db/t.slots", file)
+    if has_journal { write_file("db/t.journal", journal_with_no_fingerprint) }
+    rows = printed("db scan t")
+
+    // It has the header, three pages, the long value and a ledger. So a table that has no ledger
+    // yet wouldn't shrink by losing its free slot.
+    before = if has_journal { table_with_a_ledger.size } else { file.size }
+    expect printed("db compact t") == file_bytes(before, 6 * 512)
+    expect printed("db scan t") == rows and printed("db check t") == "ok\n"
+    expect table_file().size == 6 * 512 and read_file_bytes("db/t.journal") is none
   })
 }

@@ -7,7 +7,7 @@ import ./cell
 import ./entries { Edit, Entries }
 import ./layout { Layout, SlotId }
 import ./page { Page }
-import ./pager { Pager }
+import ./pager { Finished, Pager }
 import ./tree
 
 // The last page of a level, which hasn't been written yet.
@@ -34,11 +34,11 @@ pub fn Packer.add_row(edit self, key: [u8], value: [u8]) {
   @pages.header.counts.row_bytes += key.size + value.size
 }
 
-pub fn Packer.finish(take self) -> Pager {
+pub fn Packer.finish(take self) -> Finished {
   Packer { pages, levels } = take self
   var packed = pages
   for last in levels { packed.replace_page(last.id, with_empty_margin(last.page)) }
-  packed
+  packed.finish()
 }
 
 fn Packer.add_entry(edit self, level: u8, key: [u8], value: [u8]) {

@@ -104,6 +104,8 @@ pub fn Pager.make_way(edit self) { @file.make_way() }
 
 pub fn Pager.check_file_size(self) { @file.check_size(@header.slot_count) }
 
+pub fn Pager.file_bytes(self) -> Size { @header.slot_count * @layout.slot_size }
+
 // Checks the ledger and the size of the file, and returns the slots that the ledger takes up.
 pub fn Pager.ledger_slots(edit self) -> List<SlotId> { @file.own_slots(@header.slot_count) }
 
@@ -211,8 +213,13 @@ fn Pager.keep(edit self, id: SlotId, take kept: Page) {
 }
 
 // Saves every change, or none. See `SlotFile.commit` for the result.
-pub fn Pager.commit(take self) -> io.Error? {
-  Pager { header, file, cache, unwritten, .. } = take self
+pub fn Pager.commit(take self) -> io.Error? { @finish().commit() }
+
+// A table whose slots have all been written to its draft, but for the header.
+pub type Finished { pub readonly file_bytes: Size, file: Ledger, header: Header }
+
+pub fn Pager.finish(take self) -> Finished {
+  Pager { header, layout: sizes, file, cache, unwritten } = take self
   var draft = file, new_header = copy header
   for id in unwritten {
     index = cache.peek_index(id) else panic("a page is written as it leaves the cache")
@@ -220,7 +227,11 @@ pub fn Pager.commit(take self) -> io.Error? {
   }
 
   new_header.ledger = draft.save(edit new_header.slot_count)
-  draft.commit(bytes.encode(new_header))
+  Finished { file_bytes: new_header.slot_count * sizes.slot_size, file: draft, header: new_header }
 }
+
+pub fn Finished.commit(take self) -> io.Error? { (take @file).commit(bytes.encode(@header)) }
+
+pub fn Finished.discard(take self) { (take @file).discard() }
 
 pub fn Pager.discard(take self) { (take @file).discard() }

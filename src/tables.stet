@@ -21,7 +21,7 @@ const pause_between_looks = 50ms
 
 pub data KeyTooLong { size: Size, limit: Size }
 
-pub type Table { pages: Pager, has_changed: Bool = false }
+pub type Table { pub readonly pages: Pager, has_changed: Bool = false }
 
 // With more slack than this, pages would be split that fit their slots without being compressed.
 pub fn highest_slack_limit(sizes: Layout) -> Int { sizes.page_size - sizes.slot_size }

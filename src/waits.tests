@@ -46,11 +46,17 @@ fn leave_a_journal() {
   expect read_file_bytes("db/t.journal") is not none
 }
 
+fn leave_free_slots() {
+  expect run_command("db put t long", noise(600)).exit_code == 0
+  expect run_command("db delete t long").exit_code == 0
+}
+
 table Command | arguments: Str | reads: Bool | changes: Bool {
   create      | "create t"     | false       | false
   put         | "put t k new"  | false       | true
   delete      | "delete t k"   | false       | true
   load        | "load t"       | false       | true
+  compact     | "compact t"    | false       | true
   get         | "get t k"      | true        | false
   scan        | "scan t"       | true        | false
   stats       | "stats t"      | true        | false
@@ -77,6 +83,7 @@ test "whatever holds a command up, it waits as long as it may, and then changes 
   (option, limit) = each(("", 60s), ("--wait 0", 0s), ("--wait 1", 1s), ("--wait 7", 7s))
   with_a_row(() => {
     if has_journal { leave_a_journal() }
+    if command is :compact and not has_journal { leave_free_slots() }
     rows = run_command("db scan t").stdout
 
     held = holder.hold()

@@ -1,0 +1,160 @@
+import file_details
+import random
+import system { FakeDisk }
+import ./layout { Damaged, Layout }
+import ./pager { Counts, Header }
+import ./samples { noise, repetitive }
+
+with Fs, Disk, FileInfo, FileControl = FakeDisk.new()
+
+type Rows = List<(List<u8>, List<u8>)>
+
+fn rows_of(name: TableName) -> Rows {
+  var rows: Rows = [], reader = tables.open("db", name)
+  reader.scan([], none, (edit _reader, key, value) => rows.push((copy key, copy value)))
+  reader.check()
+  rows
+}
+
+fn header() -> Header { tables.open("db", "t").pages.header }
+
+fn file() -> List<u8> { io.read("db/t.slots") }
+
+fn load(name: TableName, rows: Rows) {
+  outcome = tables.change(
+    "db",
+    name,
+    work: (edit opened) => for (key, value) in rows { opened.put(key, value) },
+  )
+  expect outcome is none
+}
+
+// Puts and removes rows of every kind, which leaves a table with slots to spare, or some slack.
+fn churn(edit rng: random.Rng, slack_limit: Int) {
+  tables.create("db", "t", Layout { page_size: 2048, slot_size: 512 }, slack_limit)
+  (prefix_size, most_noise) = ([0, 126][rng.below(2)], [1, 100, 700][rng.below(3)])
+  keys = List.filled_by(1 + rng.below(100), i => noise(prefix_size, i % 7) + [u8(i)])
+  load("t", keys.map(key => {
+    (
+      copy key,
+      noise(rng.below(most_noise), rng.below(1000))
+        + repetitive(rng.below(2200) / (1 + rng.below(9))),
+    )
+  }))
+
+  percent_removed = [0, 50, 90][rng.below(3)]
+  _ = tables.change(
+    "db",
+    "t",
+    work: (edit opened) => for key in keys[1..] {
+      if rng.below(100) < percent_removed { opened.remove(key) }
+    },
+  )
+}
+
+fn history(counts: Counts) -> [Int; 5] {
+  [
+    counts.margin_edits,
+    counts.recompressions,
+    counts.failed_recompressions,
+    counts.splits,
+    counts.merges,
+  ]
+}
+
+test "compacting keeps the rows, the history and the slack, and says what it gave back" (
+  seed: Int,
+) {
+  set_time_limit(120s)
+  var rng = random.new(seed)
+  churn(edit rng, [0, 1024][rng.below(2)])
+  (rows, was, old_file) = (rows_of("t"), header(), file())
+
+  outcome = compact("db", "t")
+  expect outcome == Outcome { before: old_file.size, after: file().size }
+  expect rows_of("t") == rows and io.list_names("db") == ["t.lock", "t.slots"]
+  expect history(header().counts) == history(was.counts) and header().slack == was.slack
+  expect file() == old_file or (outcome.after < outcome.before and header().counts.free_slots == 0)
+
+  // The table takes later changes.
+  load("t", rows.map(row => (copy row.0, row.1 + [1])))
+  expect rows_of("t") == rows.map(row => (copy row.0, row.1 + [1]))
+}
+
+test "a table with no slack ends within 1% of a new one that's loaded with its rows" (seed: Int) {
+  set_time_limit(120s)
+  var rng = random.new(seed)
+  churn(edit rng, 0)
+  after = compact("db", "t").after
+
+  tables.create("db", "fresh", tables.open("db", "t").pages.layout, 0)
+  load("fresh", rows_of("t"))
+  expect after * 100 <= io.read("db/fresh.slots").size * 101
+}
+
+// This leaves slots of every kind.
+fn purged() {
+  tables.create("db", "t", Layout { page_size: 2048, slot_size: 512 }, 0)
+  load("t", List.filled_by(8, i => (List.filled(1, u8(i)), noise(300 + 300 * (i % 2), i))))
+  _ = tables.change("db", "t", work: (edit opened) => for i in 3..8 { opened.remove([u8(i)]) })
+}
+
+test "a table that wouldn't shrink is left as it is" {
+  purged()
+  size = compact("db", "t").after
+  compacted = file()
+  expect compact("db", "t") == Outcome { before: size, after: size } and file() == compacted
+}
+
+test "damage to any slot, even a free one, or to the file's length refuses a compaction" {
+  purged()
+  var damaged = file()
+  match each(0..3) {
+    0 => damaged[each(0..damaged.size / 512) * 512 + 511] ^= 1
+    1 => damaged.push(0)
+    else => damaged.truncate(damaged.size - 1)
+  }
+
+  io.save("db/t.slots", damaged)
+  expect compact("db", "t") fails Damaged { .. }
+  expect file() == damaged and io.list_names("db") == ["t.lock", "t.slots"]
+}
+
+test "a slot from before a compaction is reported if it's put back" {
+  purged()
+  earlier = file()
+  at = each(0..compact("db", "t").after / 512) * 512
+  if earlier[at..at + 512] == file()[at..at + 512] { return }
+  io.open_to_write("db/t.slots").write_at(at, earlier[at..at + 512])
+  expect rows_of("t") fails Damaged { .. }
+}
+
+test "shrinking needs room for the new table and its journal's index, and gives it all back" {
+  purged()
+  (old_file, new_size) = (file(), 7 * 512)
+  needed = new_size + 7 * 8 + 32
+  room = each(0, 100, 512, new_size / 2, new_size, needed - 1, needed)
+  Fs.free_bytes = room
+  if room == needed {
+    expect compact("db", "t") == Outcome { before: old_file.size, after: new_size }
+  } else {
+    expect compact("db", "t") fails io.Error { reason: :full, .. }
+    expect file() == old_file
+  }
+
+  expect io.list_names("db") == ["t.lock", "t.slots"]
+  expect Fs.free_bytes == room + old_file.size - file().size
+}
+
+test "the table keeps its mode, owner and group, whoever compacts it" {
+  purged()
+  mode = each(0o600, 0o660, 0o666)
+  file_details.chmod("db/t.slots", mode)
+  file_details.chown("db/t.slots", user: 7, group: 8)
+  (Fs.user, Fs.group, Fs.default_umask) = each((0, 0, 0o022), (9, 9, 0o077))
+
+  outcome = compact("db", "t")
+  expect outcome.after < outcome.before
+  expect file_details.metadata("db/t.slots", follow: false) is some(details)
+    and (details.mode, details.user, details.group) == (mode, 7, 8)
+}
