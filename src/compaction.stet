@@ -5,6 +5,7 @@
 import io
 import ./packer { Packer }
 import ./pager { Finished }
+import ./resize { Request }
 import ./slot_file { SlotFile, TableName }
 import ./tables
 
@@ -12,25 +13,28 @@ import ./tables
 // journal.
 pub data Outcome { before: Size, after: Size, warning: io.Error? = none }
 
-// A new table that hasn't been committed, and the bytes in the old one's file.
-type Rebuilt { table: Finished, old_size: Size }
+// A key is too long for the new slot.
+pub data SlotTooSmall { key_size: Size, limit: Size }
 
-fn Rebuilt.is_needless(self) -> Bool { @table.file_bytes >= @old_size }
+// A new table that hasn't been committed, and the bytes in the old one's file.
+type Rebuilt { table: Finished, old_size: Size, has_new_sizes: Bool }
+
+fn Rebuilt.is_needless(self) -> Bool { not @has_new_sizes and @table.file_bytes >= @old_size }
 
 fn Rebuilt.outcome(self) -> Outcome {
   Outcome { before: @old_size, after: if @is_needless() { @old_size } else { @table.file_bytes } }
 }
 
-pub fn compact(store: Path, name: TableName) -> Outcome {
-  attempt(store, name) catch e {
+pub fn compact(store: Path, name: TableName, request: Request = Request {}) -> Outcome {
+  attempt(store, name, request) catch e {
     // The first failure is the one to report, and the next writer removes any draft that's left.
     slot_file.remove_abandoned_draft(store, name) catch _ {}
     fail e
   }
 }
 
-fn attempt(store: Path, name: TableName) -> Outcome {
-  rebuilt = rebuild(slot_file.open_to_write(store, name), store, name)
+fn attempt(store: Path, name: TableName, request: Request) -> Outcome {
+  rebuilt = rebuild(slot_file.open_to_write(store, name), store, name, request)
   outcome = rebuilt.outcome()
   if not rebuilt.is_needless() {
     return Outcome { ..outcome, warning: (take rebuilt.table).commit() }
@@ -41,13 +45,21 @@ fn attempt(store: Path, name: TableName) -> Outcome {
 }
 
 // `target` is an opening of the same table, which keeps it from changing meanwhile.
-fn rebuild(take target: SlotFile, store: Path, name: TableName) -> Rebuilt {
+fn rebuild(take target: SlotFile, store: Path, name: TableName, request: Request) -> Rebuilt {
   var source = tables.open(store, name)
+  (sizes, slack) = request.apply(source.pages.layout, source.pages.header.slack)
+  has_new_sizes = sizes != source.pages.layout or slack.limit != source.pages.header.slack.limit
   source.pages.check_file_size()
   source.check()
 
-  var packer =
-    Packer(source.pages.successor(target, source.pages.layout, source.pages.header.slack))
-  source.scan([], none, (edit _source, key, value) => packer.add_row(key, value))
-  Rebuilt { table: packer.finish(), old_size: source.pages.file_bytes() }
+  // This goes on past a key that's too long, since it's the longest that says what slot would do.
+  limit = sizes.max_key_size()
+  var packer = Packer(source.pages.successor(target, sizes, slack)), longest: Size = 0
+  source.scan([], none, (edit _source, key, value) => {
+    longest = max(longest, key.size)
+    if longest <= limit { packer.add_row(key, value) }
+  })
+
+  if longest > limit { fail SlotTooSmall { key_size: longest, limit } }
+  Rebuilt { table: packer.finish(), old_size: source.pages.file_bytes(), has_new_sizes }
 }

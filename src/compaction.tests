@@ -52,6 +52,16 @@ fn churn(edit rng: random.Rng, slack_limit: Int) {
   )
 }
 
+fn some_request(edit rng: random.Rng) -> Request {
+  [
+    Request {},
+    Request { page_size: 1024 },
+    Request { page_size: 9000 },
+    Request { slot_size: 1024 },
+    Request { page_size: 8192, slot_size: 4096 },
+  ][rng.below(5)]
+}
+
 fn history(counts: Counts) -> [Int; 5] {
   [
     counts.margin_edits,
@@ -81,11 +91,27 @@ test "compacting keeps the rows, the history and the slack, and says what it gav
   expect rows_of("t") == rows.map(row => (copy row.0, row.1 + [1]))
 }
 
+test "the rows and the history come through any series of new sizes" (seed: Int) {
+  set_time_limit(120s)
+  var rng = random.new(seed)
+  churn(edit rng, 1024)
+  (rows, was) = (rows_of("t"), header())
+  for _ in 0..3 {
+    slot_size = 512 << rng.below(4)
+    page_size = slot_size * 2 + rng.below(5000)
+    before = file().size
+    outcome = compact("db", "t", Request { page_size, slot_size, max_slack: rng.below(slot_size) })
+    expect outcome == Outcome { before, after: file().size }
+    expect tables.open("db", "t").pages.layout == Layout { page_size, slot_size }
+    expect rows_of("t") == rows and history(header().counts) == history(was.counts)
+  }
+}
+
 test "a table with no slack ends within 1% of a new one that's loaded with its rows" (seed: Int) {
   set_time_limit(120s)
   var rng = random.new(seed)
   churn(edit rng, 0)
-  after = compact("db", "t").after
+  after = compact("db", "t", some_request(edit rng)).after
 
   tables.create("db", "fresh", tables.open("db", "t").pages.layout, 0)
   load("fresh", rows_of("t"))
@@ -157,4 +183,32 @@ test "the table keeps its mode, owner and group, whoever compacts it" {
   expect outcome.after < outcome.before
   expect file_details.metadata("db/t.slots", follow: false) is some(details)
     and (details.mode, details.user, details.group) == (mode, 7, 8)
+}
+
+test "a compaction's journal is refused beside any other version of the table" {
+  purged()
+  older = file()
+  load("t", [(noise(1), noise(5))])
+  before = file()
+  Disk.resize.answer_next(:failed(:full))
+  expect compact("db", "t", Request { slot_size: each(512, 1024) }).warning is not none
+  (journal, rows) = (io.read("db/t.journal"), rows_of("t"))
+
+  // With the journal finished, there's nothing more to gain.
+  outcome = compact("db", "t")
+  compacted = file()
+  expect outcome == Outcome { before: compacted.size, after: compacted.size }
+  load("t", [(noise(1), noise(6))])
+
+  for version in [older, copy before, copy compacted, file()] {
+    io.save("db/t.slots", version)
+    io.save("db/t.journal", journal)
+    if version == before or version == compacted {
+      expect rows_of("t") == rows
+    } else {
+      expect rows_of("t") fails Damaged { .. }
+      expect compact("db", "t") fails Damaged { .. }
+      expect file() == version
+    }
+  }
 }

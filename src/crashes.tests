@@ -134,3 +134,8 @@ test "no row is lost when several writers and compactions run at once" {
     expect run_command("db check t").stdout == "ok\n"
   })
 }
+
+test "whatever fails, a table gets all of its new sizes or none" {
+  set_time_limit(120s)
+  with_room_to_spare(() => check_all_or_nothing("db compact t --slot-size 1024", reads: reads))
+}

@@ -3,11 +3,12 @@ import cli
 import file_changes
 import io
 import system
-import ./compaction
+import ./compaction { SlotTooSmall }
 import ./journal { Journal }
 import ./layout { Damaged, Layout, PageSize, SlotSize }
 import ./lines
 import ./patience { Allowance, Busy, Patience }
+import ./resize
 import ./slot_file { TableError, TableName }
 import ./tables { KeyTooLong, Table }
 
@@ -48,7 +49,7 @@ type Command =
   | scan(name: TableName, Range)  // print rows in the order of their keys, as load reads them
   | stats(name: TableName?)  // report space saved and recompressions, for one table or all
   | check(name: TableName)  // read every slot, and report any damage
-  | compact(name: TableName)  // rewrite a table with full pages, and give the rest back to the disk
+  | compact(name: TableName, Compacting)  // rewrite a table with full pages, to give disk back
 
 type Keys = List<Text> where it.size > 0
 
@@ -65,6 +66,22 @@ Sizes is cli.Cli {
   page_size as "--page-size BYTES",
   slot_size as "--slot-size BYTES",
   max_slack as "--max-slack BYTES"
+}
+
+data Compacting {
+  page_size: PageSize?,  // bytes in a page before it's compressed (default: as it is)
+  slot_size: SlotSize?,  // bytes that a page gets on disk (default: as it is)
+  max_slack: Size?,      // the most bytes of a page to keep empty (default: the same share)
+}
+
+Compacting is cli.Cli {
+  page_size as "--page-size BYTES",
+  slot_size as "--slot-size BYTES",
+  max_slack as "--max-slack BYTES"
+}
+
+fn Compacting.request(self) -> resize.Request {
+  resize.Request { page_size: @page_size, slot_size: @slot_size, max_slack: @max_slack }
 }
 
 data Range {
@@ -99,7 +116,7 @@ fn main() -> u8 {
 // the failure's code.
 fn exit_code_of(
   prefix: Str = "",
-  work: fn() -> u8 fails NoSuchRow | TableError | Busy | KeyTooLong | lines.Problem | BadLine | Damaged | io.Error,
+  work: fn() -> u8 fails NoSuchRow | TableError | Busy | KeyTooLong | SlotTooSmall | resize.Problem | lines.Problem | BadLine | Damaged | io.Error,
 ) -> u8 {
   work() catch e {
     (exit, message): (Exit, Text) = match e {
@@ -108,6 +125,9 @@ fn exit_code_of(
       TableError(:exists) => (:bad_request, "that table already exists")
       Busy(_) => (:busy, "the table is busy")
       KeyTooLong(key) => (:bad_request, too_long(key))
+      SlotTooSmall(slot) =>
+        (:bad_request, "a key has {slot.key_size} bytes, and the new slot's limit is {slot.limit}")
+      resize.Problem(problem) => (:bad_request, problem.message)
       lines.Problem(problem) => (:bad_request, problem.message)
       BadLine(line) => (:bad_request, "line {line.number}: {line.problem}")
       Damaged(damage) => (:damaged, "the table is damaged: {damage.problem}")
@@ -157,8 +177,8 @@ fn run(store: Path, command: Command, is_escaped: Bool) -> u8 {
       _ = take opened
       io.with_stdout(print => print("ok\n"))
     }
-    :compact(name) => {
-      outcome = compaction.compact(store, name)
+    :compact(name, options) => {
+      outcome = compaction.compact(store, name, options.request())
       warn_if_unapplied(outcome.warning)
       io.with_stdout(print => {
         print("file bytes before: {outcome.before}\nfile bytes after: {outcome.after}\n")

@@ -31,6 +31,11 @@ pub fn Slack.new(limit: Amount, step: Amount) -> Slack {
   Slack { limit, step }
 }
 
+// Keeps all that has been learned, as far as the limit allows.
+pub fn Slack.with_limit(self, limit: Amount) -> Slack {
+  Slack { ..self, size: min(@size, limit), limit }
+}
+
 pub fn Slack.record(edit self, has_failed: Bool) {
   claim @limit == old @limit
 

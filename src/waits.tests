@@ -180,3 +180,20 @@ test "--wait takes a whole number from 0, before or after the command" {
     expect run_command("db get t k").exit_code == 0
   })
 }
+
+test "readers go on during a compaction, and a change behind it is made under the new sizes" {
+  key = "k".repeat(200)
+  with_a_row(() => {
+    reader = Holder.reader.hold()
+    compact = start_command("db compact t --slot-size 1024")
+    scenarios.wait(1s)
+    put = start_command("db put t {key} new")
+    scenarios.wait(1s)
+    expect run_command("db --wait 0 get t k") == CommandResult { stdout: "old" }
+
+    _ = take reader
+    expect compact.wait_for_exit(1s) == 0 and put.wait_for_exit(1s) == 0
+    expect run_command("db scan t").stdout == "k\told\n{key}\tnew\n"
+    expect run_command("db check t").stdout == "ok\n"
+  })
+}
