@@ -33,6 +33,11 @@ pub fn compact(store: Path, name: TableName, request: Request = Request {}) -> O
   }
 }
 
+// Does all that `compact` would, as a reader whose new table goes nowhere.
+pub fn dry_run(store: Path, name: TableName, request: Request = Request {}) -> Outcome {
+  rebuild(slot_file.open_to_read(store, name), store, name, request).outcome()
+}
+
 fn attempt(store: Path, name: TableName, request: Request) -> Outcome {
   rebuilt = rebuild(slot_file.open_to_write(store, name), store, name, request)
   outcome = rebuilt.outcome()

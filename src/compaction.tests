@@ -142,6 +142,7 @@ test "damage to any slot, even a free one, or to the file's length refuses a com
   }
 
   io.save("db/t.slots", damaged)
+  expect dry_run("db", "t") fails Damaged { .. }
   expect compact("db", "t") fails Damaged { .. }
   expect file() == damaged and io.list_names("db") == ["t.lock", "t.slots"]
 }
@@ -211,4 +212,32 @@ test "a compaction's journal is refused beside any other version of the table" {
       expect file() == version
     }
   }
+}
+
+test "a dry run gives the real one's numbers, and writes nothing" (seed: Int, has_journal: Bool) {
+  set_time_limit(120s)
+  var rng = random.new(seed)
+  churn(edit rng, [0, 1024][rng.below(2)])
+  if has_journal {
+    Disk.resize.answer_next(:failed(:full))
+    outcome = tables.change("db", "t", work: (edit opened) => opened.put("last", noise(900)))
+    expect outcome is not none
+  }
+
+  request = some_request(edit rng)
+  changes = Fs.changes_tried
+  planned = dry_run("db", "t", request)
+  expect Fs.changes_tried == changes
+  expect compact("db", "t", request) == planned and planned.after == file().size
+}
+
+test "a dry run needs no room, no lock file and no right to write" {
+  purged()
+  io.remove("db/t.lock")
+  file_details.chmod("db/t.slots", 0o444)
+  file_details.chmod("db", 0o555)
+  Fs.free_bytes = 0
+  expect dry_run("db", "t") == Outcome { before: file().size, after: 7 * 512 }
+  expect compact("db", "t") fails io.Error { reason: :denied, .. }
+  expect io.list_names("db") == ["t.slots"]
 }

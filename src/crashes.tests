@@ -106,8 +106,16 @@ test "whatever fails, a compaction is made or isn't" {
 
 test "a compaction and another command at once act as if one ran after the other" {
   set_time_limit(120s)
-  (compact, other) =
-    ("db compact t", each("db compact t", "db put t a new", "db delete t a c d", "db scan t"))
+  (compact, other) = (
+    "db compact t",
+    each(
+      "db compact t",
+      "db put t a new",
+      "db delete t a c d",
+      "db scan t",
+      "db compact t --dry-run",
+    ),
+  )
   (first, second) = each((compact, other), (other, compact))
   with_room_to_spare(() => check_concurrent(first, second, reads: reads))
 }

@@ -69,12 +69,14 @@ Sizes is cli.Cli {
 }
 
 data Compacting {
+  dry_run: Bool,         // print what it would come to, and change nothing
   page_size: PageSize?,  // bytes in a page before it's compressed (default: as it is)
   slot_size: SlotSize?,  // bytes that a page gets on disk (default: as it is)
   max_slack: Size?,      // the most bytes of a page to keep empty (default: the same share)
 }
 
 Compacting is cli.Cli {
+  dry_run as "--dry-run",
   page_size as "--page-size BYTES",
   slot_size as "--slot-size BYTES",
   max_slack as "--max-slack BYTES"
@@ -177,13 +179,7 @@ fn run(store: Path, command: Command, is_escaped: Bool) -> u8 {
       _ = take opened
       io.with_stdout(print => print("ok\n"))
     }
-    :compact(name, options) => {
-      outcome = compaction.compact(store, name, options.request())
-      warn_if_unapplied(outcome.warning)
-      io.with_stdout(print => {
-        print("file bytes before: {outcome.before}\nfile bytes after: {outcome.after}\n")
-      })
-    }
+    :compact(name, options) => compact(store, name, options)
     :stats(some(name)) => return print_reports(store, [name])
     :stats(none) => return print_reports(store, slot_file.table_names(store))
   }
@@ -253,6 +249,19 @@ fn flush(edit unprinted: List<u8>) {
     if e.reason is :closed { io.with_stdout(print => print(chunk)) }
     fail e
   }
+}
+
+fn compact(store: Path, name: TableName, options: Compacting) {
+  outcome = if options.dry_run {
+    compaction.dry_run(store, name, options.request())
+  } else {
+    compaction.compact(store, name, options.request())
+  }
+
+  warn_if_unapplied(outcome.warning)
+  io.with_stdout(
+    print => print("file bytes before: {outcome.before}\nfile bytes after: {outcome.after}\n")
+  )
 }
 
 // Goes on past a table that it can't report, and returns the exit code of the first.

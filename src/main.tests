@@ -450,6 +450,7 @@ test "a table from an earlier build is compacted, with any journal that it has" 
     // It has the header, three pages, the long value and a ledger. So a table that has no ledger
     // yet wouldn't shrink by losing its free slot.
     before = if has_journal { table_with_a_ledger.size } else { file.size }
+    expect printed("db compact t --dry-run") == file_bytes(before, 6 * 512)
     expect printed("db compact t") == file_bytes(before, 6 * 512)
     expect printed("db scan t") == rows and printed("db check t") == "ok\n"
     expect table_file().size == 6 * 512 and read_file_bytes("db/t.journal") is none
@@ -492,6 +493,7 @@ test "a smaller page cuts the limit on slack, and sets the size of a step" {
 }
 
 test "a compaction is refused for sizes that create would refuse, and for the longest key" {
+  compact = each("db compact t", "db compact t --dry-run")
   with_table(() => {
     _ = printed("db compact t --slot-size 1024")
     for key in ["a".repeat(130), "b".repeat(200), "c".repeat(129), "d"] {
@@ -500,22 +502,68 @@ test "a compaction is refused for sizes that create would refuse, and for the lo
 
     file = table_file()
 
-    expect run_command("db compact t --slot-size 512")
+    expect run_command("{compact} --slot-size 512")
       == refusal(2, "a key has 200 bytes, and the new slot's limit is 128")
     for options in ["--slot-size 2048", "--page-size 2047"] {
-      expect run_command("db compact t {options}")
+      expect run_command("{compact} {options}")
         == refusal(2, "--slot-size can be at most half of --page-size")
     }
 
     for slack in [1025, 1 << 50] {
-      expect run_command("db compact t --max-slack {slack}")
+      expect run_command("{compact} --max-slack {slack}")
         == refusal(2, "--max-slack can be at most --page-size less --slot-size")
     }
 
     for options in ["--slot-size 1000", "--page-size 65537", "--max-slack -1"] {
-      expect run_command("db compact t {options}") is CommandResult { exit_code: 2, stdout: "", .. }
+      expect run_command("{compact} {options}") is CommandResult { exit_code: 2, stdout: "", .. }
     }
 
     expect table_file() == file and read_file_bytes("db/t.draft") is none
+  })
+}
+
+test "a table is compacted, and then given larger sizes" {
+  (long_key, long_value) = ("k".repeat(129), "z".repeat(2048))
+  scenarios.run(main, autostart: false, () => {
+    succeed("shop create orders --page-size 2048 --slot-size 1024 --max-slack 301")
+    lines = [
+      "a\t{"x".repeat(2048)}",
+      "b\t{"y".repeat(2048)}",
+      "c\t{long_value}",
+      "{long_key}\tlong key",
+      "a\treturned\\n\\x00",
+      "b\t\n",
+    ]
+
+    succeed("shop load orders", lines.join("\n"))
+    expect printed("shop compact orders --dry-run") == file_bytes(6144, 4096)
+    expect run_command("shop compact orders --slot-size 512")
+      == refusal(2, "a key has 129 bytes, and the new slot's limit is 128")
+    expect printed("shop compact orders") == file_bytes(6144, 4096)
+    expect printed("shop compact orders --page-size 9000 --slot-size 4096")
+      == file_bytes(4096, 12_288)
+    expect printed("shop stats orders") == """
+      table: orders
+      rows: 4
+      row bytes: 2198
+      file bytes: 12288
+      bytes saved: -10090
+      page size: 9000
+      slot size: 4096
+      pages: 1
+      overflow slots: 0
+      free slots: 0
+      ledger slots: 1
+      margin edits: 6
+      recompressions: 0
+      failed recompressions: 0
+      splits: 0
+      merges: 0
+      slack: 0
+      max slack: 1322
+
+      """
+    expect printed("shop scan orders")
+      == "a\treturned\\n\\x00\nb\t\nc\t{long_value}\n{long_key}\tlong key\n"
   })
 }

@@ -42,6 +42,7 @@ type Role =
   | writer(lock: io.File)
   | reader(next_copy: MonotonicTime)  // it won't try to copy the table before then
   | reader_of_copy
+  | rehearser  // a reader that goes through the motions of writing a new table
 
 pub type SlotFile {
   pub readonly slot_size: SlotSize,
@@ -280,13 +281,15 @@ pub fn SlotFile.check_size(self, slot_count: SlotId) {
 }
 
 // Goes on as a table that has no slots yet, which a commit puts in the place of the whole file.
-// Nothing may have been written so far.
+// Nothing may have been written so far. A reader can do this too, and what it writes is dropped.
 pub fn SlotFile.start_over(edit self, slot_size: SlotSize) {
-  require @is_writer()
-
-  edit draft = @changes else panic("a writer has a draft")
-  draft.start_over(slot_size)
   @slot_size = slot_size
+  if @is_writer() {
+    edit draft = @changes else panic("a writer has a draft")
+    draft.start_over(slot_size)
+  } else {
+    @role = :rehearser
+  }
 }
 
 // Returns the slot's payload, with the zeros after it.
@@ -296,8 +299,9 @@ pub fn SlotFile.read(self, id: SlotId) -> List<u8> {
 }
 
 pub fn SlotFile.write(edit self, id: SlotId, payload: [u8]) {
-  require @is_writer(), payload.size <= @slot_size - layout.checksum_size
+  require @role is :writer(_) | :rehearser, payload.size <= @slot_size - layout.checksum_size
 
+  if @role is :rehearser { return }
   edit draft = @changes else panic("a writer has a draft")
   draft.write(id, payload)
 }

@@ -51,16 +51,17 @@ fn leave_free_slots() {
   expect run_command("db delete t long").exit_code == 0
 }
 
-table Command | arguments: Str | reads: Bool | changes: Bool {
-  create      | "create t"     | false       | false
-  put         | "put t k new"  | false       | true
-  delete      | "delete t k"   | false       | true
-  load        | "load t"       | false       | true
-  compact     | "compact t"    | false       | true
-  get         | "get t k"      | true        | false
-  scan        | "scan t"       | true        | false
-  stats       | "stats t"      | true        | false
-  check       | "check t"      | true        | false
+table Command | arguments: Str        | reads: Bool | changes: Bool {
+  create      | "create t"            | false       | false
+  put         | "put t k new"         | false       | true
+  delete      | "delete t k"          | false       | true
+  load        | "load t"              | false       | true
+  compact     | "compact t"           | false       | true
+  get         | "get t k"             | true        | false
+  scan        | "scan t"              | true        | false
+  stats       | "stats t"             | true        | false
+  dry_run     | "compact t --dry-run" | true        | false
+  check       | "check t"             | true        | false
 }
 
 type Holder = writer | reader | committer
