@@ -92,4 +92,5 @@ None.
   was waiting behind it is made to the compacted table, under the new sizes.
 - Shrinking needs spare disk of about the table's new size. If that runs out, it exits with 4, with the
   table as it was and the room given back. Room that a killed one holds comes back at the next change.
+- A table with no rows is left with no ledger, as a new one is. If its page has rows, that's damage.
 - It takes at most about the time and memory of a `check` plus a `load` of the rows.

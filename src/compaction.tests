@@ -241,3 +241,27 @@ test "a dry run needs no room, no lock file and no right to write" {
   expect compact("db", "t") fails io.Error { reason: :denied, .. }
   expect io.list_names("db") == ["t.slots"]
 }
+
+test "a table that has lost every row ends as small as a new one, and no old row can come back" {
+  tables.create("db", "t", Layout { page_size: 2048, slot_size: 512 }, 0)
+  new_size = file().size
+  expect compact("db", "t") == Outcome { before: new_size, after: new_size }
+
+  rows: Rows = [(noise(1), noise(each(5, 600)))]
+  load("t", rows)
+  with_a_row = file()
+  _ = tables.change("db", "t", work: (edit opened) => opened.remove(noise(1)))
+  expect dry_run("db", "t").after == new_size and compact("db", "t").after == new_size
+  expect rows_of("t") == [] and file().size == new_size
+
+  emptied = file()
+  for at in [0, 512] {
+    io.open_to_write("db/t.slots").write_at(at, with_a_row[at..at + 512])
+    expect tables.open("db", "t") fails Damaged { .. }
+    expect load("t", [(noise(2), noise(5))]) fails Damaged { .. }
+    io.save("db/t.slots", emptied)
+  }
+
+  load("t", rows)
+  expect rows_of("t") == rows
+}

@@ -147,3 +147,11 @@ test "whatever fails, a table gets all of its new sizes or none" {
   set_time_limit(120s)
   with_room_to_spare(() => check_all_or_nothing("db compact t --slot-size 1024", reads: reads))
 }
+
+test "whatever fails, a table with no rows is compacted or isn't" {
+  set_time_limit(120s)
+  with_rows(() => {
+    expect run_command("db delete t a b c d").exit_code == 0
+    check_all_or_nothing("db compact t", reads: reads)
+  })
+}

@@ -38,7 +38,10 @@ pub fn Packer.finish(take self) -> Finished {
   Packer { pages, levels } = take self
   var packed = pages
   for last in levels { packed.replace_page(last.id, with_empty_margin(last.page)) }
-  packed.finish()
+
+  // A new table has no ledger until it has rows, and this one mustn't be larger.
+  has_rows = packed.header.counts.rows > 0
+  packed.finish(has_ledger: has_rows)
 }
 
 fn Packer.add_entry(edit self, level: u8, key: [u8], value: [u8]) {

@@ -75,7 +75,18 @@ pub fn Pager.new(take file: SlotFile, cache_size: Size = default_cache_size) -> 
     none => ledger.start(file, header.slot_count)
   }
 
-  Pager { header, layout: sizes, file: checked, cache, unwritten: Set() }
+  var opened = Pager { header, layout: sizes, file: checked, cache, unwritten: Set() }
+
+  // A table that was emptied and compacted has no ledger, but its one page may have had rows.
+  if opened.header.is_emptied() and opened.page(opened.header.root).entries.count() > 0 {
+    fail Damaged { problem: "slot {opened.header.root} isn't the version that was last written" }
+  }
+
+  opened
+}
+
+fn Header.is_emptied(self) -> Bool {
+  @ledger is none and @counts.rows == 0 and @counts.pages == 1 and @counts != Counts {}
 }
 
 // Starts a table to take this one's place, which keeps the counts of what has been done to it.
@@ -218,7 +229,7 @@ pub fn Pager.commit(take self) -> io.Error? { @finish().commit() }
 // A table whose slots have all been written to its draft, but for the header.
 pub type Finished { pub readonly file_bytes: Size, file: Ledger, header: Header }
 
-pub fn Pager.finish(take self) -> Finished {
+pub fn Pager.finish(take self, has_ledger: Bool = true) -> Finished {
   Pager { header, layout: sizes, file, cache, unwritten } = take self
   var draft = file, new_header = copy header
   for id in unwritten {
@@ -226,7 +237,7 @@ pub fn Pager.finish(take self) -> Finished {
     draft.write(id, cache.value(index).payload())
   }
 
-  new_header.ledger = draft.save(edit new_header.slot_count)
+  if has_ledger { new_header.ledger = draft.save(edit new_header.slot_count) }
   Finished { file_bytes: new_header.slot_count * sizes.slot_size, file: draft, header: new_header }
 }
 
