@@ -87,6 +87,7 @@ None.
 - It's refused for bad sizes (2), then for any damage that `check` finds (3), and then for a key that's
   too long for the new slot (2), where it gives the size of the longest. A refusal prints nothing on
   standard output, and changes nothing.
+- One that isn't refused first finishes any journal, as every change does, which takes that one's room.
 - A dry run prints and refuses as the real one would. It's a reader, and needs no disk room.
 - It's a change like any other, and leaves the table's permissions and group as they were. A change that
   was waiting behind it is made to the compacted table, under the new sizes.

@@ -5,10 +5,17 @@ import ./pager { Counts, Pager }
 import ./tree
 
 // What has been found so far.
-type Audit { seen: Set<SlotId> = Set(), counts: Counts = Counts { pages: 0 } }
+type Audit {
+  seen: Set<SlotId> = Set(),
+  counts: Counts = Counts { pages: 0 },
+  longest_key: Size = 0,
+}
 
 // Fails at the first problem.
-pub fn check(edit pages: Pager) {
+pub fn check(edit pages: Pager) { _ = check_and_measure(edit pages) }
+
+// Returns the size of the longest key too.
+pub fn check_and_measure(edit pages: Pager) -> Size {
   var audit = Audit {}
   root = pages.header.root
   audit.visit_page(edit pages, root, pages.page(root).level, [], none)
@@ -28,6 +35,8 @@ pub fn check(edit pages: Pager) {
   if holdings(audit.counts) != holdings(pages.header.counts) {
     fail Damaged { problem: "its header's counts aren't those of its slots" }
   }
+
+  audit.longest_key
 }
 
 fn holdings(counts: Counts) -> [Int; 5] {
@@ -70,6 +79,7 @@ fn Audit.visit_page(edit self, edit pages: Pager, id: SlotId, level: u8, start: 
 }
 
 fn Audit.visit_row(edit self, edit pages: Pager, key: [u8], stored: [u8]) {
+  @longest_key = max(@longest_key, key.size)
   @counts.rows += 1
   @counts.row_bytes += key.size + cell.value_of(edit pages, stored).size
   for id in cell.overflow_slots(edit pages, stored) {

@@ -3,11 +3,13 @@
 // The new table is a change like any other, whose journal happens to have every slot. So it waits
 // for others, and survives a crash, as they do.
 import io
+import ./layout { Layout }
 import ./packer { Packer }
 import ./pager { Finished }
 import ./resize { Request }
+import ./slack { Slack }
 import ./slot_file { SlotFile, TableName }
-import ./tables
+import ./tables { Table }
 
 // The file's bytes. There's a `warning` if the new table is saved, but had to be left in the
 // journal.
@@ -39,6 +41,12 @@ pub fn dry_run(store: Path, name: TableName, request: Request = Request {}) -> O
 }
 
 fn attempt(store: Path, name: TableName, request: Request) -> Outcome {
+  // Opening a table to write finishes its journal, and a refusal mustn't do even that.
+  if slot_file.has_journal(store, name) {
+    var reader = tables.open(store, name)
+    _ = approve(edit reader, request)
+  }
+
   rebuilt = rebuild(slot_file.open_to_write(store, name), store, name, request)
   outcome = rebuilt.outcome()
   if not rebuilt.is_needless() {
@@ -52,19 +60,19 @@ fn attempt(store: Path, name: TableName, request: Request) -> Outcome {
 // `target` is an opening of the same table, which keeps it from changing meanwhile.
 fn rebuild(take target: SlotFile, store: Path, name: TableName, request: Request) -> Rebuilt {
   var source = tables.open(store, name)
-  (sizes, slack) = request.apply(source.pages.layout, source.pages.header.slack)
+  (sizes, slack) = approve(edit source, request)
   has_new_sizes = sizes != source.pages.layout or slack.limit != source.pages.header.slack.limit
-  source.pages.check_file_size()
-  source.check()
 
-  // This goes on past a key that's too long, since it's the longest that says what slot would do.
-  limit = sizes.max_key_size()
-  var packer = Packer(source.pages.successor(target, sizes, slack)), longest: Size = 0
-  source.scan([], none, (edit _source, key, value) => {
-    longest = max(longest, key.size)
-    if longest <= limit { packer.add_row(key, value) }
-  })
-
-  if longest > limit { fail SlotTooSmall { key_size: longest, limit } }
+  var packer = Packer(source.pages.successor(target, sizes, slack))
+  source.scan([], none, (edit _source, key, value) => packer.add_row(key, value))
   Rebuilt { table: packer.finish(), old_size: source.pages.file_bytes(), has_new_sizes }
+}
+
+// Returns what the new table is to have, or fails with the reason for refusing.
+fn approve(edit source: Table, request: Request) -> (Layout, Slack) {
+  (sizes, slack) = request.apply(source.pages.layout, source.pages.header.slack)
+  source.pages.check_file_size()
+  (key_size, limit) = (source.check_and_measure(), sizes.max_key_size())
+  if key_size > limit { fail SlotTooSmall { key_size, limit } }
+  (sizes, slack)
 }

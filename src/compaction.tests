@@ -265,3 +265,26 @@ test "a table that has lost every row ends as small as a new one, and no old row
   load("t", rows)
   expect rows_of("t") == rows
 }
+
+test "a refusal leaves a journal as it is, and is the dry run's refusal" {
+  purged()
+  _ = compact("db", "t", Request { slot_size: 1024 })
+  Disk.resize.answer_next(:failed(:full))
+  expect tables.change("db", "t", work: (edit opened) => opened.put(noise(129), "v")) is not none
+
+  // Finishing the journal would cut this byte off, but `check` calls it damage.
+  is_damaged = each(false, true)
+  if is_damaged { io.save("db/t.slots", file() + [0]) }
+  (old_file, journal) = (file(), io.read("db/t.journal"))
+
+  if is_damaged {
+    expect rows_of("t") fails Damaged { .. }
+    expect dry_run("db", "t") fails Damaged { .. }
+    expect compact("db", "t") fails Damaged { .. }
+  } else {
+    expect dry_run("db", "t", Request { slot_size: 512 }) fails SlotTooSmall { key_size: 129, .. }
+    expect compact("db", "t", Request { slot_size: 512 }) fails SlotTooSmall { key_size: 129, .. }
+  }
+
+  expect file() == old_file and io.read("db/t.journal") == journal
+}

@@ -80,6 +80,8 @@ pub fn table_names(store: Path) -> List<TableName> {
   io.list_names(store).filter_map(name => TableName.of(try name.strip_suffix(".slots")))
 }
 
+pub fn has_journal(store: Path, name: TableName) -> Bool { io.exists(Paths(store, name).journal) }
+
 pub fn open_to_read(store: Path, name: TableName) -> SlotFile {
   // No commit can come between the look for a journal and the reads that follow.
   claim before journal.open(_) { io.File.lock returned _ }
