@@ -94,4 +94,5 @@ None.
 - Shrinking needs spare disk of about the table's new size. If that runs out, it exits with 4, with the
   table as it was and the room given back. Room that a killed one holds comes back at the next change.
 - A table with no rows is left with no ledger, as a new one is. If its page has rows, that's damage.
+- Growing needs room for the new size, and for the growth too. A table that wouldn't shrink needs none.
 - It takes at most about the time and memory of a `check` plus a `load` of the rows.

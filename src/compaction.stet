@@ -35,9 +35,13 @@ pub fn compact(store: Path, name: TableName, request: Request = Request {}) -> O
   }
 }
 
-// Does all that `compact` would, as a reader whose new table goes nowhere.
 pub fn dry_run(store: Path, name: TableName, request: Request = Request {}) -> Outcome {
-  rebuild(slot_file.open_to_read(store, name), store, name, request).outcome()
+  rehearse(store, name, request).outcome()
+}
+
+// Builds the same new table as a writer would, but as a reader, so that it goes nowhere.
+fn rehearse(store: Path, name: TableName, request: Request) -> Rebuilt {
+  rebuild(slot_file.open_to_read(store, name), store, name, request)
 }
 
 fn attempt(store: Path, name: TableName, request: Request) -> Outcome {
@@ -47,7 +51,17 @@ fn attempt(store: Path, name: TableName, request: Request) -> Outcome {
     _ = approve(edit reader, request)
   }
 
-  rebuilt = rebuild(slot_file.open_to_write(store, name), store, name, request)
+  target = slot_file.open_to_write(store, name)
+  rebuilt = rebuild(target, store, name, request) catch io.Error(e) {
+    if e.reason is not :full | :too_large { fail e }
+
+    // A table that wouldn't shrink needs no room.
+    slot_file.remove_abandoned_draft(store, name)
+    rehearsed = rehearse(store, name, request)
+    if not rehearsed.is_needless() { fail e }
+    return rehearsed.outcome()
+  }
+
   outcome = rebuilt.outcome()
   if not rebuilt.is_needless() {
     return Outcome { ..outcome, warning: (take rebuilt.table).commit() }

@@ -125,11 +125,13 @@ fn purged() {
   _ = tables.change("db", "t", work: (edit opened) => for i in 3..8 { opened.remove([u8(i)]) })
 }
 
-test "a table that wouldn't shrink is left as it is" {
+test "a table that wouldn't shrink is left as it is, whatever room there is" {
   purged()
   size = compact("db", "t").after
   compacted = file()
+  if each(false, true) { Fs.max_file_size = 1000 } else { Fs.free_bytes = each(0, 1000, 100_000) }
   expect compact("db", "t") == Outcome { before: size, after: size } and file() == compacted
+  expect io.list_names("db") == ["t.lock", "t.slots"]
 }
 
 test "damage to any slot, even a free one, or to the file's length refuses a compaction" {
