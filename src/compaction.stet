@@ -3,9 +3,12 @@
 // The new table is a change like any other, whose journal happens to have every slot. So it waits
 // for others, and survives a crash, as they do.
 import io
+import ./audit
+import ./journal { Journal }
 import ./layout { Layout }
 import ./packer { Packer }
 import ./pager { Finished }
+import ./patience
 import ./resize { Request }
 import ./slack { Slack }
 import ./slot_file { SlotFile, TableName }
@@ -28,6 +31,19 @@ fn Rebuilt.outcome(self) -> Outcome {
 }
 
 pub fn compact(store: Path, name: TableName, request: Request = Request {}) -> Outcome {
+  // The rows are only read once other writers have been locked out.
+  claim before Table.scan(_, _, _, _) { slot_file.open_to_write returned _ }
+
+  // Damage is never packed into a table that looks sound.
+  claim before Journal.commit(_, _, _) { audit.check_and_measure returned _ }
+
+  // A request that's refused has committed nothing.
+  claim if fails SlotTooSmall(_) { Journal.commit never called }
+  claim if fails resize.Problem(_) { Journal.commit never called }
+
+  // It never says that the file's size has changed unless it has committed the new table.
+  claim if succeeds and result.after != result.before { Journal.commit returned _ }
+
   attempt(store, name, request) catch e {
     // The first failure is the one to report, and the next writer removes any draft that's left.
     slot_file.remove_abandoned_draft(store, name) catch _ {}
@@ -36,6 +52,9 @@ pub fn compact(store: Path, name: TableName, request: Request = Request {}) -> O
 }
 
 pub fn dry_run(store: Path, name: TableName, request: Request = Request {}) -> Outcome {
+  // It makes, removes and renames no file, and opens none to write.
+  claim never uses files except [files.read, patience.lock, Journal.write]
+
   rehearse(store, name, request).outcome()
 }
 

@@ -71,6 +71,13 @@ fn Packer.open_page(edit self, level: u8, key: [u8], value: [u8]) -> OpenPage {
 
 // Returns false if the page is full.
 fn add_to_page(edit filling: Page, change: Edit, fill_limit: Int) -> Bool {
+  // The page gains that entry and loses none, or it stays as it was.
+  claim if result {
+    filling.entries.rows == entries.edited(old filling.entries.rows, change.key, change.value)
+  } else {
+    identical(filling, old filling)
+  }
+
   if tree.outgrows(filling.entries, change, fill_limit) { return false }
   if filling.edit_in_margin(change) { return true }
 
@@ -82,5 +89,7 @@ fn add_to_page(edit filling: Page, change: Edit, fill_limit: Int) -> Bool {
 
 // This leaves room for later edits. But entries that won't compress may only fit in the margin.
 fn with_empty_margin(full: Page) -> Page {
+  claim result.entries.rows == full.entries.rows and result.level == full.level
+
   page.pack(full.layout, full.level, full.entries) else copy full
 }
