@@ -62,6 +62,10 @@ for sizes in 1024-512 65536-512 65536-32768; do
   "$PROGRAM" db put "$sizes" random < random
   "$PROGRAM" db scan "$sizes" --to random | cmp - sorted
   "$PROGRAM" db get "$sizes" random | cmp - random
+  rm -rf copy && mkdir copy && cp "db/$sizes.slots" copy/t.slots
+  "$PROGRAM" copy compact t --page-size 16384 --slot-size 4096 > /dev/null
+  "$PROGRAM" copy scan t --to random | cmp - sorted
+  "$PROGRAM" copy get t random | cmp - random
   cut -f 1 rows | xargs "$PROGRAM" db delete "$sizes" random
   "$PROGRAM" db check "$sizes"
   test "$(statistic "$sizes" rows)" -eq 0

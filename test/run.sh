@@ -35,7 +35,7 @@ expect_exit 2 "$PROGRAM" db get missing k
 expect_exit 4 "$PROGRAM" random create t
 
 # Output that can't be written is a failed write, whichever command it's from.
-for command in "get t k" "scan t" "stats" "stats t" "check t"; do
+for command in "get t k" "scan t" "stats" "stats t" "check t" "compact t" "compact t --dry-run"; do
   expect_exit 4 sh -c '"$0" db $1 >&-' "$PROGRAM" "$command"
 done
 

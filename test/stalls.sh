@@ -65,7 +65,7 @@ for table in new_table new_table_with_a_journal; do
 done
 
 # A few bytes of output wait too, if the pipe is already full.
-for reader in "scan t --to 100001" "get t 100000" "stats" "check t"; do
+for reader in "scan t --to 100001" "get t 100000" "stats" "check t" "compact t" "compact t --dry-run"; do
   new_table
   { head -c 65536 /dev/zero && timeout 100 "$PROGRAM" db $reader; } | {
     sleep 0.5
