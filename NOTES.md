@@ -70,7 +70,8 @@ None.
 - A journal is only used beside the version of the table that it was written for, or the one that it
   makes. Beside any other, such as a restored backup, every command exits with 3 until the `.journal`
   file is removed. For a journal from a build that didn't record the version, or a table whose header
-  is torn, only the file's length is checked. Those builds can't read a journal from this one.
+  is torn, only the file's length is checked, and a compaction's journal takes any length. Those builds
+  can't read a journal from this one, and no build from before `compact` is sure to read a compaction's.
 - A change is gathered in a `.draft` file, which becomes the journal and has the permissions of the
   `.slots` file. A command that fails removes it. One that's killed leaves it for the next writer.
 - After exit code 4, a change may or may not have been saved, but never a part of it.
@@ -94,5 +95,6 @@ None.
 - Shrinking needs spare disk of about the table's new size. If that runs out, it exits with 4, with the
   table as it was and the room given back. Room that a killed one holds comes back at the next change.
 - A table with no rows is left with no ledger, as a new one is. If its page has rows, that's damage.
+- It waits for readers before it commits, so a scan that makes way for it needs room for the old size.
 - Growing needs room for the new size, and for the growth too. A table that wouldn't shrink needs none.
 - It takes at most about the time and memory of a `check` plus a `load` of the rows.
