@@ -1,7 +1,9 @@
 # Notes
 
 ## Open questions
-None.
+- **Does a compaction's "about its new size" cover the room that others need because of it?** Here it
+  doesn't. As for any change, a journal that's waiting is finished first, and a stalled scan copies the
+  old table to make way. Without room for the first it exits with 4, and for the second it waits.
 
 ## Rules that must always hold
 1. Every row comes back byte for byte, whether or not it compresses.
