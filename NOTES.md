@@ -1,9 +1,9 @@
 # Notes
 
 ## Open questions
-- **Does a compaction's "about its new size" cover the room that others need because of it?** Here it
-  doesn't. As for any change, a journal that's waiting is finished first, and a stalled scan copies the
-  old table to make way. Without room for the first it exits with 4, and for the second it waits.
+- **What should `scan --raw` do with a row that has a newline in it, or a tab in its key?** The ticket
+  says that control characters come out as they're stored. But that row's line would be read, or loaded,
+  as other rows, which breaks rule 1. So here the scan stops at it, and exits with 2.
 
 ## Rules that must always hold
 1. Every row comes back byte for byte, whether or not it compresses.
@@ -20,6 +20,8 @@
     the power fails.
 11. No change that was reported as saved is lost to a compaction.
 12. If nothing changes in between, a dry run's numbers are exactly the real compaction's.
+13. A table keeps no record of which form a row was loaded in.
+14. Without `--raw`, the lines of `load` and `scan` have escapes, and can hold any row.
 
 ## Other rules
 - A table's name is 1 to 200 lower-case letters, digits, `_` or `-`. Only `compact` changes its sizes.
@@ -40,6 +42,13 @@
 - Deleting a missing row, or putting a value that's already there, succeeds and changes nothing.
 - In a load, a key's last line wins, and one bad line refuses the whole load. The last line needs no
   newline, and a carriage return before a newline is part of the value.
+- In `load --raw`, the key is all of a line before its first tab, and the value is the rest. A backslash
+  is an ordinary byte, even at the end of a line.
+- `scan --raw` prints a row's key, a tab, its value and a newline, with nothing escaped. At the first row
+  in its range that has a newline, or a tab in its key, it exits with 2 and gives that key with escapes.
+  It has then printed the rows before that one, and nothing of it.
+- `--raw` goes after `load` or `scan`, and other commands refuse it with 2. It has no effect on `-e`, or on
+  how a command waits and makes way, and is no slower.
 - A page that loses its last row is freed. Empty pages that an earlier build left behind may stay.
 - Freed slots are used again, but only `compact` shrinks a table's file.
 - A table's file holds a ledger of what was last written to each slot. That takes about 4 bytes for
@@ -96,6 +105,7 @@
   was waiting behind it is made to the compacted table, under the new sizes.
 - Shrinking needs spare disk of about the table's new size. If that runs out, it exits with 4, with the
   table as it was and the room given back. Room that a killed one holds comes back at the next change.
+- "About its new size" is the compaction's own room, and doesn't cover a waiting journal or a scan's copy.
 - A table with no rows is left with no ledger, as a new one is. If its page has rows, that's damage.
 - It waits for readers before it commits, so a scan that makes way for it needs room for the old size.
 - Growing needs room for the new size, and for the growth too. A table that wouldn't shrink needs none.
