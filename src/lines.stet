@@ -1,8 +1,11 @@
 // Rows as lines of text: the key, a tab, and the value.
 //
-// \\, \t, \n, \r and \xHH stand for bytes. Any other byte stands for itself, including a tab after
-// the first, so a file of tab-separated columns loads with its first column as the key.
+// In the escaped form, \\, \t, \n, \r and \xHH stand for bytes. Any other byte stands for itself,
+// including a tab after the first, so a file of tab-separated columns loads with its first column
+// as the key. The raw form has no escapes.
 import codec
+
+pub type Form = escaped | raw
 
 pub table Problem | message: Str {
   no_tab          | "expected a tab after the key"
@@ -12,9 +15,12 @@ pub table Problem | message: Str {
 const plain = ascii_set_where(byte => byte is ' '..='~' and byte != '\\')
 
 // The line doesn't include its newline.
-pub fn parse(line: [u8]) -> (List<u8>, List<u8>) {
+pub fn parse(line: [u8], form: Form) -> (List<u8>, List<u8>) {
   (key, some(value)) = line.cut('\t') else fail Problem.no_tab
-  (unescape(key), unescape(value))
+  match form {
+    :escaped => (unescape(key), unescape(value))
+    :raw => (copy key, copy value)
+  }
 }
 
 pub fn put_row(edit out: List<u8>, key: [u8], value: [u8]) {

@@ -45,7 +45,7 @@ type Command =
   | put(name: TableName, key: Text, value: Text?)  // set a row to VALUE, or to standard input
   | get(name: TableName, key: Text)  // print a row's value, exactly as it was put
   | delete(name: TableName, keys: Keys)  // remove rows
-  | load(name: TableName)  // put a row for each line KEY<tab>VALUE of standard input
+  | load(name: TableName, Loading)  // put a row for each line KEY<tab>VALUE of standard input
   | scan(name: TableName, Range)  // print rows in the order of their keys, as load reads them
   | stats(name: TableName?)  // report space saved and recompressions, for one table or all
   | check(name: TableName)  // read every slot, and report any damage
@@ -85,6 +85,12 @@ Compacting is cli.Cli {
 fn Compacting.request(self) -> resize.Request {
   resize.Request { page_size: @page_size, slot_size: @slot_size, max_slack: @max_slack }
 }
+
+data Loading {
+  raw: Bool,  // take the lines as they are, with no escapes
+}
+
+Loading is cli.Cli { raw as "--raw" }
 
 data Range {
   from: Text = "",  // the first key to print
@@ -168,7 +174,7 @@ fn run(store: Path, command: Command, is_escaped: Bool) -> u8 {
     :delete(name, keys) => change(store, name, (edit opened) => {
       for key in keys { opened.remove(operand_bytes(key, is_escaped)) }
     })
-    :load(name) => load(store, name)
+    :load(name, options) => load(store, name, line_form(options.raw))
     :scan(name, range) => {
       to = range.to.map(key => operand_bytes(key, is_escaped))
       scan(store, name, operand_bytes(range.from, is_escaped), to)
@@ -192,30 +198,34 @@ fn operand_bytes(operand: Str, is_escaped: Bool) -> List<u8> {
   if is_escaped { lines.unescape(bytes) } else { bytes }
 }
 
+fn line_form(is_raw: Bool) -> lines.Form {
+  if is_raw { :raw } else { :escaped }
+}
+
 // A pipe may be fed by the command that's holding this one up. So a load that can't start sets the
 // whole of a pipe aside before it waits any longer.
-fn load(store: Path, name: TableName) {
+fn load(store: Path, name: TableName, form: lines.Form) {
   var input = io.stdin()
   var may_set_aside = input.size() is none and Patience.left() > wait_with_unread_pipe
   wait = if may_set_aside { wait_with_unread_pipe } else { forever }
   change(store, name, (edit opened) => {
     may_set_aside = false  // Lines that have been read can't be read again.
-    put_lines(edit opened, edit input)
+    put_lines(edit opened, edit input, form)
   }, wait) catch Busy(busy) {
     if not may_set_aside { fail busy }
     scratch = file_changes.create_unnamed(store)
     while input.next() is some(chunk) { scratch.add(chunk) }
     var set_aside = scratch.into_reader()
-    change(store, name, (edit opened) => put_lines(edit opened, edit set_aside))
+    change(store, name, (edit opened) => put_lines(edit opened, edit set_aside, form))
   }
 }
 
-fn put_lines(edit opened: Table, edit input: io.Reader) {
+fn put_lines(edit opened: Table, edit input: io.Reader, form: lines.Form) {
   // Reading by lines would drop a carriage return or a byte-order mark that's part of a row.
   var number = 0
   while input.read_until('\n') is some(line) {
     number += 1
-    (key, value) = lines.parse(line) catch problem {
+    (key, value) = lines.parse(line, form) catch problem {
       fail BadLine { number, problem: problem.message }
     }
 

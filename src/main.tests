@@ -199,30 +199,85 @@ test "load takes lines, and scan gives them back in order" {
 }
 
 test "one bad line refuses the whole load" {
+  load = each("db load t", "db load t --raw")
   with_table(() => {
-    expect run_command("db load t", "a\t1\nb\n")
-      == refusal(2, "line 2: expected a tab after the key")
-    expect run_command("db load t", "a\t1\n{"k".repeat(129)}\t2\n")
+    expect run_command(load, "a\t1\nb\n") == refusal(2, "line 2: expected a tab after the key")
+    expect run_command(load, "a\t1\n{"k".repeat(129)}\t2\n")
       == refusal(2, "line 2: a key has 129 bytes, and this table's limit is 128")
     expect printed("db scan t") == ""
   })
 }
 
+const order_note = `{"note":"say \"hi\"\n","city":"Z\u00fcrich"}`
+
+fn load_logs() {
+  succeed("shop create logs")
+  succeed(
+    "shop load logs --raw",
+    [
+      "order:2\t{order_note}",
+      "path\tC:\\old",
+      "a\\tb\tends in \\",
+      "cols\tone\ttwo\r",
+      "bell\tü\u{7}",
+      "path\tC:\\new\\table",
+    ].join("\n"),
+  )
+}
+
+test "a raw load takes its lines as they are" {
+  scenarios.run(main, autostart: false, () => {
+    load_logs()
+    expect printed("shop get logs order:2") == order_note
+    expect run_command("shop load logs --raw", "new\t\\q\nno\\ttab\n")
+      == refusal(2, "line 2: expected a tab after the key")
+    expect printed("shop scan logs")
+      == [
+        "a\\\\tb\tends in \\\\\n",
+        "bell\tü\\x07\n",
+        "cols\tone\ttwo\\r\n",
+        "order:2\t" + `{"note":"say \\"hi\\"\\n","city":"Z\\u00fcrich"}` + "\n",
+        "path\tC:\\\\new\\\\table\n",
+      ].join("")
+  })
+}
+
+test "a table's file is the same whichever form its rows were loaded in" {
+  with_table(() => {
+    empty = table_file()
+    succeed("db load t", "\\xef\\xbb\\xbfk\\\\\t\\\\n\\t\\x00\\r\n")
+    from_escaped = table_file()
+
+    write_file("db/t.slots", empty)
+    succeed("db {each("", "-e")} load t --raw", "\u{feff}k\\\t\\n\t\u{0}\r\n")
+    expect table_file() == from_escaped
+  })
+}
+
+test "the other commands refuse --raw" {
+  command = each("create u", "put t k v", "get t k", "delete t k", "stats", "check t", "compact t")
+  with_table(() => {
+    expect run_command("db {command} --raw") == refusal(2, "unknown option --raw (see --help)")
+  })
+}
+
 test "a load that's held up keeps every byte of its input, or fails if there's no room for it" {
   has_room = each(true, false)
+  (option, last_value) = each(("", "3\t"), ("--raw", `3\\t`))
   with_table(() => {
     slow = scenarios.start_command("db load t")
     slow.type_text("a\t1\n")
     scenarios.wait(1s)
     if not has_room { main_host().edit_disk(disk => disk.free_bytes = 2) }
 
-    held_up = scenarios.start_command("db load t", piped_input: "b\t2\r\nc\t3".bytes)
+    held_up = scenarios.start_command("db load t {option}", piped_input: "b\t2\r\nc\t3\\t".bytes)
     scenarios.wait(5s)
     main_host().edit_disk(disk => disk.free_bytes = 100_000)
     slow.close_input()
     expect slow.wait_for_exit(5s) == 0
     expect held_up.wait_for_exit(5s) == if has_room { 0 } else { 4 }
-    expect printed("db scan t") == if has_room { "a\t1\nb\t2\\r\nc\t3\n" } else { "a\t1\n" }
+    expect printed("db scan t")
+      == if has_room { "a\t1\nb\t2\\r\nc\t{last_value}\n" } else { "a\t1\n" }
   })
 }
 

@@ -56,6 +56,7 @@ table Command | arguments: Str        | reads: Bool | changes: Bool {
   put         | "put t k new"         | false       | true
   delete      | "delete t k"          | false       | true
   load        | "load t"              | false       | true
+  raw_load    | "load t --raw"        | false       | true
   compact     | "compact t"           | false       | true
   get         | "get t k"             | true        | false
   scan        | "scan t"              | true        | false
