@@ -11,7 +11,7 @@ const reads: List<Text> = ["db scan t", "db stats t", "db check t"]
 
 fn rows(keys: [Str], size: Size) -> List<u8> {
   var text = List<u8>()
-  for key in keys { lines.put_row(edit text, key, noise(size, key[0])) }
+  for key in keys { lines.put_row(edit text, key, noise(size, key[0]), :escaped) }
   text
 }
 

@@ -2,7 +2,7 @@
 //
 // In the escaped form, \\, \t, \n, \r and \xHH stand for bytes. Any other byte stands for itself,
 // including a tab after the first, so a file of tab-separated columns loads with its first column
-// as the key. The raw form has no escapes.
+// as the key. The raw form has no escapes, so there are rows that it can't hold.
 import codec
 
 pub type Form = escaped | raw
@@ -11,6 +11,9 @@ pub table Problem | message: Str {
   no_tab          | "expected a tab after the key"
   bad_escape      | `a backslash has to start \\, \t, \n, \r or \xHH`
 }
+
+// The row's raw line would be read as another row, or as several.
+pub data NeedsEscapes { key: List<u8> }
 
 const plain = ascii_set_where(byte => byte is ' '..='~' and byte != '\\')
 
@@ -23,11 +26,28 @@ pub fn parse(line: [u8], form: Form) -> (List<u8>, List<u8>) {
   }
 }
 
-pub fn put_row(edit out: List<u8>, key: [u8], value: [u8]) {
-  put_escaped(edit out, key, keeps_tabs: false)
-  out.push('\t')
-  put_escaped(edit out, value, keeps_tabs: true)
+pub fn put_row(edit out: List<u8>, key: [u8], value: [u8], form: Form) {
+  match form {
+    :escaped => {
+      put_escaped(edit out, key, keeps_tabs: false)
+      out.push('\t')
+      put_escaped(edit out, value, keeps_tabs: true)
+    }
+    :raw => {
+      if key.has('\t') or key.has('\n') or value.has('\n') { fail NeedsEscapes { key } }
+      out.extend(key)
+      out.push('\t')
+      out.extend(value)
+    }
+  }
+
   out.push('\n')
+}
+
+pub fn escape_key(key: [u8]) -> Text {
+  var escaped = List<u8>()
+  put_escaped(edit escaped, key, keeps_tabs: false)
+  escaped.into_text() else panic("bytes that aren't UTF-8 are escaped")
 }
 
 pub fn unescape(text: [u8]) -> List<u8> {

@@ -1,6 +1,6 @@
-fn line_for(key: [u8], value: [u8]) -> List<u8> {
+fn line_for(key: [u8], value: [u8], form: Form = :escaped) -> List<u8> {
   var line = List<u8>()
-  put_row(edit line, key, value)
+  put_row(edit line, key, value, form)
   line
 }
 
@@ -29,4 +29,24 @@ test "a malformed line is refused" {
 test "a raw line is cut at its first tab, and a backslash is an ordinary byte" {
   (key, value) = (each("", `a\tb`, `\`), each("", `C:\new\table`, `\q\`, "\tone\ttwo\r"))
   expect parse("{key}\t{value}", :raw) == (copy key.bytes, copy value.bytes)
+}
+
+test "a raw line holds any byte but a newline, or a tab in the key" {
+  byte = u8(each(0..256))
+  bytes = ['a', byte, 'z']
+  if byte is '\t' | '\n' {
+    expect line_for(bytes, "v", :raw) fails NeedsEscapes { .. }
+  } else {
+    expect line_for(bytes, "v", :raw) == concat([bytes, "\tv\n"])
+  }
+
+  if byte is '\n' {
+    expect line_for("k", bytes, :raw) fails NeedsEscapes { .. }
+  } else {
+    expect line_for("k", bytes, :raw) == concat(["k\t", bytes, "\n"])
+  }
+}
+
+test "any key is named by text that reads back" (key: List<u8>) {
+  expect unescape(escape_key(key)) == key
 }

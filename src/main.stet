@@ -6,7 +6,7 @@ import system
 import ./compaction { SlotTooSmall }
 import ./journal { Journal }
 import ./layout { Damaged, Layout, PageSize, SlotSize }
-import ./lines
+import ./lines { NeedsEscapes }
 import ./patience { Allowance, Busy, Patience }
 import ./resize
 import ./slot_file { TableError, TableName }
@@ -46,7 +46,7 @@ type Command =
   | get(name: TableName, key: Text)  // print a row's value, exactly as it was put
   | delete(name: TableName, keys: Keys)  // remove rows
   | load(name: TableName, Loading)  // put a row for each line KEY<tab>VALUE of standard input
-  | scan(name: TableName, Range)  // print rows in the order of their keys, as load reads them
+  | scan(name: TableName, Scanning)  // print rows in the order of their keys, as load reads them
   | stats(name: TableName?)  // report space saved and recompressions, for one table or all
   | check(name: TableName)  // read every slot, and report any damage
   | compact(name: TableName, Compacting)  // rewrite a table with full pages, to give disk back
@@ -92,12 +92,13 @@ data Loading {
 
 Loading is cli.Cli { raw as "--raw" }
 
-data Range {
+data Scanning {
   from: Text = "",  // the first key to print
   to: Text?,        // the key to stop before
+  raw: Bool,        // escape nothing, and fail at a row that has a newline, or a tab in its key
 }
 
-Range is cli.Cli { from as "--from KEY", to as "--to KEY" }
+Scanning is cli.Cli { from as "--from KEY", to as "--to KEY", raw as "--raw" }
 
 const wait_with_unread_pipe = 1s
 const output_chunk_size = 64 << 10
@@ -124,7 +125,7 @@ fn main() -> u8 {
 // the failure's code.
 fn exit_code_of(
   prefix: Str = "",
-  work: fn() -> u8 fails NoSuchRow | TableError | Busy | KeyTooLong | SlotTooSmall | resize.Problem | lines.Problem | BadLine | Damaged | io.Error,
+  work: fn() -> u8 fails NoSuchRow | TableError | Busy | KeyTooLong | SlotTooSmall | resize.Problem | lines.Problem | BadLine | NeedsEscapes | Damaged | io.Error,
 ) -> u8 {
   work() catch e {
     (exit, message): (Exit, Text) = match e {
@@ -138,6 +139,7 @@ fn exit_code_of(
       resize.Problem(problem) => (:bad_request, problem.message)
       lines.Problem(problem) => (:bad_request, problem.message)
       BadLine(line) => (:bad_request, "line {line.number}: {line.problem}")
+      NeedsEscapes(row) => (:bad_request, needs_escapes(row))
       Damaged(damage) => (:damaged, "the table is damaged: {damage.problem}")
       io.Error(error) => (:io_failed, "{error}")
     }
@@ -175,9 +177,9 @@ fn run(store: Path, command: Command, is_escaped: Bool) -> u8 {
       for key in keys { opened.remove(operand_bytes(key, is_escaped)) }
     })
     :load(name, options) => load(store, name, line_form(options.raw))
-    :scan(name, range) => {
-      to = range.to.map(key => operand_bytes(key, is_escaped))
-      scan(store, name, operand_bytes(range.from, is_escaped), to)
+    :scan(name, options) => {
+      to = options.to.map(key => operand_bytes(key, is_escaped))
+      scan(store, name, operand_bytes(options.from, is_escaped), to, line_form(options.raw))
     }
     :check(name) => {
       var opened = tables.open(store, name)
@@ -233,9 +235,9 @@ fn put_lines(edit opened: Table, edit input: io.Reader, form: lines.Form) {
   }
 }
 
-fn scan(store: Path, name: TableName, from: [u8], to: [u8]?) {
+fn scan(store: Path, name: TableName, from: [u8], to: [u8]?, form: lines.Form) {
   var unprinted = List<u8>()
-  print_full_chunks(tables.open(store, name), from, to, edit unprinted) catch e {
+  print_full_chunks(tables.open(store, name), from, to, form, edit unprinted) catch e {
     flush(edit unprinted) catch _ {}  // The first failure is the one to report.
     fail e
   }
@@ -243,9 +245,15 @@ fn scan(store: Path, name: TableName, from: [u8], to: [u8]?) {
   flush(edit unprinted)
 }
 
-fn print_full_chunks(take opened: Table, from: [u8], to: [u8]?, edit unprinted: List<u8>) {
+fn print_full_chunks(
+  take opened: Table,
+  from: [u8],
+  to: [u8]?,
+  form: lines.Form,
+  edit unprinted: List<u8>,
+) {
   opened.scan(from, to, (edit reader, key, value) => {
-    lines.put_row(edit unprinted, key, value)
+    lines.put_row(edit unprinted, key, value, form)
     if unprinted.size >= output_chunk_size { reader.idle_during(() => flush(edit unprinted)) }
   })
 }
@@ -293,6 +301,10 @@ fn print_reports(store: Path, names: [TableName]) -> u8 {
 
 fn too_long(key: KeyTooLong) -> Text {
   "a key has {key.size} bytes, and this table's limit is {key.limit}"
+}
+
+fn needs_escapes(row: NeedsEscapes) -> Text {
+  "--raw can't print a row that has a newline, or a tab in its key: {lines.escape_key(row.key)}"
 }
 
 fn change<E>(store: Path, name: TableName, work: fn(edit Table) fails E, wait: Duration = forever) {

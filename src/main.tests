@@ -242,6 +242,39 @@ test "a raw load takes its lines as they are" {
   })
 }
 
+test "a raw scan prints rows as they're stored, and -e only governs its range" {
+  rows = [
+    "a\\tb\tends in \\\n",
+    "bell\tü\u{7}\n",
+    "cols\tone\ttwo\r\n",
+    "order:2\t{order_note}\n",
+    "path\tC:\\new\\table\n",
+  ]
+
+  scenarios.run(main, autostart: false, () => {
+    load_logs()
+    expect printed("shop scan logs --raw") == rows.join("")
+    expect printed(`shop scan logs --raw --from 'a\u' --to order:2`) == rows[1..3].join("")
+    expect printed(`shop -e scan logs --raw --from 'a\\t' --to '\x63'`) == rows[..2].join("")
+  })
+}
+
+test "a raw scan stops at a row whose line would be read as other rows" {
+  (key, value) = each(("b", "x\\nforged\trow"), ("b", `x\n`), (`b\tc`, "x"), (`b\n\xff`, "x"))
+  rows = "a\t1\n{key}\t{value}\nc\t3\n"
+  with_table(() => {
+    succeed("db load t", rows)
+    expect run_command("db scan t --raw") == CommandResult {
+      ..refusal(2, "--raw can't print a row that has a newline, or a tab in its key: {key}"),
+      stdout: "a\t1\n",
+    }
+
+    expect printed("db -e scan t --raw --to '{key}'") == "a\t1\n"
+    expect printed("db scan t --raw --from c") == "c\t3\n"
+    expect printed("db scan t") == rows
+  })
+}
+
 test "a table's file is the same whichever form its rows were loaded in" {
   with_table(() => {
     empty = table_file()

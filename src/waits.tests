@@ -60,6 +60,7 @@ table Command | arguments: Str        | reads: Bool | changes: Bool {
   compact     | "compact t"           | false       | true
   get         | "get t k"             | true        | false
   scan        | "scan t"              | true        | false
+  raw_scan    | "scan t --raw --to l" | true        | false
   stats       | "stats t"             | true        | false
   dry_run     | "compact t --dry-run" | true        | false
   check       | "check t"             | true        | false

@@ -32,6 +32,14 @@ test "$(statistic orders 'row bytes')" -eq "$row_bytes"
 test "$(statistic orders 'bytes saved')" -eq $((row_bytes - file_bytes))
 test $((file_bytes * 2)) -lt "$row_bytes"
 
+# Lines that are full of backslashes go from a file through two stores, and come out as they were.
+sed 's/north-depot/C:\\new\\table \\"north\\"/; s/$/\\/' sorted > raw
+"$PROGRAM" first create logs
+"$PROGRAM" second create logs
+"$PROGRAM" first load logs --raw < raw
+"$PROGRAM" first scan logs --raw | "$PROGRAM" second load logs --raw
+"$PROGRAM" second scan logs --raw | cmp - raw
+
 # A table can be rewritten from its own scan, without the two commands waiting for each other.
 "$PROGRAM" db scan orders --to order:00050000 | sed s/shipped/returned/ | "$PROGRAM" db load orders
 test "$("$PROGRAM" db scan orders | grep -c returned)" -eq 50000

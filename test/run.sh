@@ -30,12 +30,19 @@ expect_exit 0 "$PROGRAM" db put t k "$key"
 expect_exit 0 "$PROGRAM" db get t k
 printf '%s' "$key" | cmp - out
 
+# Raw lines needn't be text either.
+printf '\t\nk\377\\\t\000\376\\x\r\n' > lines
+expect_exit 0 "$PROGRAM" db create raw
+expect_exit 0 "$PROGRAM" db load raw --raw < lines
+expect_exit 0 "$PROGRAM" db scan raw --raw
+cmp lines out
+
 expect_exit 1 "$PROGRAM" db get t missing
 expect_exit 2 "$PROGRAM" db get missing k
 expect_exit 4 "$PROGRAM" random create t
 
 # Output that can't be written is a failed write, whichever command it's from.
-for command in "get t k" "scan t" "stats" "stats t" "check t" "compact t" "compact t --dry-run"; do
+for command in "get t k" "scan t" "scan raw --raw" "stats" "stats t" "check t" "compact t" "compact t --dry-run"; do
   expect_exit 4 sh -c '"$0" db $1 >&-' "$PROGRAM" "$command"
 done
 

@@ -56,7 +56,7 @@ interrupt() {
 
 for table in new_table new_table_with_a_journal; do
   for meanwhile in change change_while_sipping; do
-    for reader in "scan t" "scan t --from 120000 --to 150000" "get t long"; do
+    for reader in "scan t" "scan t --from 120000 --to 150000" "scan t --raw --to long" "get t long"; do
       "$table"
       interrupt "$meanwhile" $reader
       test "$("$PROGRAM" db get t 150000)" = returned
@@ -73,6 +73,16 @@ for reader in "scan t --to 100001" "get t 100000" "stats" "check t" "compact t" 
     cat > /dev/null
   }
 done
+
+# A raw scan that has come to a row that it can't print lets go of the table before it waits.
+new_table
+"$PROGRAM" db -e put t 100001 'two\nlines'
+{ head -c 65536 /dev/zero && timeout 100 "$PROGRAM" db scan t --raw 2> /dev/null || echo $? > code; } | {
+  sleep 0.5
+  change
+  cat > /dev/null
+}
+test "$(cat code)" -eq 2
 
 # A scan that has no room for a copy still prints everything, and the change gives up.
 new_table
