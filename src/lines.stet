@@ -19,6 +19,14 @@ const plain = ascii_set_where(byte => byte is ' '..='~' and byte != '\\')
 
 // The line doesn't include its newline.
 pub fn parse(line: [u8], form: Form) -> (List<u8>, List<u8>) {
+  claim if form is :raw {
+    if line.has('\t') {
+      succeeds and line == result.0 + ['\t'] + result.1 and not result.0.has('\t')
+    } else {
+      fails
+    }
+  }
+
   (key, some(value)) = line.cut('\t') else fail Problem.no_tab
   match form {
     :escaped => (unescape(key), unescape(value))
@@ -27,6 +35,10 @@ pub fn parse(line: [u8], form: Form) -> (List<u8>, List<u8>) {
 }
 
 pub fn put_row(edit out: List<u8>, key: [u8], value: [u8], form: Form) {
+  claim fails == (form is :raw and (key.has('\t') or key.has('\n') or value.has('\n')))
+  claim if fails { out == old out }
+  claim if succeeds and form is :raw { out == old out + key + ['\t'] + value + ['\n'] }
+
   match form {
     :escaped => {
       put_escaped(edit out, key, keeps_tabs: false)
@@ -42,6 +54,17 @@ pub fn put_row(edit out: List<u8>, key: [u8], value: [u8], form: Form) {
   }
 
   out.push('\n')
+}
+
+// An export never turns a row into another, or into several. This is only here for its claim.
+pub fn raw_line_reads_back(key: [u8], value: [u8]) -> Bool {
+  claim succeeds and result
+
+  var printed = List<u8>()
+  put_row(edit printed, key, value, :raw) catch _ { return printed.is_empty() }
+  (line, some(rest)) = printed.cut('\n') else return false
+  (read_key, read_value) = parse(line, :raw)
+  rest.is_empty() and read_key == key and read_value == value
 }
 
 pub fn escape_key(key: [u8]) -> Text {
