@@ -1,5 +1,72 @@
 # Reviews
 
+## 2027-01-07, second review, at 0e4d40c
+Two more bugs, both of time. Neither loses a row or gives a wrong one. The two in the review below are
+still open, since no code has changed. Times are from a machine with 4 cores.
+
+### Bugs
+**1. Short scans keep a change out of a large table until it gives up, and each copies the whole table.**
+
+    slots shop create t
+    head -c 750000000 /dev/urandom | base64 -w 100 | nl -n rz -w 8 | slots shop load t
+    for i in $(seq 280); do slots shop scan t --to 00001000 > /dev/null & sleep 0.25; done &
+    slots shop scan t | sleep 2 &
+    sleep 0.5; slots shop put t k v
+
+- **Right answer:** the put is saved in about half a second, once the one stalled scan has made way. The
+  others print 110 KB in 3 ms, four times a second, so they use the table for 1% of the time. With
+  `--to 00000500` (55 KB) in their place, the put does take 0.4 s. README.md says that a scan copies the
+  table so that a change needn't wait for its output, and theirs is taken at once.
+- **What it did:** the put waited 60 s and exited with 5, four times in four. Meanwhile all 236 short
+  scans took 0.5 s each. One that was traced beside a waiting put wrote all 1.08 GB of the table to a
+  private copy, to print its 999 rows.
+- It needs no stalled scan. Beside just the short ones, puts 50 ms apart ran well until the 944th, which
+  waited 60 s and exited with 5. In a second run it was the 396th.
+- It needs scans that come faster than the table can be copied: one a second didn't hold this table up.
+  It isn't the question below about `check`s, which overlap even when no change is waiting.
+
+**2. An unsorted load of 100 MB takes minutes, where seconds would do.**
+
+    seq -w 0 9999999 | sed 's/$/\t1/' | shuf > rows
+    slots shop create t
+    slots shop load t < rows
+
+- **Right answer:** a time near the 15 s of `LC_ALL=C sort -s -t$'\t' -k1,1 rows | slots shop load t`,
+  which gives the same rows. Nothing tells a user to sort first, and this is the table's only writer for
+  all of that time.
+- **What it did:** it took 236 s at the default sizes, with nothing else running. With `--page-size 65536`
+  it took 460 s, and with `--slot-size 32768` as well, it was stopped unfinished at 500 s. Those two ran
+  beside two other loads, and take 12 s and 8 s when the lines are in order.
+- The review below asked about this at 25 s. It's listed as a bug now that a smaller file takes minutes.
+
+### For the owner to decide
+Each of these was seen, and is within what README.md or NOTES.md says.
+- **Should `create` remove a `.draft` file that isn't its own?** In a folder with someone's document
+  `report.draft`, `slots FOLDER create report` deleted it without a word. It does so even when it exits
+  with 2 because the table exists. README.md could say that a store needs a folder to itself.
+- **Are failures frequent when every page has one?** 300,000 JSON orders, loaded in order with
+  `--page-size 65536`, made 907 pages with 904 failed recompressions, and left the slack at 0. Each page
+  had about 37 that fit for its one failure, which is under NOTES.md's two in a round of 32.
+- **Should a table say when its ledger was started on trust?** In a table from a build before ledgers, a
+  leaf was put back to an older version. `get` printed the old value, and `check` printed `ok`, both
+  before and after the next change gave the table a ledger.
+
+### What else was tried
+- 10,504 runs of the built program, each with one kind of system call made to fail or a kill at one call.
+  They covered each file operation of every command, on a plain table, one with a put's journal, and one
+  with a compaction half applied. The rows were always all old or all new, and all new after exit code 0.
+  The next `put` and `check` always passed.
+- 600 random histories that two earlier builds began and this one went on with, against a plain map. They
+  had long keys, mass deletes, compactions, dry runs and ranges.
+- Signals during a `load`, `put` or `scan`. Input from a file that's partly read, a non-blocking pipe, a
+  socket that's reset and a terminal that hangs up. A put behind a scan stalled on a terminal or a socket.
+- Six kinds of row at four sizes, timed through a load, compaction, rewrite and delete. A random 300 MB
+  value through an escaped scan and load, and then into 512-byte slots.
+- 3,000 puts, 64 at a time. Four `create`s of one table at once. `stats` on 3,000 tables with 32 files
+  allowed open. Stores with odd names. A table's ACL, which its lock and journal both get.
+
+Not tried: a second user, a real power cut, and a disk that fills while several scans are copying.
+
 ## 2027-01-07, at 52975ac
 Two bugs. Both need someone to touch a table's file by hand, and in both, commands report success while
 rows are lost. None was found in compression, the tree, compaction, `--raw` or recovery from a kill.
