@@ -1,9 +1,7 @@
 # Notes
 
 ## Open questions
-- **What should `scan --raw` do with a row that has a newline in it, or a tab in its key?** The ticket
-  says that control characters come out as they're stored. But that row's line would be read, or loaded,
-  as other rows, which breaks rule 1. So here the scan stops at it, and exits with 2.
+None.
 
 ## Rules that must always hold
 1. Every row comes back byte for byte, whether or not it compresses.
@@ -22,6 +20,7 @@
 12. If nothing changes in between, a dry run's numbers are exactly the real compaction's.
 13. A table keeps no record of which form a row was loaded in.
 14. Without `--raw`, the lines of `load` and `scan` have escapes, and can hold any row.
+15. A raw scan never prints a line that would be read as other rows. It stops there, and exits with 2.
 
 ## Other rules
 - A table's name is 1 to 200 lower-case letters, digits, `_` or `-`. Only `compact` changes its sizes.
