@@ -1,0 +1,77 @@
+// A table's file is touched by hand while a change runs, on a simulated machine.
+import io
+import server/scenarios { CommandResult, main_host, read_file_bytes, run_command, start_command }
+import ./main
+import ./samples { noise }
+
+with scenarios
+
+fn succeed(command: Str, input: [u8] = []) {
+  expect run_command(command, input) == CommandResult {}
+}
+
+fn by_hand(action: fn() fails io.Error) {
+  main_host().run_function(() => action() catch e { panic("{e}") })
+}
+
+// The table has two leaves and free slots. The backup is as long, and is from one put earlier.
+fn with_a_backup(scene: fn()) {
+  scenarios.run(main.main, autostart: false, () => {
+    succeed("db create t --page-size 2048 --slot-size 512")
+    for key in ["a", "z"] { succeed("db put t {key}", noise(300, key[0])) }
+    succeed("db put t long", noise(600))
+    succeed("db delete t long")
+    by_hand(() => io.copy_file("db/t.slots", "backup"))
+    succeed("db put t y newer")
+    scene()
+  })
+}
+
+table Meddling | reason: Str {
+  overwrite    | "was overwritten"
+  replace      | "was replaced"
+  rename       | "was removed or renamed"
+  remove       | "was removed or renamed"
+}
+
+fn Meddling.carry_out(self) {
+  by_hand(() => match self {
+    :overwrite => write_in_place(io.read("backup"))
+    :replace => io.rename("backup", "db/t.slots")
+    :rename => io.rename("db/t.slots", "db/u.slots")
+    :remove => io.remove("db/t.slots")
+  })
+}
+
+// This is what cp does.
+fn write_in_place(contents: [u8]) {
+  file = io.open_to_write("db/t.slots")
+  file.resize(0)
+  file.add(contents)
+}
+
+// Everything that a change could save or leave behind.
+fn files() -> List<List<u8>?> {
+  ["t.slots", "u.slots", "t.journal", "t.draft"].map(name => read_file_bytes("db/{name}"))
+}
+
+fn Meddling.refusal(self) -> Text { "slots: the table's file {@reason}, so nothing was saved\n" }
+
+test "a load saves nothing if its table's file is restored, renamed or removed while it runs" {
+  meddling = each(Meddling.all)
+
+  // These change a row, change nothing, and go on to read a page that the backup has another of.
+  (first_line, last_line) = each(("b\tloaded\n", ""), ("y\tnewer\n", ""), ("", "y\tloaded\n"))
+  with_a_backup(() => {
+    load = start_command("db load t")
+    load.type_text(first_line)
+    scenarios.wait(1s)
+    meddling.carry_out()
+    expected = files()[..2] + [none, none]
+
+    load.type_text(last_line)
+    load.close_input()
+    expect load.wait_for_exit(1s) == 4 and load.stderr() == meddling.refusal()
+    expect files() == expected
+  })
+}
