@@ -1,5 +1,6 @@
 // A table's file is touched by hand while a change runs, on a simulated machine.
 import io
+import sim
 import server/scenarios { CommandResult, main_host, read_file_bytes, run_command, start_command }
 import ./main
 import ./samples { noise }
@@ -73,5 +74,49 @@ test "a load saves nothing if its table's file is restored, renamed or removed w
     load.close_input()
     expect load.wait_for_exit(1s) == 4 and load.stderr() == meddling.refusal()
     expect files() == expected
+  })
+}
+
+// A draft is whole slots until its commit adds the index.
+fn is_drafting() -> Bool {
+  read_file_bytes("db/t.draft") is some(draft) and draft.size % 512 == 0
+}
+
+fn put_back(original: [u8], backup: [u8]) {
+  by_hand(() => {
+    io.remove_tree("db")
+    io.make_folders("db")
+    io.save("db/t.slots", original)
+    io.save("backup", backup)
+  })
+}
+
+test "whenever a file is touched before a commit, the change is refused or comes after that" {
+  set_time_limit(120s)
+  meddling = each(Meddling.all)
+  command = each("db put t y new", "db delete t z", "db load t", "db compact t")
+  input = "y\tloaded\nb\tloaded\n"
+  with_a_backup(() => {
+    [some(original), ..] = files() else panic("there's a table")
+    backup = read_file_bytes("backup") else panic("there's a backup")
+    meddling.carry_out()
+    refused = (CommandResult { exit_code: 4, stderr: meddling.refusal() }, files())
+    came_after = (run_command(command, input), files())
+
+    var has_begun = false, operation = 1
+    loop {
+      put_back(original, backup)
+      (outcome, some(was_drafting)) = sim.pause_at_file_operation(
+        operation,
+        1m,
+        () => run_command(command, input),
+        _ => (is_drafting(), meddling.carry_out()).0,
+      ) else panic("the commit comes before the end")
+
+      if has_begun and not was_drafting { return }
+      has_begun = was_drafting
+      expect (outcome, files()) == refused or (not has_begun and (outcome, files()) == came_after)
+      operation += 1
+    }
   })
 }
