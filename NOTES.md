@@ -21,6 +21,8 @@ None.
 13. A table keeps no record of which form a row was loaded in.
 14. Without `--raw`, the lines of `load` and `scan` have escapes, and can hold any row.
 15. A raw scan never prints a line that would be read as other rows. It stops there, and exits with 2.
+16. A change that exits with 0 is in the table, and never damages a backup that was restored before it
+    committed.
 
 ## Other rules
 - A table's name is 1 to 200 lower-case letters, digits, `_` or `-`. Only `compact` changes its sizes.
@@ -85,6 +87,16 @@ None.
 - A change is gathered in a `.draft` file, which becomes the journal and has the permissions of the
   `.slots` file. A command that fails removes it. One that's killed leaves it for the next writer.
 - After exit code 4, a change may or may not have been saved, but never a part of it.
+
+### Files that are touched by hand
+- If a table's file is overwritten with another version, replaced, renamed or removed while a change is
+  running, that change exits with 4, says which, saves nothing and leaves no draft or journal of its own.
+  That goes for one with nothing to save too, and comes before its other refusals.
+- A change begins when it has its turn as the writer. One that was still waiting for that, or a `put` that
+  was reading its value, is made to the restored table, or is refused if it had opened the replaced file.
+- A file that's back as it was by the commit, or only has new times or permissions, hasn't been touched.
+  But in a table of over 64 KiB with no ledger, a new time of modification counts as another version.
+- An earlier change's journal is left where it is, for whoever restores the file to remove.
 
 ### Compacting
 - It fills each page as far as its slot and the table's slack allow, and leaves no slot free. A table

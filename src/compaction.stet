@@ -11,7 +11,7 @@ import ./pager { Finished }
 import ./patience
 import ./resize { Request }
 import ./slack { Slack }
-import ./slot_file { SlotFile, TableName }
+import ./slot_file { SlotFile, TableName, Turn }
 import ./tables { Table }
 
 // The file's bytes. There's a `warning` if the new table is saved, but had to be left in the
@@ -35,7 +35,7 @@ pub fn compact(store: Path, name: TableName, request: Request = Request {}) -> O
   claim before Table.scan(_, _, _, _) { slot_file.open_to_write returned _ }
 
   // Damage is never packed into a table that looks sound.
-  claim before Journal.commit(_, _, _) { audit.check_and_measure returned _ }
+  claim before Journal.commit(_, _, _, _) { audit.check_and_measure returned _ }
 
   // A request that's refused has committed nothing.
   claim if fails SlotTooSmall(_) { Journal.commit never called }
@@ -70,13 +70,24 @@ fn attempt(store: Path, name: TableName, request: Request) -> Outcome {
     _ = approve(edit reader, request)
   }
 
-  target = slot_file.open_to_write(store, name)
+  writer = slot_file.open_to_write(store, name)
+  writer.or_abandon((take target, turn) => rewrite(target, turn, store, name, request))
+}
+
+fn rewrite(
+  take target: SlotFile,
+  turn: Turn,
+  store: Path,
+  name: TableName,
+  request: Request,
+) -> Outcome {
   rebuilt = rebuild(target, store, name, request) catch io.Error(e) {
     if e.reason is not :full | :too_large { fail e }
 
     // A table that wouldn't shrink needs no room.
-    slot_file.remove_abandoned_draft(store, name)
+    turn.abandon()
     rehearsed = rehearse(store, name, request)
+    turn.baseline.check()
     if not rehearsed.is_needless() { fail e }
     return rehearsed.outcome()
   }

@@ -59,6 +59,8 @@ pub fn Journal.start_over(edit self, slot_size: SlotSize) {
 
 pub fn Journal.is_whole_table(self) -> Bool { @kept_slot_count == 0 }
 
+pub fn Journal.stat(self) -> io.Stat { @file.stat() }
+
 // How many bytes its slots take up.
 pub fn Journal.slots_size(self) -> Size { @positions.size * @slot_size }
 
@@ -122,8 +124,9 @@ pub fn Journal.copy_into(self, table_copy: io.File) {
   }
 }
 
-// Once this returns, the change survives a power cut.
-pub fn Journal.commit(self, draft: Path, path: Path) {
+// Once this returns, the change survives a power cut. `confirm` is the last chance to refuse it,
+// and comes after the sync, which can take long.
+pub fn Journal.commit<E>(self, draft: Path, path: Path, confirm: fn() fails E) {
   claim before io.rename(_, _, _) {
     last io.File.sync(synced) returned _ and synced.name == @file.name
   }
@@ -140,6 +143,7 @@ pub fn Journal.commit(self, draft: Path, path: Path) {
   index.put_le32(crc.crc32c(0, index))
   @file.write_at(@slots_size(), index)
   @file.sync()
+  confirm()
   io.rename(draft, path)
 }
 

@@ -14,7 +14,7 @@ fn commit_a_change() {
   draft.write(1, "B")
   draft.write(2, "C")
   expect open("journal") is none
-  draft.commit("draft", "journal")
+  draft.commit("draft", "journal", () => {})
 }
 
 fn recover() {
@@ -45,7 +45,7 @@ test "slots that a failed sync lost are saved by the next attempt" {
   io.save("table", slots(payloads[..2]))
   var draft = start_draft("draft", "table", 512, 2, slots(["a"]))
   for id in 2..payloads.size { draft.write(id, payloads[id]) }
-  draft.commit("draft", "journal")
+  draft.commit("draft", "journal", () => {})
 
   table_file = io.open_to_write("table")
   Disk.failing_syncs = 1

@@ -56,6 +56,7 @@ pub fn open(take file: SlotFile, top: Link) -> Ledger {
 pub fn start(take file: SlotFile, slot_count: SlotId) -> Ledger {
   // Starting a ledger makes the file longer, so this refuses a header from before that.
   file.check_ends_by(slot_count)
+  file.has_ledger = false
 
   var started = Ledger { file, top: none, nodes: Map() }
   if not started.file.is_writer() { return started }
@@ -67,6 +68,7 @@ pub fn start(take file: SlotFile, slot_count: SlotId) -> Ledger {
 
 // Starts the ledger of a table that has no slots yet, and is to take this one's place.
 pub fn Ledger.successor(self, take file: SlotFile) -> Ledger {
+  file.has_ledger = @file.has_ledger
   var started = Ledger { file, top: none, nodes: Map(), change_number: @change_number }
   started.add_top(0)
   started

@@ -3,6 +3,7 @@ import cli
 import file_changes
 import io
 import system
+import ./baseline { Hazard }
 import ./compaction { SlotTooSmall }
 import ./journal { Journal }
 import ./layout { Damaged, Layout, PageSize, SlotSize }
@@ -125,7 +126,7 @@ fn main() -> u8 {
 // the failure's code.
 fn exit_code_of(
   prefix: Str = "",
-  work: fn() -> u8 fails NoSuchRow | TableError | Busy | KeyTooLong | SlotTooSmall | resize.Problem | lines.Problem | BadLine | NeedsEscapes | Damaged | io.Error,
+  work: fn() -> u8 fails NoSuchRow | TableError | Busy | KeyTooLong | SlotTooSmall | resize.Problem | lines.Problem | BadLine | NeedsEscapes | Damaged | Hazard | io.Error,
 ) -> u8 {
   work() catch e {
     (exit, message): (Exit, Text) = match e {
@@ -141,6 +142,7 @@ fn exit_code_of(
       BadLine(line) => (:bad_request, "line {line.number}: {line.problem}")
       NeedsEscapes(row) => (:bad_request, needs_escapes(row))
       Damaged(damage) => (:damaged, "the table is damaged: {damage.problem}")
+      Hazard(hazard) => (:io_failed, "the table's file {hazard.message}, so nothing was saved")
       io.Error(error) => (:io_failed, "{error}")
     }
 

@@ -1,4 +1,5 @@
 // A table's file is touched by hand while a change runs, on a simulated machine.
+import file_details
 import io
 import sim
 import server/scenarios { CommandResult, main_host, read_file_bytes, run_command, start_command }
@@ -118,5 +119,84 @@ test "whenever a file is touched before a commit, the change is refused or comes
       expect (outcome, files()) == refused or (not has_begun and (outcome, files()) == came_after)
       operation += 1
     }
+  })
+}
+
+// Takes the lock that another command would, and keeps it until the result is dropped.
+fn hold(path: Path, shared: Bool = false) -> io.Lock {
+  main_host().run_function(() => io.lock(path, 0s, shared) catch e { panic("{e}") })
+}
+
+// This is how things stand if a put is killed just after its commit.
+fn leave_a_journal() {
+  before = read_file_bytes("db/t.slots") else panic("there's a table")
+  main_host().edit_disk(disk => disk.max_file_size = before.size)
+  expect run_command("db put t later", noise(1200)).exit_code == 0
+  main_host().edit_disk(disk => disk.max_file_size = 1 << 30)
+  by_hand(() => write_in_place(before))
+  expect read_file_bytes("db/t.journal") is not none
+}
+
+test "a change that's waiting for readers, even to finish a journal, looks again afterwards" {
+  (meddling, command) = (each(Meddling.all), each("db put t y new", "db compact t"))
+  has_journal = each(false, true)
+  with_a_backup(() => {
+    if has_journal { leave_a_journal() }
+    reader = hold("db/t.slots", shared: true)
+    running = start_command(command)
+    scenarios.wait(1s)
+    meddling.carry_out()
+    expected = files()[..3] + [none]  // A journal that's there is another change's, and stays.
+
+    _ = take reader
+    expect running.wait_for_exit(1s) == 4 and running.stderr() == meddling.refusal()
+    expect files() == expected
+  })
+}
+
+test "a journal that's removed while a change waits to finish it isn't applied" {
+  with_a_backup(() => {
+    leave_a_journal()
+    reader = hold("db/t.slots", shared: true)
+    put = start_command("db put t y new")
+    scenarios.wait(1s)
+    by_hand(() => io.remove("db/t.journal"))
+
+    _ = take reader
+    expect put.wait_for_exit(1s) == 0 and run_command("db get t later").exit_code == 1
+  })
+}
+
+test "a load whose whole store is swapped for a backup leaves no draft in either" {
+  with_a_backup(() => {
+    load = start_command("db load t")
+    load.type_text("b\tloaded\n")
+    scenarios.wait(1s)
+    by_hand(() => {
+      io.rename("db", "old")
+      io.make_folders("db")
+      io.rename("backup", "db/t.slots")
+    })
+
+    expected = files()
+    load.close_input()
+    expect load.wait_for_exit(1s) == 4 and load.stderr() == Meddling.replace.refusal()
+    expect files() == expected and read_file_bytes("old/t.draft") is none
+  })
+}
+
+test "a load goes on if its file is copied, given another mode or overwritten with itself" {
+  with_a_backup(() => {
+    load = start_command("db load t")
+    load.type_text("b\tloaded\n")
+    scenarios.wait(1s)
+    by_hand(() => {
+      io.copy_file("db/t.slots", "backup")
+      file_details.chmod("db/t.slots", 0o600)
+      write_in_place(io.read("backup"))
+    })
+
+    load.close_input()
+    expect load.wait_for_exit(1s) == 0 and run_command("db get t b").stdout == "loaded"
   })
 }

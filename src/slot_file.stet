@@ -10,6 +10,7 @@
 import file_changes
 import io
 import system { Disk }
+import ./baseline { Baseline, Hazard }
 import ./journal { Journal }
 import ./layout { Damaged, SlotId, SlotKind, SlotSize }
 import ./patience { Busy }
@@ -38,8 +39,34 @@ fn Paths.new(store: Path, name: TableName) -> Paths {
   }
 }
 
+// A draft that this command made. It's found again by its folder, which may have been renamed.
+type OwnDraft { folder: io.Folder, name: Text, stat: io.Stat }
+
+fn OwnDraft.new(store: Path, name: TableName, stat: io.Stat) -> OwnDraft {
+  OwnDraft { folder: io.Folder.open_to_edit(store), name: "{name}.draft", stat }
+}
+
+fn OwnDraft.remove(self) {
+  if @folder.stat(@name) is some(found) and found.is_same_file(@stat) {
+    @folder.remove(@name, durable: false)
+  }
+}
+
+// Other writers are kept out until this is dropped.
+pub type Turn { lock: io.File, pub readonly baseline: Baseline, draft: OwnDraft, journal: Path }
+
+// Removes the draft of a change that has failed. If the table's file was touched meanwhile, this
+// fails with the `Hazard`, since whatever the change read after that can't be trusted.
+pub fn Turn.abandon(self) {
+  {
+    @draft.remove()
+    is_committed = io.exists(@journal)
+    if not is_committed { @baseline.check() }
+  } catch io.Error(_) {}  // The change's own failure is the one to report.
+}
+
 type Role =
-  | writer(lock: io.File)
+  | writer(Baseline)
   | reader(next_copy: MonotonicTime)  // it won't try to copy the table before then
   | reader_of_copy
   | rehearser  // a reader that goes through the motions of writing a new table
@@ -49,10 +76,14 @@ pub type SlotFile {
   paths: Paths,
   file: io.File,
   role: Role,
+  turn: Turn? = none,  // a writer has this, unless `or_abandon` is holding it
 
   // The slots that stand in for the file's. A writer has its draft here. A reader has any journal
   // that a crash left, so it needn't write, and works on a disk that's full.
   changes: Journal?,
+
+  // Whether the table had a ledger when it was opened. See `Baseline.check`.
+  pub has_ledger: Bool = true,
 }
 
 // Makes a table whose slot 0 has the header, and whose slot 1 has the other payload.
@@ -111,6 +142,10 @@ pub fn open_to_write(store: Path, name: TableName, wait: Duration = forever) -> 
   // Nor is it changed by a journal that isn't its own.
   claim before Journal.apply(_, _, _) { last Journal.is_for returned true }
 
+  // Nor if its file was touched during the wait for readers.
+  claim before Journal.apply(_, _, _) { Baseline.check returned _ }
+  claim before Baseline.check(_, _) { lock_out_readers returned _ }
+
   // A power cut can't take away a journal that has been partly applied.
   claim before Journal.apply(_, path, _) { io.sync_parent(path) returned _ }
 
@@ -119,26 +154,41 @@ pub fn open_to_write(store: Path, name: TableName, wait: Duration = forever) -> 
     fail TableError.missing
   }
 
-  writer_lock = lock_out_writers(paths, wait)
-  if open_journal(paths.journal, file) is some(unfinished) {
-    _ = journal.blank_draft(paths.draft, paths.slots)
-    lock_out_readers(paths, file, wait)
-    io.sync_parent(paths.journal)  // Its writer may have been killed before doing this.
-    unfinished.apply(paths.journal, file)
+  lock = lock_out_writers(paths, wait)
+  var found = Baseline(paths.slots, file)
+  if open_journal(paths.journal, file) is not none {
+    blank = OwnDraft(store, name, journal.blank_draft(paths.draft, paths.slots).stat())
+    {
+      lock_out_readers(paths, file, wait)
+      found.check()
+    } catch e {
+      blank.remove() catch _ {}
+      fail e
+    }
+
+    // Whoever restores a backup removes the journal, and may have done so during that wait.
+    if open_journal(paths.journal, file) is some(unfinished) {
+      io.sync_parent(paths.journal)  // Its writer may have been killed before doing this.
+      unfinished.apply(paths.journal, file)
+    }
+
     file.unlock()
+    found = Baseline(paths.slots, file)
   }
 
   slot_size = read_slot_size(file)
   slot_count = SlotId.of(file.size() / slot_size)
     else fail Damaged { problem: "its file is too large" }
   old_header = read_slot(file, 0, slot_size)
-  SlotFile {
-    slot_size,
-    changes: journal.start_draft(paths.draft, paths.slots, slot_size, slot_count, old_header),
-    paths,
-    file,
-    role: :writer(writer_lock),
+  draft = journal.start_draft(paths.draft, paths.slots, slot_size, slot_count, old_header)
+  turn = Turn {
+    lock,
+    baseline: found,
+    draft: OwnDraft(store, name, draft.stat()),
+    journal: paths.journal,
   }
+
+  SlotFile { slot_size, paths, file, role: :writer(found), turn, changes: draft }
 }
 
 // Gives back the room that a failed writer's draft takes up. If another writer has started since,
@@ -227,6 +277,24 @@ fn header_payload(slot_size: SlotSize, header: [u8]) -> List<u8> {
 }
 
 pub fn SlotFile.is_writer(self) -> Bool { @role is :writer(_) }
+
+// Hands a writer to `work`, and if that fails, abandons the change before the next writer can
+// start.
+pub fn SlotFile.or_abandon<T: Owned, E>(
+  take self,
+  work: fn(take SlotFile, Turn) -> T fails E | Hazard,
+) -> T {
+  turn = @turn.take() else panic("a writer has a turn")
+  work(self, turn) catch e {
+    turn.abandon()
+    fail e
+  }
+}
+
+fn SlotFile.check_untouched(self) {
+  :writer(found) = @role else panic("only a writer has a baseline")
+  found.check(@has_ledger)
+}
 
 // A reader that's keeping a writer waiting goes on with a copy of the table, and lets go of the
 // table itself. If it can't make one, the writer has to wait.
@@ -318,26 +386,33 @@ pub fn SlotFile.write_header(edit self, header: [u8]) {
 // journal doesn't undo it, so that's returned instead, and the next writer finishes the work.
 pub fn SlotFile.commit(take self) -> io.Error? {
   require @is_writer()
-  claim before Journal.commit(_, _, _) { keeps_readers_out(old @file) }
+  claim before Journal.commit(_, _, _, _) { keeps_readers_out(old @file) }
   claim before Journal.apply(_, _, table_file) { keeps_readers_out(table_file) }
 
   // The table isn't touched, and success isn't reported, until the journal has been committed.
   claim before Journal.apply(_, path, _) { Journal.commit(path: path) returned _ }
   claim if succeeds { Journal.commit returned _ }
 
+  // The table's file is looked at again after the last wait for others.
+  claim before io.rename(_, _, _) { Baseline.check returned _ }
+  claim before Baseline.check(_, _) { lock_out_readers returned _ }
+
   draft = @changes else panic("a writer has a draft")
   lock_out_readers(@paths, @file)
 
   // A new table that was left in the journal would hold up every change until there was room.
   if draft.is_whole_table() { check_room(@file, draft.slots_size() - @file.size()) }
-  draft.commit(@paths.draft, @paths.journal)
+  draft.commit(@paths.draft, @paths.journal, () => @check_untouched())
   draft.apply(@paths.journal, @file) catch io.Error(e) { return e }
   none
 }
 
-// Drops all that was written.
+// Drops all that was written. A change that had nothing to save found that out from the table's
+// file, so this fails as a commit would if that has been touched.
 pub fn SlotFile.discard(take self) {
   require @is_writer()
+  claim if succeeds { Baseline.check returned _ }
 
+  @check_untouched()
   io.remove(@paths.draft, durable: false)
 }

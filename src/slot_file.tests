@@ -56,7 +56,7 @@ fn leave_in_the_journal(take writer: SlotFile) {
 }
 
 // Checks that `write` leaves the table's file alone for as long as a reader has it open.
-fn expect_waits_for_a_reader(write: fn() fails Busy | Damaged | TableError | io.Error) {
+fn expect_waits_for_a_reader(write: fn() fails Busy | Damaged | Hazard | TableError | io.Error) {
   _ = tasks.all(
     () => {
       _ = tasks.sleep(1s)

@@ -53,7 +53,10 @@ pub fn change<E>(
   wait: Duration = forever,
   work: fn(edit Table) fails E,
 ) -> io.Error? {
-  attempt(slot_file.open_to_write(store, name, wait), cache_size, work) catch e {
+  {
+    writer = slot_file.open_to_write(store, name, wait)
+    writer.or_abandon((take file, _) => attempt(file, cache_size, work))
+  } catch e {
     // The first failure is the one to report, and the next writer removes any draft that's left.
     slot_file.remove_abandoned_draft(store, name) catch _ {}
     fail e

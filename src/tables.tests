@@ -1,6 +1,7 @@
 import random
 import system { FakeDisk }
 import tasks
+import ./baseline { Hazard }
 import ./layout { Damaged }
 import ./patience { Allowance, Busy, Patience }
 import ./samples { noise, repetitive }
@@ -221,6 +222,28 @@ test "a journal finishes its own change, and is refused beside any other file" (
       }
     }
   }
+}
+
+// Makes a table as builds before ledgers did, and returns its file.
+fn table_with_no_ledger(last_byte: u8) -> List<u8> {
+  io.remove("db/t.slots")
+  create_small()
+  var opened = Table { pages: Pager(slot_file.open_to_write("db", "t")) }
+  opened.put("long", noise(70_000) + [last_byte])
+  expect (take opened.pages).finish(has_ledger: false).commit() is none
+  io.read("db/t.slots")
+}
+
+test "with no ledger, a backup that has the same header is still seen to be another version" {
+  (backup, current) = (table_with_no_ledger(1), table_with_no_ledger(2))
+  expect backup.size == current.size and backup[..65_536] == current[..65_536]
+  expect change("db", "t", work: (edit opened) => {
+    opened.put("k", "v")
+    _ = tasks.sleep(1s)
+    io.open_to_write("db/t.slots").write_at(0, backup)
+  }) fails Hazard.overwritten
+
+  expect io.read("db/t.slots") == backup
 }
 
 test "a change that fills the disk as it's committed gives the room back" {
