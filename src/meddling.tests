@@ -200,3 +200,31 @@ test "a load goes on if its file is copied, given another mode or overwritten wi
     expect load.wait_for_exit(1s) == 0 and run_command("db get t b").stdout == "loaded"
   })
 }
+
+const several_names = "slots: the table's file has more than one name, so nothing was saved\n"
+
+test "no change is made through either name of a file that has two, but both can be read" {
+  with_a_backup(() => {
+    rows = run_command("db scan t").stdout
+    load = start_command("db load t")
+    load.type_text("b\t2\n")
+    scenarios.wait(1s)
+    by_hand(() => file_details.make_hard_link("db/t.slots", "db/u.slots"))
+    for command in ["put u c 3", "delete u missing", "load u", "compact u", "--wait 0 put t c 3"] {
+      expect run_command("db {command}") == CommandResult { exit_code: 4, stderr: several_names }
+    }
+
+    load.close_input()
+    expect load.wait_for_exit(1s) == 4 and load.stderr() == several_names
+    expect files()[2..] == [none, none] and read_file_bytes("db/u.lock") is none
+    for name in ["t", "u"] {
+      expect run_command("db scan {name}").stdout == rows
+      for command in ["get {name} y", "check {name}", "stats {name}", "compact {name} --dry-run"] {
+        expect run_command("db {command}").exit_code == 0
+      }
+    }
+
+    by_hand(() => io.remove("db/t.slots"))
+    succeed("db put u c 3")
+  })
+}
