@@ -34,6 +34,8 @@ table Meddling | reason: Str {
   replace      | "was replaced"
   rename       | "was removed or renamed"
   remove       | "was removed or renamed"
+  link         | "has more than one name"
+  link_outside | "has more than one name"
 }
 
 fn Meddling.carry_out(self) {
@@ -42,6 +44,8 @@ fn Meddling.carry_out(self) {
     :replace => io.rename("backup", "db/t.slots")
     :rename => io.rename("db/t.slots", "db/u.slots")
     :remove => io.remove("db/t.slots")
+    :link => file_details.make_hard_link("db/t.slots", "db/u.slots")
+    :link_outside => file_details.make_hard_link("db/t.slots", "snapshot")
   })
 }
 
@@ -59,7 +63,7 @@ fn files() -> List<List<u8>?> {
 
 fn Meddling.refusal(self) -> Text { "slots: the table's file {@reason}, so nothing was saved\n" }
 
-test "a load saves nothing if its table's file is restored, renamed or removed while it runs" {
+test "a load saves nothing if its table's file is restored, renamed, removed or linked meanwhile" {
   meddling = each(Meddling.all)
 
   // These change a row, change nothing, and go on to read a page that the backup has another of.
@@ -86,6 +90,7 @@ fn is_drafting() -> Bool {
 fn put_back(original: [u8], backup: [u8]) {
   by_hand(() => {
     io.remove_tree("db")
+    io.remove("snapshot")
     io.make_folders("db")
     io.save("db/t.slots", original)
     io.save("backup", backup)
@@ -201,15 +206,14 @@ test "a load goes on if its file is copied, given another mode or overwritten wi
   })
 }
 
-const several_names = "slots: the table's file has more than one name, so nothing was saved\n"
-
 test "no change is made through either name of a file that has two, but both can be read" {
+  several_names = Meddling.link.refusal()
   with_a_backup(() => {
     rows = run_command("db scan t").stdout
     load = start_command("db load t")
     load.type_text("b\t2\n")
     scenarios.wait(1s)
-    by_hand(() => file_details.make_hard_link("db/t.slots", "db/u.slots"))
+    Meddling.link.carry_out()
     for command in ["put u c 3", "delete u missing", "load u", "compact u", "--wait 0 put t c 3"] {
       expect run_command("db {command}") == CommandResult { exit_code: 4, stderr: several_names }
     }
