@@ -96,6 +96,8 @@ None.
   was reading its value, is made to the restored table, or is refused if it had opened the replaced file.
 - A file that's back as it was by the commit, or only has new times or permissions, hasn't been touched.
   But in a table of over 64 KiB with no ledger, a new time of modification counts as another version.
+- A change to a file that has several names, in any folders, is refused in the same way, whether the link
+  was made before it or while it ran. So is one through a symbolic link. Readers and dry runs still work.
 - An earlier change's journal is left where it is, for whoever restores the file to remove.
 
 ### Compacting

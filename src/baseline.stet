@@ -1,5 +1,5 @@
-// A table's file as a change found it. Locks don't stop cp, mv or rm, so a change has to look again
-// before it saves anything.
+// A table's file as a change found it. Locks don't stop cp, mv, rm or ln, so a change has to look
+// again before it saves anything.
 import file_details
 import io
 
@@ -10,6 +10,7 @@ pub table Hazard | message: Str {
   gone           | "was removed or renamed"
   replaced       | "was replaced"
   overwritten    | "was overwritten"
+  several_names  | "has more than one name"
   symbolic_link  | "is a symbolic link"
 }
 
@@ -32,10 +33,12 @@ pub fn Baseline.check(self, has_ledger: Bool = true) {
   if head != @head or now.size != @stat.size or may_differ_past_head { fail Hazard.overwritten }
 }
 
-fn check_name(path: Path, opened: io.Stat) {
+// Locks and journals go by name, so a file that has two would take two writers at once.
+pub fn check_name(path: Path, opened: io.Stat) {
   named = file_details.metadata(path, follow: false) else fail Hazard.gone
   if named.kind is :link { fail Hazard.symbolic_link }
   if (named.device, named.inode) != (opened.device, opened.inode) { fail Hazard.replaced }
+  if named.links > 1 { fail Hazard.several_names }
 }
 
 fn read_head(file: io.File) -> List<u8> {

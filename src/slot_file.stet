@@ -154,6 +154,7 @@ pub fn open_to_write(store: Path, name: TableName, wait: Duration = forever) -> 
     fail TableError.missing
   }
 
+  baseline.check_name(paths.slots, file.stat())  // There's no need to wait, just to be refused.
   lock = lock_out_writers(paths, wait)
   var found = Baseline(paths.slots, file)
   if open_journal(paths.journal, file) is not none {
