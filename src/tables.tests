@@ -400,3 +400,37 @@ test "a reader that can't copy the table keeps its rows, and makes way once it c
   expect gets_past(edit reader) and scanned().size == 2
   expect reader.get("k") == noise(20_000) and reader.get("added") is none
 }
+
+// Keeps the table open for that long, as a check does.
+fn read_for(time: Duration) {
+  _reader = open("db", "t")
+  _ = tasks.sleep(time)
+}
+
+test "brief readers that always overlap don't keep a change out" {
+  create_small()
+  _ = tasks.map_index(4, i => {
+    _ = tasks.sleep(30ms * i)
+    if i < 3 {
+      for _ in 0..50 { read_for(100ms) }
+    } else {
+      with Patience = Allowance { time: 1s } { put_one("k", "v") }
+    }
+  })
+}
+
+test "a brief scan that a change is waiting for doesn't copy the table" {
+  var reader = reader_of_a_long_value()
+  _ = tasks.all(
+    () => {
+      _ = tasks.sleep(20ms)
+      writes = Disk.write_at.calls.size
+      reader.idle_during(() => _ = tasks.sleep(5ms))
+      expect Disk.write_at.calls.size == writes
+
+      // Once it has stalled, it does.
+      reader.idle_during(() => _ = tasks.sleep(1s))
+    },
+    () => with Patience = Allowance { time: 500ms } { put_one("added", "row") },
+  )
+}
