@@ -434,3 +434,45 @@ test "a brief scan that a change is waiting for doesn't copy the table" {
     () => with Patience = Allowance { time: 500ms } { put_one("added", "row") },
   )
 }
+
+// A reader is ready when it begins, and a change when it has only its commit left. A reader is
+// served when it has opened the table, and a change when it's saved.
+type Visit { is_change: Bool, ready: MonotonicTime, served: MonotonicTime, ended: MonotonicTime }
+
+fn visit(is_change: Bool, time: Duration, key: [u8]) -> Visit {
+  var ready = Clock.monotonic()
+  if is_change {
+    expect change("db", "t", work: (edit opened) => {
+      opened.put(key, "row")
+      _ = tasks.sleep(time)
+      ready = Clock.monotonic()
+    }) is none
+
+    return Visit { is_change, ready, served: Clock.monotonic(), ended: Clock.monotonic() }
+  }
+
+  _reader = open("db", "t")
+  served = Clock.monotonic()
+  _ = tasks.sleep(time)
+  Visit { is_change, ready, served, ended: Clock.monotonic() }
+}
+
+test "readers and changes only wait for those of the other kind that were ready first" (seed: Int) {
+  set_time_limit(120s)
+  var rng = random.new(seed)
+  create_small()
+  plans = List.filled_by(12, _ => (1ms * rng.below(3000), rng.below(3) == 0, 1ms * rng.below(1500)))
+  visits = tasks.map_index(plans.size, i => {
+    (start, is_change, time) = plans[i]
+    _ = tasks.sleep(start)
+    visit(is_change, time, [u8(i)])
+  })
+
+  for one in visits {
+    ahead = visits.filter(other => other.is_change != one.is_change and other.ready <= one.ready)
+    free = ahead.map(other => other.ended).max() else one.ready
+
+    // A wait for a lock takes a moment to notice that it's free, and so may another commit.
+    expect one.served <= max(free, one.ready) + 250ms
+  }
+}
