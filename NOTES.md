@@ -23,6 +23,7 @@ None.
 15. A raw scan never prints a line that would be read as other rows. It stops there, and exits with 2.
 16. A change that exits with 0 is in the table, and never damages a backup that was restored before it
     committed.
+17. Readers that begin after a change is ready to commit never keep it out.
 
 ## Other rules
 - A table's name is 1 to 200 lower-case letters, digits, `_` or `-`. Only `compact` changes its sizes.
@@ -63,9 +64,13 @@ None.
   damaged. Builds from before ledgers can't read it after that.
 - A table has one writer at a time, and others wait. Readers see the last committed state, and a
   writer waits for them to finish before it commits. Only a scan prints before it has finished.
+- A change is ready once it has only to commit, or to finish an earlier journal. A reader that begins after
+  that waits for it, which counts against its `--wait`. Until then, readers go on.
+- A reader waits behind one ready change at most. It then gets in at the first gap between commits that it
+  sees, and looks about every millisecond. One that can't open the `.draft` file doesn't wait behind it.
 - A scan that's keeping a writer waiting copies the table to a private, unnamed file in the store, and
   goes on from that. If it lacks the room, it tries again each second, and meanwhile the writer waits.
-  A kill just as that file is made can leave it there, empty.
+  It makes no copy in its first 0.1 s. A kill just as that file is made can leave it there, empty.
 - A scan that may not write in the store needn't make way, so a change behind it may give up.
 - A scan takes a moment to notice a waiting writer, so a change with `--wait 0` is refused behind one.
 - Whoever may write a table's `.slots` file and the store's folder may change the table. A `.lock` file

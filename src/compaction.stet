@@ -60,7 +60,7 @@ pub fn dry_run(store: Path, name: TableName, request: Request = Request {}) -> O
 
 // Builds the same new table as a writer would, but as a reader, so that it goes nowhere.
 fn rehearse(store: Path, name: TableName, request: Request) -> Rebuilt {
-  rebuild(slot_file.open_to_read(store, name), store, name, request)
+  rebuild(slot_file.open_to_read(store, name), request)
 }
 
 fn attempt(store: Path, name: TableName, request: Request) -> Outcome {
@@ -81,7 +81,7 @@ fn rewrite(
   name: TableName,
   request: Request,
 ) -> Outcome {
-  rebuilt = rebuild(target, store, name, request) catch io.Error(e) {
+  rebuilt = rebuild(target, request) catch io.Error(e) {
     if e.reason is not :full | :too_large { fail e }
 
     // A table that wouldn't shrink needs no room.
@@ -101,9 +101,9 @@ fn rewrite(
   outcome
 }
 
-// `target` is an opening of the same table, which keeps it from changing meanwhile.
-fn rebuild(take target: SlotFile, store: Path, name: TableName, request: Request) -> Rebuilt {
-  var source = tables.open(store, name)
+// `target` keeps the table from changing meanwhile.
+fn rebuild(take target: SlotFile, request: Request) -> Rebuilt {
+  var source = tables.reader_of(target.open_again())
   (sizes, slack) = approve(edit source, request)
   has_new_sizes = sizes != source.pages.layout or slack.limit != source.pages.header.slack.limit
 

@@ -1,8 +1,10 @@
 import file_details
 import random
 import system { FakeDisk }
+import tasks
 import ./layout { Damaged, Layout }
 import ./pager { Counts, Header }
+import ./patience { Allowance, Patience }
 import ./samples { noise, repetitive }
 
 with Fs, Disk, FileInfo, FileControl = FakeDisk.new()
@@ -231,6 +233,28 @@ test "a dry run gives the real one's numbers, and writes nothing" (seed: Int, ha
   planned = dry_run("db", "t", request)
   expect Fs.changes_tried == changes
   expect compact("db", "t", request) == planned and planned.after == file().size
+}
+
+test "a dry run that has begun doesn't wait behind a change that's waiting for it" {
+  purged()
+  (planned, _) = tasks.all(
+    () => {
+      target = slot_file.open_to_read("db", "t")
+      _ = tasks.sleep(1s)
+      with Patience = Allowance { time: 0s } { rebuild(target, Request {}).outcome() }
+    },
+    () => load("t", [(noise(1), noise(5))]),
+  )
+
+  expect planned.after == 7 * 512
+}
+
+test "readers go on while a compaction is built" {
+  purged()
+  rows = rows_of("t")
+  rebuilt = rebuild(slot_file.open_to_write("db", "t"), Request {})
+  with Patience = Allowance { time: 0s } { expect rows_of("t") == rows }
+  expect (take rebuilt.table).commit() is none
 }
 
 test "a dry run needs no room, no lock file and no right to write" {

@@ -31,3 +31,16 @@ pub fn lock(file: io.File, shared: Bool = false, wait: Duration = forever) {
 
   Patience.spend(Clock.monotonic() - started)
 }
+
+// Takes a shared lock that may only be free for a moment at a time. One long wait would miss those
+// moments, since it tries less and less often after its first second.
+pub fn share_promptly(file: io.File) {
+  loop {
+    lock(file, shared: true, wait: 1s) catch Busy(busy) {
+      if Patience.left() == 0s { fail busy }
+      continue
+    }
+
+    return
+  }
+}

@@ -3,11 +3,12 @@
 //   NAME.slots    the slots. Readers share a lock on it, and a writer takes that lock only to commit
 //   NAME.lock     held by the one writer for as long as it runs
 //   NAME.draft    the slots that the writer has changed so far. It locks this while it waits for
-//                 readers, which asks them to make way
+//                 readers, which asks them to make way, and has new ones wait behind it
 //   NAME.journal  a change that's committed, but may not be in NAME.slots yet
 //
 // Slot 0 begins with 'H', a signature and the slot size, and the rest of it is the caller's header.
 import file_changes
+import file_details
 import io
 import system { Disk }
 import ./baseline { Baseline, Hazard }
@@ -26,6 +27,9 @@ const signature = "squeeze1"
 const prefix_size = 1 + signature.size + 2
 const copy_chunk_size = 256 << 10
 const pause_between_copies = 1s
+
+// A reader that's done by then is out of a change's way sooner than if it had copied a large table.
+const pause_before_first_copy = 100ms
 
 type Paths { store: Path, slots: Path, lock: Path, draft: Path, journal: Path }
 
@@ -114,6 +118,21 @@ pub fn table_names(store: Path) -> List<TableName> {
 pub fn has_journal(store: Path, name: TableName) -> Bool { io.exists(Paths(store, name).journal) }
 
 pub fn open_to_read(store: Path, name: TableName) -> SlotFile {
+  // A new reader takes no lock on the table until it has let any change that's ready go first.
+  claim before start_reading(_, _) { wait_behind_ready_change(wait: forever) returned _ }
+  claim never uses io.File.lock except [start_reading, wait_behind_ready_change]
+
+  paths = Paths(store, name)
+  file = io.open(paths.slots) catch io.Error { reason: :missing, .. } { fail TableError.missing }
+  wait_behind_ready_change(paths)
+  start_reading(paths, file)
+}
+
+// Opens the table a second time, to read. This doesn't wait behind a change that's ready, since
+// that would be waiting for the first opening.
+pub fn SlotFile.open_again(self) -> SlotFile { start_reading(@paths, io.open(@paths.slots)) }
+
+fn start_reading(take paths: Paths, take file: io.File) -> SlotFile {
   // No commit can come between the look for a journal and the reads that follow.
   claim before journal.open(_) { io.File.lock returned _ }
   claim io.File.unlock never called
@@ -121,12 +140,11 @@ pub fn open_to_read(store: Path, name: TableName) -> SlotFile {
   // Rows are only read from a journal that's for this table.
   claim if succeeds and result.changes is not none { last Journal.is_for returned true }
 
-  paths = Paths(store, name)
-  file = io.open(paths.slots) catch io.Error { reason: :missing, .. } { fail TableError.missing }
-  patience.lock(file, shared: true)
+  patience.share_promptly(file)  // A stream of changes leaves only short gaps between its commits.
   changes = open_journal(paths.journal, file)
   slot_size = changes?.slot_size else read_slot_size(file)
-  SlotFile { slot_size, paths, file, role: :reader(Clock.monotonic()), changes }
+  role = Role.reader(Clock.monotonic() + pause_before_first_copy)
+  SlotFile { slot_size, paths, file, role, changes }
 }
 
 // Waits for any other writer, and finishes a change that a crash interrupted. If either holds it up
@@ -222,17 +240,23 @@ fn lock_out_writers(paths: Paths, wait: Duration = forever) -> io.File {
   file
 }
 
-// The draft has to exist. It's locked meanwhile, for `is_writer_waiting` to see.
+// The draft has to exist. It's locked meanwhile, for `wait_behind_ready_change` to see.
 fn lock_out_readers(paths: Paths, file: io.File, wait: Duration = forever) {
   draft = io.open_to_write(paths.draft, create: false)
   patience.lock(draft, wait: wait)
   patience.lock(file, wait: wait)
 }
 
-// A draft that isn't locked is still being written, or was left by a crash.
+// A draft that isn't locked is still being written, or was left by a crash. Each change has a new
+// one, so this waits behind one change at most, however many follow it.
+fn wait_behind_ready_change(paths: Paths, wait: Duration = forever) {
+  // Whatever has been left under that name mustn't stop a table from being read.
+  draft = file_details.open_regular_file(paths.draft) catch io.Error(_) { return }
+  patience.lock(draft, shared: true, wait: wait)
+}
+
 fn is_writer_waiting(paths: Paths) -> Bool {
-  draft = io.open(paths.draft) catch io.Error { reason: :missing, .. } { return false }
-  patience.lock(draft, shared: true, wait: 0s) catch Busy(_) { return true }
+  wait_behind_ready_change(paths, 0s) catch Busy(_) { return true }
   false
 }
 

@@ -78,6 +78,23 @@ test "a commit waits for readers" {
   expect_waits_for_a_reader(() => { expect change_table().commit() is none })
 }
 
+test "a reader gets in at the first short gap between slow commits" {
+  create("db", "t", 512, "old header", "old")
+  started = Clock.monotonic()
+  _ = tasks.all(
+    () => for _ in 0..3 {
+      committer = io.lock("db/t.slots")
+      _ = tasks.sleep(3s)
+      _ = take committer
+      _ = tasks.sleep(3ms)
+    },
+    () => {
+      _ = tasks.sleep(100ms)
+      expect shows("old") and Clock.monotonic() - started < 4s
+    },
+  )
+}
+
 test "finishing a journal waits for readers" {
   leave_in_the_journal(writer_with_a_change())
   expect_waits_for_a_reader(() => open_to_write("db", "t").discard())
@@ -119,6 +136,20 @@ test "a journal that can't be opened isn't taken to be missing" {
   Fs.denied = ["db/t.journal"]
   expect open_to_read("db", "t") fails io.Error { reason: :denied, .. }
   expect open_to_write("db", "t") fails io.Error { reason: :denied, .. }
+}
+
+test "a reader goes on past a draft that it can't open" {
+  create("db", "t", 512, "old header", "old")
+  match each(0..3) {
+    0 => io.make_folders("db/t.draft")
+    1 => file_details.make_pipe("db/t.draft", 0o600)
+    else => {
+      io.save("db/t.draft", "")
+      Fs.denied = ["db/t.draft"]
+    }
+  }
+
+  expect shows("old")
 }
 
 test "a new table isn't made under an old one's journal" {

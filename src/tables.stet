@@ -41,8 +41,10 @@ pub fn create(store: Path, name: TableName, sizes: Layout, slack_limit: Int) {
 // Opens a table only to read it. Its rows stay as they are for as long as it's open, which holds up
 // any change. So before waiting for anything, drop it or use `idle_during`.
 pub fn open(store: Path, name: TableName) -> Table {
-  Table { pages: Pager(slot_file.open_to_read(store, name), reader_cache_size) }
+  reader_of(slot_file.open_to_read(store, name))
 }
+
+pub fn reader_of(take file: SlotFile) -> Table { Table { pages: Pager(file, reader_cache_size) } }
 
 // Saves all that `work` does to a table, or none of it if that fails. Returns an error if the
 // change is saved, but had to be left in the journal. `wait` is as for `slot_file.open_to_write`.

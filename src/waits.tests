@@ -184,7 +184,47 @@ test "--wait takes a whole number from 0, before or after the command" {
   })
 }
 
-test "readers go on during a compaction, and a change behind it is made under the new sizes" {
+test "a reader that begins once a change is ready waits for it, for as long as it may" {
+  (change, read) =
+    (each(Command.all.filter(it => it.changes)), each(Command.all.filter(it => it.reads)))
+  has_journal = each(false, true)
+  set_time_limit(120s)
+  with_a_row(() => {
+    if has_journal { leave_a_journal() } else { leave_free_slots() }
+    earlier = Holder.reader.hold()
+    changing = start_command("db {change.arguments}", piped_input: "k\tnew\n".bytes)
+    scenarios.wait(2s)
+    impatient = start_command("db --wait 2 {read.arguments}")
+    patient = start_command("db {read.arguments}")
+    expect impatient.wait_for_exit(1900ms) is none
+    expect impatient.wait_for_exit(200ms) == busy.exit_code and patient.exit_code() is none
+
+    _ = take earlier
+    expect changing.wait_for_exit(1s) == 0 and patient.wait_for_exit(1s) is not none
+    is_deleted = change is :delete and read is :get and not has_journal
+    expect patient.exit_code() == Int(is_deleted)
+  })
+}
+
+test "readers go on while a load takes its input, and once a change gives up or is killed" {
+  is_killed = each(false, true)
+  with_a_row(() => {
+    _earlier = Holder.reader.hold()
+    load = start_command("db --wait 5 load t")
+    load.type_text("k\tnew\n")
+    scenarios.wait(1s)
+    expect run_command("db --wait 0 get t k") == CommandResult { stdout: "old" }
+
+    load.close_input()
+    scenarios.wait(1s)
+    get = start_command("db get t k")
+    expect get.wait_for_exit(1s) is none
+    if is_killed { load.signal(:kill) }
+    expect get.wait_for_exit(4s) == 0 and get.stdout() == "old"
+  })
+}
+
+test "readers wait for a compaction that's ready, and a change behind it gets the new sizes" {
   key = "k".repeat(200)
   with_a_row(() => {
     reader = Holder.reader.hold()
@@ -192,7 +232,7 @@ test "readers go on during a compaction, and a change behind it is made under th
     scenarios.wait(1s)
     put = start_command("db put t {key} new")
     scenarios.wait(1s)
-    expect run_command("db --wait 0 get t k") == CommandResult { stdout: "old" }
+    expect run_command("db --wait 0 get t k") == busy
 
     _ = take reader
     expect compact.wait_for_exit(1s) == 0 and put.wait_for_exit(1s) == 0
