@@ -66,6 +66,26 @@ test "a request that can't be met exits with 2" {
   })
 }
 
+test "someone's own draft isn't deleted, and no table is made beside it" {
+  document = "My report, first draft.\n"
+  scenarios.run(main, autostart: false, () => {
+    write_file("docs/report.draft", document)
+    expect run_command("docs put report a 1") == refusal(2, "there's no such table")
+    for options in ["", "--slot-size 512"] {
+      expect run_command("docs create report {options}")
+        == refusal(2, "report.draft is in the way, and there's no table that it belongs to")
+    }
+
+    expect read_file_bytes("docs/report.draft") == document.bytes
+
+    // Beside a table, a draft is what a change left.
+    succeed("docs create orders")
+    write_file("docs/orders.draft", "left by a change that was killed")
+    succeed("docs put orders b 2")
+    expect read_file_bytes("docs/orders.draft") is none
+  })
+}
+
 test "a full disk refuses a change, or leaves it in the journal with a warning" {
   with_table(() => {
     main_host().edit_disk(disk => disk.free_bytes = 0)
