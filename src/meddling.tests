@@ -232,3 +232,59 @@ test "no change is made through either name of a file that has two, but both can
     succeed("db put u c 3")
   })
 }
+
+const every_command: List<Text> = [
+  "create t",
+  "put t k v",
+  "delete t k",
+  "load t",
+  "compact t",
+  "compact t --dry-run",
+  "get t k",
+  "scan t",
+  "check t",
+  "stats t",
+  "stats",
+]
+
+// Every file in the store, with its contents.
+fn store() -> List<(Text, List<u8>)> {
+  main_host().edit_disk(disk => {
+    disk.files
+      .filter_map((path, contents) => {
+        if path.starts_with("db/") { (copy path, copy contents) } else { none }
+      })
+      .sorted()
+  })
+}
+
+test "where there's no table, a command leaves a folder that has a draft just as it was" {
+  set_time_limit(120s)
+  command = each(every_command)
+  others = each("", "lock", "journal", "lock journal")
+  scenarios.run(main.main, autostart: false, () => {
+    for suffix in "draft {others}".words() { scenarios.write_file("db/t.{suffix}", "my {suffix}") }
+    before = store()
+    expect run_command("db {command}").exit_code == if command == "stats" { 0 } else { 2 }
+    expect store() == before
+  })
+}
+
+test "a command whose table goes while it runs or waits leaves a draft that it didn't make" {
+  (command, is_waiting) =
+    each(("load t", false), ("load t", true), ("compact t", true), ("create t", true))
+  with_a_backup(() => {
+    writer = if is_waiting { hold("db/t.lock") } else { none }
+    running = start_command("db {command}")
+    running.type_text("b\tloaded\n")
+    scenarios.wait(500ms)
+    Meddling.remove.carry_out()
+    by_hand(() => io.save("db/t.draft", "my draft"))
+    before = store()
+
+    _ = take writer
+    running.close_input()
+    expect running.wait_for_exit(1s) == if command == "create t" { 2 } else { 4 }
+    expect store() == before
+  })
+}
