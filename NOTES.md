@@ -24,6 +24,7 @@ None.
 16. A change that exits with 0 is in the table, and never damages a backup that was restored before it
     committed.
 17. Readers that begin after a change is ready to commit never keep it out.
+18. Where there's no table of that name, no command removes a `.draft` file that it didn't make.
 
 ## Other rules
 - A table's name is 1 to 200 lower-case letters, digits, `_` or `-`. Only `compact` changes its sizes.
@@ -91,6 +92,8 @@ None.
   can't read a journal from this one, and no build from before `compact` is sure to read a compaction's.
 - A change is gathered in a `.draft` file, which becomes the journal and has the permissions of the
   `.slots` file. A command that fails removes it. One that's killed leaves it for the next writer.
+- `create` exits with 2, and names the file, if there's a `.draft` of that name but no table. That goes for
+  one that a killed change left too. Beside a `.slots` file, even a damaged one, a `.draft` is a leftover.
 - After exit code 4, a change may or may not have been saved, but never a part of it.
 
 ### Files that are touched by hand

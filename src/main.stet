@@ -10,7 +10,7 @@ import ./layout { Damaged, Layout, PageSize, SlotSize }
 import ./lines { NeedsEscapes }
 import ./patience { Allowance, Busy, Patience }
 import ./resize
-import ./slot_file { TableError, TableName }
+import ./slot_file { InTheWay, TableError, TableName }
 import ./tables { KeyTooLong, Table }
 
 // Keeps tables of rows in the folder STORE, with each page compressed into a smaller slot.
@@ -126,13 +126,15 @@ fn main() -> u8 {
 // the failure's code.
 fn exit_code_of(
   prefix: Str = "",
-  work: fn() -> u8 fails NoSuchRow | TableError | Busy | KeyTooLong | SlotTooSmall | resize.Problem | lines.Problem | BadLine | NeedsEscapes | Damaged | Hazard | io.Error,
+  work: fn() -> u8 fails NoSuchRow | TableError | InTheWay | Busy | KeyTooLong | SlotTooSmall | resize.Problem | lines.Problem | BadLine | NeedsEscapes | Damaged | Hazard | io.Error,
 ) -> u8 {
   work() catch e {
     (exit, message): (Exit, Text) = match e {
       NoSuchRow(_) => (:no_such_row, "there's no such row")
       TableError(:missing) => (:bad_request, "there's no such table")
       TableError(:exists) => (:bad_request, "that table already exists")
+      InTheWay(file) =>
+        (:bad_request, "{file.file_name} is in the way, and there's no table that it belongs to")
       Busy(_) => (:busy, "the table is busy")
       KeyTooLong(key) => (:bad_request, too_long(key))
       SlotTooSmall(slot) =>

@@ -23,6 +23,9 @@ pub type TableName = Text
 
 pub type TableError = missing | exists
 
+// A file has the name of a table's draft, but there's no such table, so it may be someone's own.
+pub data InTheWay { file_name: Text }
+
 const signature = "squeeze1"
 const prefix_size = 1 + signature.size + 2
 const copy_chunk_size = 256 << 10
@@ -94,10 +97,14 @@ pub type SlotFile {
 pub fn create(store: Path, name: TableName, slot_size: SlotSize, header: [u8], payload: [u8]) {
   paths = Paths(store, name)
   io.make_folders(store)
+
+  // With no lock file there's no writer to wait for, and a refusal needn't leave one behind.
+  if not io.exists(paths.lock) { check_no_stray_draft(paths, name) }
   _lock = lock_out_writers(paths)
+  check_no_stray_draft(paths, name)
 
   // A writer that has just failed leaves its draft to whoever has the lock.
-  io.remove(paths.draft, durable: false)
+  remove_leftover_draft(paths)
   if io.exists(paths.slots) {
     io.sync_parent(paths.slots)  // Whoever made it may have been killed before doing this.
     fail TableError.exists
@@ -109,6 +116,17 @@ pub fn create(store: Path, name: TableName, slot_size: SlotSize, header: [u8], p
 
   first = layout.seal(0, header_payload(slot_size, header), slot_size)
   io.save(paths.slots, first + layout.seal(1, payload, slot_size))
+}
+
+fn has_table(paths: Paths) -> Bool { io.stat(paths.slots)?.kind == :file }
+
+fn check_no_stray_draft(paths: Paths, name: TableName) {
+  if io.exists(paths.draft) and not has_table(paths) { fail InTheWay { file_name: "{name}.draft" } }
+}
+
+// The caller has to have locked out other writers.
+fn remove_leftover_draft(paths: Paths) {
+  if has_table(paths) { io.remove(paths.draft, durable: false) }
 }
 
 pub fn table_names(store: Path) -> List<TableName> {
@@ -216,9 +234,9 @@ pub fn remove_abandoned_draft(store: Path, name: TableName) {
   claim before io.remove(_, _) { lock_out_writers returned _ }
 
   paths = Paths(store, name)
-  if not io.exists(paths.draft) { return }
+  if not io.exists(paths.draft) or not has_table(paths) { return }
   _lock = lock_out_writers(paths, 0s) catch Busy(_) { return }
-  io.remove(paths.draft, durable: false)
+  remove_leftover_draft(paths)
 }
 
 // The lock lasts until the result is dropped.
