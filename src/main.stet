@@ -8,6 +8,7 @@ import ./compaction { SlotTooSmall }
 import ./journal { Journal }
 import ./layout { Damaged, Layout, PageSize, SlotSize }
 import ./lines { NeedsEscapes }
+import ./loader { BadLine }
 import ./patience { Allowance, Busy, Patience }
 import ./resize
 import ./slot_file { InTheWay, TableError, TableName }
@@ -105,7 +106,6 @@ const wait_with_unread_pipe = 1s
 const output_chunk_size = 64 << 10
 
 data NoSuchRow {}
-data BadLine { number: Int, problem: Text }
 
 table Exit    | code: u8 {
   no_such_row | 1
@@ -136,7 +136,7 @@ fn exit_code_of(
       InTheWay(file) =>
         (:bad_request, "{file.file_name} is in the way, and there's no table that it belongs to")
       Busy(_) => (:busy, "the table is busy")
-      KeyTooLong(key) => (:bad_request, too_long(key))
+      KeyTooLong(key) => (:bad_request, key.message())
       SlotTooSmall(slot) =>
         (:bad_request, "a key has {slot.key_size} bytes, and the new slot's limit is {slot.limit}")
       resize.Problem(problem) => (:bad_request, problem.message)
@@ -216,26 +216,13 @@ fn load(store: Path, name: TableName, form: lines.Form) {
   wait = if may_set_aside { wait_with_unread_pipe } else { forever }
   change(store, name, (edit opened) => {
     may_set_aside = false  // Lines that have been read can't be read again.
-    put_lines(edit opened, edit input, form)
+    loader.put_lines(edit opened, edit input, form)
   }, wait) catch Busy(busy) {
     if not may_set_aside { fail busy }
     scratch = file_changes.create_unnamed(store)
     while input.next() is some(chunk) { scratch.add(chunk) }
     var set_aside = scratch.into_reader()
-    change(store, name, (edit opened) => put_lines(edit opened, edit set_aside, form))
-  }
-}
-
-fn put_lines(edit opened: Table, edit input: io.Reader, form: lines.Form) {
-  // Reading by lines would drop a carriage return or a byte-order mark that's part of a row.
-  var number = 0
-  while input.read_until('\n') is some(line) {
-    number += 1
-    (key, value) = lines.parse(line, form) catch problem {
-      fail BadLine { number, problem: problem.message }
-    }
-
-    opened.put(key, value) catch KeyTooLong(e) { fail BadLine { number, problem: too_long(e) } }
+    change(store, name, (edit opened) => loader.put_lines(edit opened, edit set_aside, form))
   }
 }
 
@@ -301,10 +288,6 @@ fn print_reports(store: Path, names: [TableName]) -> u8 {
   }
 
   first_code
-}
-
-fn too_long(key: KeyTooLong) -> Text {
-  "a key has {key.size} bytes, and this table's limit is {key.limit}"
 }
 
 fn needs_escapes(row: NeedsEscapes) -> Text {

@@ -21,6 +21,10 @@ const pause_between_looks = 50ms
 
 pub data KeyTooLong { size: Size, limit: Size }
 
+pub fn KeyTooLong.message(self) -> Text {
+  "a key has {@size} bytes, and this table's limit is {@limit}"
+}
+
 pub type Table { pub readonly pages: Pager, has_changed: Bool = false }
 
 // With more slack than this, pages would be split that fit their slots without being compressed.
