@@ -1,0 +1,93 @@
+import random
+import system { FakeDisk }
+import ./layout { Layout }
+import ./slot_file { TableName }
+
+with Fs, Disk, FileInfo, FileControl = FakeDisk.new(), Stdin = system.FakeStdin { input: [] }
+
+// This is far smaller than the tables, as the real cache is for a large load.
+const cache_size = 64 << 10
+
+type Rows = List<(Text, Text)>
+
+// The keys rise, and most come several times. Each row's line is 200 bytes, and has its own value.
+fn rising_rows(count: Size) -> Rows {
+  List.filled_by(count, i => ((i * 2 / 5).zero_pad(6), "{i}".pad_end(192, '.')))
+}
+
+type Order = rising | falling | shuffled | odds_after_evens | shuffled_tail | last_line_first
+
+fn Order.arrange(self, take rows: Rows) -> Rows {
+  var rng = random.new(1)
+  match self {
+    :rising => {}
+    :falling => rows.reverse()
+    :shuffled => rng.shuffle(edit rows)
+    :odds_after_evens => rows.sort_by(row => row.0.bytes[5] % 2)
+    :shuffled_tail => rng.shuffle(edit rows[rows.size / 2..])
+    :last_line_first => rows.insert(0, rows.pop() else panic("there are rows"))
+  }
+
+  rows
+}
+
+fn lines_of(rows: Rows) -> Text { rows.map(((key, value)) => "{key}\t{value}\n").join("") }
+
+fn change<E>(name: TableName, work: fn(edit Table) fails E) {
+  tables.create("db", name, Layout { page_size: 4096, slot_size: 1024 }, 2048)
+  outcome = tables.change("db", name, cache_size, work: work)
+  expect outcome is none
+}
+
+// Returns how many changes it made to files.
+fn load(name: TableName, text: Str) -> Int {
+  io.save("input", text)
+  before = Fs.changes_tried
+  var input = io.open("input").into_reader()
+  change(name, (edit opened) => put_lines(edit opened, edit input, :escaped))
+  Fs.changes_tried - before
+}
+
+fn put_one_by_one(name: TableName, rows: Rows) {
+  change(name, (edit opened) => for (key, value) in rows { opened.put(key, value) })
+}
+
+fn scanned(name: TableName) -> List<(List<u8>, List<u8>)> {
+  var rows = List<(List<u8>, List<u8>)>(), reader = tables.open("db", name)
+  reader.scan([], none, (edit _reader, key, value) => rows.push((copy key, copy value)))
+  reader.check()
+  rows
+}
+
+test "in any order, a large load gives the rows that puts would, for about a sorted one's work" {
+  set_time_limit(120s)
+  rows = each(Order.all).arrange(rising_rows(12_000))
+  writes = load("loaded", lines_of(rows))
+  put_one_by_one("put", rows)
+  expect scanned("loaded") == scanned("put")
+  expect writes <= 3 * load("sorted", lines_of(rows.sorted_by(row => row.0[..])))
+}
+
+test "a load that's in order, or isn't over 1 MiB, gives the very file that puts would" {
+  set_time_limit(120s)
+  (order, count) = each((Order.rising, 12_000), (Order.shuffled, 5242), (Order.falling, 5242))
+
+  // With this row, which has no newline, 5242 others make exactly 1 MiB.
+  rows = order.arrange(rising_rows(count)) + [(copy "z", "z".repeat(174))]
+  _ = load("loaded", lines_of(rows).trim_suffix("\n"))
+  put_one_by_one("put", rows)
+  expect io.read("db/loaded.slots") == io.read("db/put.slots")
+}
+
+test "in any order, a refusal names the first bad line, and leaves nothing" {
+  set_time_limit(120s)
+  order = each(Order.rising, Order.shuffled)
+  (first, problem) = each(
+    ("z".repeat(257) + "\tv\n", "a key has 257 bytes, and this table's limit is 256"),
+    (copy "no tab\n", "expected a tab after the key"),
+  )
+
+  text = lines_of(order.arrange(rising_rows(6000))) + first + "a".repeat(300) + "\tv\n\\q\tv\n"
+  expect load("t", text) fails BadLine { number: 6001, problem }
+  expect scanned("t") == [] and io.list_names("db") == ["t.lock", "t.slots"]
+}
