@@ -25,6 +25,7 @@ None.
     committed.
 17. Readers that begin after a change is ready to commit never keep it out.
 18. Where there's no table of that name, no command removes a `.draft` file that it didn't make.
+19. A load gives the same rows as putting its lines one by one.
 
 ## Other rules
 - A table's name is 1 to 200 lower-case letters, digits, `_` or `-`. Only `compact` changes its sizes.
@@ -45,6 +46,12 @@ None.
 - Deleting a missing row, or putting a value that's already there, succeeds and changes nothing.
 - In a load, a key's last line wins, and one bad line refuses the whole load. The last line needs no
   newline, and a carriage return before a newline is part of the value.
+- A refused load names its first bad line, whatever order the lines are in.
+- A load of up to 1 MiB, or one whose keys never fall, gives the same file and counts as putting its lines
+  one by one. Any other is sorted first, from where it's seen to be out of order, so those may differ.
+- A load in any order takes at most about three times as long as sorting and loading it, and about the same
+  memory. Sorting may borrow about the input's size in an unnamed file in the store, until the rows are in
+  the draft. If that runs out, the load exits with 4 and saves nothing.
 - In `load --raw`, the key is all of a line before its first tab, and the value is the rest. A backslash
   is an ordinary byte, even at the end of a line.
 - `scan --raw` prints a row's key, a tab, its value and a newline, with nothing escaped. At the first row

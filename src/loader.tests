@@ -40,11 +40,15 @@ fn change<E>(name: TableName, work: fn(edit Table) fails E) {
 }
 
 // Returns how many changes it made to files.
-fn load(name: TableName, text: Str) -> Int {
+fn load(name: TableName, text: Str, batch_size: Size = 300_000) -> Int {
   io.save("input", text)
   before = Fs.changes_tried
-  var input = io.open("input").into_reader()
-  change(name, (edit opened) => put_lines(edit opened, edit input, :escaped))
+  var input = io.open("input").into_reader(), rows = Loader("db", :escaped, batch_size)
+  change(name, (edit opened) => {
+    rows.add_lines(edit opened, edit input)
+    rows.finish(edit opened)
+  })
+
   Fs.changes_tried - before
 }
 
@@ -62,7 +66,7 @@ fn scanned(name: TableName) -> List<(List<u8>, List<u8>)> {
 test "in any order, a large load gives the rows that puts would, for about a sorted one's work" {
   set_time_limit(120s)
   rows = each(Order.all).arrange(rising_rows(12_000))
-  writes = load("loaded", lines_of(rows))
+  writes = load("loaded", lines_of(rows), each(300_000, default_batch_size))
   put_one_by_one("put", rows)
   expect scanned("loaded") == scanned("put")
   expect writes <= 3 * load("sorted", lines_of(rows.sorted_by(row => row.0[..])))
@@ -77,6 +81,19 @@ test "a load that's in order, or isn't over 1 MiB, gives the very file that puts
   _ = load("loaded", lines_of(rows).trim_suffix("\n"))
   put_one_by_one("put", rows)
   expect io.read("db/loaded.slots") == io.read("db/put.slots")
+}
+
+test "a load only needs room to sort in if it's out of order, and more than a batch" {
+  set_time_limit(120s)
+  (order, batch_size) = (each(Order.rising, Order.shuffled), each(300_000, default_batch_size))
+  text = lines_of(order.arrange(rising_rows(12_000)))
+  Fs.free_bytes = text.size + text.size / 2
+  if order is :shuffled and batch_size < text.size {
+    expect load("t", text, batch_size) fails io.Error { reason: :full, .. }
+    expect scanned("t") == [] and io.list_names("db") == ["t.lock", "t.slots"]
+  } else {
+    _ = load("t", text, batch_size)
+  }
 }
 
 test "in any order, a refusal names the first bad line, and leaves nothing" {

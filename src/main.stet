@@ -8,7 +8,7 @@ import ./compaction { SlotTooSmall }
 import ./journal { Journal }
 import ./layout { Damaged, Layout, PageSize, SlotSize }
 import ./lines { NeedsEscapes }
-import ./loader { BadLine }
+import ./loader { BadLine, Loader }
 import ./patience { Allowance, Busy, Patience }
 import ./resize
 import ./slot_file { InTheWay, TableError, TableName }
@@ -211,18 +211,22 @@ fn line_form(is_raw: Bool) -> lines.Form {
 // A pipe may be fed by the command that's holding this one up. So a load that can't start sets the
 // whole of a pipe aside before it waits any longer.
 fn load(store: Path, name: TableName, form: lines.Form) {
-  var input = io.stdin()
+  var input = io.stdin(), rows = Loader(store, form)
   var may_set_aside = input.size() is none and Patience.left() > wait_with_unread_pipe
   wait = if may_set_aside { wait_with_unread_pipe } else { forever }
   change(store, name, (edit opened) => {
     may_set_aside = false  // Lines that have been read can't be read again.
-    loader.put_lines(edit opened, edit input, form)
+    rows.add_lines(edit opened, edit input)
+    rows.finish(edit opened)
   }, wait) catch Busy(busy) {
     if not may_set_aside { fail busy }
     scratch = file_changes.create_unnamed(store)
     while input.next() is some(chunk) { scratch.add(chunk) }
     var set_aside = scratch.into_reader()
-    change(store, name, (edit opened) => loader.put_lines(edit opened, edit set_aside, form))
+    change(store, name, (edit opened) => {
+      rows.add_lines(edit opened, edit set_aside)
+      rows.finish(edit opened)
+    })
   }
 }
 

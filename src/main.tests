@@ -110,8 +110,8 @@ test "a damaged slot exits with 3, and gives no row" {
     var file = table_file()
     file[530] ^= 1
     write_file("db/t.slots", file)
-    for command in ["db get t k", "db put t k new"] {
-      expect run_command(command)
+    for command in ["db get t k", "db put t k new", "db load t"] {
+      expect run_command(command, "k\tnew\nno tab\n")
         == refusal(3, "the table is damaged: slot 1 has the wrong checksum")
     }
   })

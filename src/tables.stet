@@ -82,11 +82,14 @@ pub fn Table.get(edit self, key: [u8]) -> List<u8>? {
   cell.value_of(edit @pages, stored)
 }
 
-// Adds the row, or replaces the one with that key.
-pub fn Table.put(edit self, key: [u8], value: [u8]) {
+pub fn Table.check_key(self, key: [u8]) {
   limit = @pages.layout.max_key_size()
   if key.size > limit { fail KeyTooLong { size: key.size, limit } }
+}
 
+// Adds the row, or replaces the one with that key.
+pub fn Table.put(edit self, key: [u8], value: [u8]) {
+  @check_key(key)
   if tree.get(edit @pages, key) is some(stored) {
     if cell.value_size(stored) == value.size and cell.value_of(edit @pages, stored) == value {
       return
