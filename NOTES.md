@@ -84,9 +84,9 @@ None.
 - Whoever may write a table's `.slots` file and the store's folder may change the table. A `.lock` file
   is made with the permissions of the `.slots` file, and readers don't need it.
 - A lock doesn't follow a later change of its table's permissions.
-- A load from a pipe that's kept from starting for a second first copies the rest of its input to an
-  unnamed file in the store, which takes that much room. That's a wait for input, so it doesn't count
-  against `--wait`. With a `--wait` of 0 or 1, it gives up instead.
+- A load from a pipe that's kept from starting for a second first copies the rest of its input to
+  unnamed files in the store, which takes that much room, and gives it back as it reads them. That's a wait
+  for input, so it doesn't count against `--wait`. With a `--wait` of 0 or 1, it gives up instead.
 - `--wait` is written in digits alone, and has no upper limit. `stats` has one for all of its tables,
   and once that's used up, still reports those that aren't busy.
 - A change needs disk room for its journal. If the disk fails after the journal is committed, the

@@ -4,6 +4,7 @@
 // rows of a large load are put as they come for as long as they're in order, and the rest are
 // sorted first. Rows with the same key are still put in the order of their lines, so the last one
 // wins.
+import file_changes
 import io
 import ./lines
 import ./sorter { Batch, Runs }
@@ -14,6 +15,8 @@ const small_size = 1 << 20
 
 // This comes on top of the table's cache.
 const default_batch_size = 16 << 20
+
+const default_part_size = 1 << 20
 
 pub data BadLine { number: Int, problem: Text }
 
@@ -50,6 +53,38 @@ pub fn Loader.add_lines(edit self, edit opened: Table, edit input: io.Reader) {
     @is_in_order = @is_in_order and @last_key <= key
     @add_row(edit opened, key, value)
     @last_key = key
+  }
+}
+
+// Copies the rest of the input to unnamed files of whole lines. Each is about an eighth of those
+// before it, so there are few of them, and `add_parts` can give their room back as sorting takes
+// it.
+pub fn set_aside(
+  store: Path,
+  edit input: io.Reader,
+  min_part_size: Size = default_part_size,
+) -> List<io.File> {
+  var parts = List<io.File>(), total = 0
+  while input.fill(1) > 0 {
+    part = file_changes.create_unnamed(store)
+    end = total + max(total / 8, min_part_size)
+    while total < end and input.next() is some(chunk) {
+      part.add(chunk)
+      total += chunk.size
+    }
+
+    if input.read_until('\n') is some(rest_of_line) { part.add(concat([rest_of_line, "\n"])) }
+    parts.push(part)
+  }
+
+  parts
+}
+
+// Takes the lines that were set aside.
+pub fn Loader.add_parts(edit self, edit opened: Table, edit parts: List<io.File>) {
+  while not parts.is_empty() {
+    var input = parts.remove(0).into_reader()
+    @add_lines(edit opened, edit input)
   }
 }
 

@@ -96,6 +96,38 @@ test "a load only needs room to sort in if it's out of order, and more than a ba
   }
 }
 
+test "input that's set aside keeps its lines whole, wherever its parts end" {
+  text =
+    lines_of(rising_rows(each(0, 1, 21, 100))) + each("", "k\tno newline", "k\t{"v".repeat(9000)}")
+  io.save("input", text)
+  var input = io.open("input").into_reader()
+  parts = set_aside(".", edit input, min_part_size: 1).map(part => part.read_all())
+  expect parts.flatten().trim_end() == text.bytes.trim_end()
+  for i in 1..parts.size { expect parts[i - 1].ends_with("\n") }
+}
+
+test "a load that was set aside is sorted in little more room than its input took" {
+  set_time_limit(120s)
+
+  // These have few keys, so the table itself takes no room to speak of.
+  rows =
+    Order.shuffled.arrange(rising_rows(20_000)).map(((key, value)) => (copy key[5..], copy value))
+  text = lines_of(rows)
+  io.save("input", text)
+  io.make_folders("db")
+  Fs.free_bytes = text.size + text.size / 3
+
+  var input = io.open("input").into_reader(), loader = Loader("db", :escaped, 300_000)
+  var parts = set_aside("db", edit input, min_part_size: 100_000)
+  change("loaded", (edit opened) => {
+    loader.add_parts(edit opened, edit parts)
+    loader.finish(edit opened)
+  })
+
+  put_one_by_one("put", rows)
+  expect scanned("loaded") == scanned("put")
+}
+
 test "in any order, a refusal names the first bad line, and leaves nothing" {
   set_time_limit(120s)
   order = each(Order.rising, Order.shuffled)

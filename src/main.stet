@@ -1,6 +1,5 @@
 // The command that drives the storage engine.
 import cli
-import file_changes
 import io
 import system
 import ./baseline { Hazard }
@@ -220,11 +219,9 @@ fn load(store: Path, name: TableName, form: lines.Form) {
     rows.finish(edit opened)
   }, wait) catch Busy(busy) {
     if not may_set_aside { fail busy }
-    scratch = file_changes.create_unnamed(store)
-    while input.next() is some(chunk) { scratch.add(chunk) }
-    var set_aside = scratch.into_reader()
+    var parts = loader.set_aside(store, edit input)
     change(store, name, (edit opened) => {
-      rows.add_lines(edit opened, edit set_aside)
+      rows.add_parts(edit opened, edit parts)
       rows.finish(edit opened)
     })
   }
