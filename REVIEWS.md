@@ -1,4 +1,6 @@
 # Reviews
+These are as the reviewers wrote them. Their four bugs have since been fixed, and so have the questions about
+a `.draft` file, new readers and unsorted loads. The owner has decided that the rest stay as they are.
 
 ## 2027-01-07, second review, at 0e4d40c
 Two more bugs, both of time. Neither loses a row or gives a wrong one. The two in the review below are
