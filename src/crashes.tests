@@ -1,8 +1,8 @@
 // Kills, power cuts, failing disks and commands that overlap, on a simulated machine.
 import tasks
 import server/scenarios { check_all_or_nothing, check_concurrent, run_command }
+import ./commands { succeed, with_machine, with_table }
 import ./lines
-import ./main
 import ./samples { noise, repetitive }
 
 with scenarios
@@ -17,9 +17,8 @@ fn rows(keys: [Str], size: Size) -> List<u8> {
 
 // The table has two leaves under a root, and a value in overflow slots.
 fn with_rows(scene: fn()) {
-  scenarios.run(main.main, autostart: false, () => {
-    expect run_command("db create t --page-size 2048 --slot-size 512").exit_code == 0
-    expect run_command("db load t", rows(["a", "b", "c"], 200) + rows(["d"], 700)).exit_code == 0
+  with_table(() => {
+    succeed("db load t", rows(["a", "b", "c"], 200) + rows(["d"], 700))
     scene()
   })
 }
@@ -48,19 +47,12 @@ test "whatever fails, a delete that merges pages is whole or absent" {
 
 test "whatever fails, a table is made whole or not at all" {
   set_time_limit(120s)
-  scenarios.run(
-    main.main,
-    autostart: false,
-    () => check_all_or_nothing("db create t", reads: reads),
-  )
+  with_machine(() => check_all_or_nothing("db create t", reads: reads))
 }
 
 test "whatever fails, the change that starts a table's ledger is made or isn't" {
   set_time_limit(120s)
-  scenarios.run(main.main, autostart: false, () => {
-    expect run_command("db create t --page-size 2048 --slot-size 512").exit_code == 0
-    check_all_or_nothing("db put t a first", reads: reads)
-  })
+  with_table(() => { check_all_or_nothing("db put t a first", reads: reads) })
 }
 
 table Command | arguments: Str {
@@ -80,9 +72,7 @@ test "no row is lost when several writers run at once" {
   keys = ["x", "y", "z"]
   with_rows(() => {
     simulate(only: [], () => {
-      _ = tasks.map_index(3, i => {
-        expect run_command("db load t", rows([keys[i]], 400)).exit_code == 0
-      })
+      _ = tasks.map_index(3, i => { succeed("db load t", rows([keys[i]], 400)) })
     })
 
     expect run_command("db scan t --from x").stdout.bytes == rows(keys, 400)
@@ -93,8 +83,8 @@ test "no row is lost when several writers run at once" {
 // The table has free slots too.
 fn with_room_to_spare(scene: fn()) {
   with_rows(() => {
-    expect run_command("db load t", rows(["e", "f"], 700)).exit_code == 0
-    expect run_command("db delete t e f").exit_code == 0
+    succeed("db load t", rows(["e", "f"], 700))
+    succeed("db delete t e f")
     scene()
   })
 }
@@ -151,7 +141,7 @@ test "whatever fails, a table gets all of its new sizes or none" {
 test "whatever fails, a table with no rows is compacted or isn't" {
   set_time_limit(120s)
   with_rows(() => {
-    expect run_command("db delete t a b c d").exit_code == 0
+    succeed("db delete t a b c d")
     check_all_or_nothing("db compact t", reads: reads)
   })
 }

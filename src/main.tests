@@ -1,30 +1,9 @@
 // These tests run the real main on a simulated machine.
 import server/scenarios { CommandResult, main_host, read_file_bytes, run_command, write_file }
+import ./commands { printed, refusal, succeed, table_file, with_machine, with_table }
 import ./samples { noise, repetitive }
 
 with scenarios
-
-// Runs a test's commands on a machine that has an empty table t in the store db.
-fn with_table(scene: fn()) {
-  scenarios.run(main, autostart: false, () => {
-    succeed("db create t --page-size 2048 --slot-size 512")
-    scene()
-  })
-}
-
-fn succeed(command: Str, input: [u8] = []) {
-  expect run_command(command, input) == CommandResult {}
-}
-
-fn printed(command: Str) -> Text {
-  outcome = run_command(command)
-  expect outcome.exit_code == 0 and outcome.stderr == ""
-  outcome.stdout
-}
-
-fn refusal(exit_code: Int, message: Str) -> CommandResult {
-  CommandResult { exit_code, stderr: "slots: {message}\n" }
-}
 
 test "rows are put, replaced, read and deleted" {
   with_table(() => {
@@ -68,7 +47,7 @@ test "a request that can't be met exits with 2" {
 
 test "someone's own draft isn't deleted, and no table is made beside it" {
   document = "My report, first draft.\n"
-  scenarios.run(main, autostart: false, () => {
+  with_machine(() => {
     write_file("docs/report.draft", document)
     expect run_command("docs put report a 1") == refusal(2, "there's no such table")
     for options in ["", "--slot-size 512"] {
@@ -127,10 +106,6 @@ test "a scan prints the rows that come before the damage" {
       stdout: "a\tfirst\n",
     }
   })
-}
-
-fn table_file() -> List<u8> {
-  read_file_bytes("db/t.slots") else panic("the table has a file")
 }
 
 test "a slot that's put back to an older version exits with 3, and gives no row" {
@@ -246,7 +221,7 @@ fn load_logs() {
 }
 
 test "a raw load takes its lines as they are" {
-  scenarios.run(main, autostart: false, () => {
+  with_machine(() => {
     load_logs()
     expect printed("shop get logs order:2") == order_note
     expect run_command("shop load logs --raw", "new\t\\q\nno\\ttab\n")
@@ -271,7 +246,7 @@ test "a raw scan prints rows as they're stored, and -e only governs its range" {
     "path\tC:\\new\\table\n",
   ]
 
-  scenarios.run(main, autostart: false, () => {
+  with_machine(() => {
     load_logs()
     expect printed("shop scan logs --raw") == rows.join("")
     expect printed(`shop scan logs --raw --from 'a\u' --to order:2`) == rows[1..3].join("")
@@ -460,7 +435,7 @@ table Condition | exit_code: Int {
 
 test "stats reports just the sound tables, names the others, and exits as the first of those does" {
   store = ["a", "b", "c"].map(name => (name, each(Condition.all)))
-  scenarios.run(main, autostart: false, () => {
+  with_machine(() => {
     var reports = List<Text>(), complaints = "", exit_code = 0
     for (name, condition) in store {
       succeed("db create {name} --page-size 2048 --slot-size 512")
@@ -632,7 +607,7 @@ test "a compaction is refused for sizes that create would refuse, and for the lo
 
 test "a table is compacted, and then given larger sizes" {
   (long_key, long_value) = ("k".repeat(129), "z".repeat(2048))
-  scenarios.run(main, autostart: false, () => {
+  with_machine(() => {
     succeed("shop create orders --page-size 2048 --slot-size 1024 --max-slack 301")
     lines = [
       "a\t{"x".repeat(2048)}",

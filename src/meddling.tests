@@ -3,23 +3,16 @@ import file_details
 import io
 import sim
 import server/scenarios { CommandResult, main_host, read_file_bytes, run_command, start_command }
-import ./main
+import ./commands {
+  by_hand, hold, leave_a_journal, succeed, with_machine, with_table, write_in_place,
+}
 import ./samples { noise }
 
 with scenarios
 
-fn succeed(command: Str, input: [u8] = []) {
-  expect run_command(command, input) == CommandResult {}
-}
-
-fn by_hand(action: fn() fails io.Error) {
-  main_host().run_function(() => action() catch e { panic("{e}") })
-}
-
 // The table has two leaves and free slots. The backup is as long, and is from one put earlier.
 fn with_a_backup(scene: fn()) {
-  scenarios.run(main.main, autostart: false, () => {
-    succeed("db create t --page-size 2048 --slot-size 512")
+  with_table(() => {
     for key in ["a", "z"] { succeed("db put t {key}", noise(300, key[0])) }
     succeed("db put t long", noise(600))
     succeed("db delete t long")
@@ -47,13 +40,6 @@ fn Meddling.carry_out(self) {
     :link => file_details.make_hard_link("db/t.slots", "db/u.slots")
     :link_outside => file_details.make_hard_link("db/t.slots", "snapshot")
   })
-}
-
-// This is what cp does.
-fn write_in_place(contents: [u8]) {
-  file = io.open_to_write("db/t.slots")
-  file.resize(0)
-  file.add(contents)
 }
 
 // Everything that a change could save or leave behind.
@@ -127,26 +113,11 @@ test "whenever a file is touched before a commit, the change is refused or comes
   })
 }
 
-// Takes the lock that another command would, and keeps it until the result is dropped.
-fn hold(path: Path, shared: Bool = false) -> io.Lock {
-  main_host().run_function(() => io.lock(path, 0s, shared) catch e { panic("{e}") })
-}
-
-// This is how things stand if a put is killed just after its commit.
-fn leave_a_journal() {
-  before = read_file_bytes("db/t.slots") else panic("there's a table")
-  main_host().edit_disk(disk => disk.max_file_size = before.size)
-  expect run_command("db put t later", noise(1200)).exit_code == 0
-  main_host().edit_disk(disk => disk.max_file_size = 1 << 30)
-  by_hand(() => write_in_place(before))
-  expect read_file_bytes("db/t.journal") is not none
-}
-
 test "a change that's waiting for readers, even to finish a journal, looks again afterwards" {
   (meddling, command) = (each(Meddling.all), each("db put t y new", "db compact t"))
   has_journal = each(false, true)
   with_a_backup(() => {
-    if has_journal { leave_a_journal() }
+    if has_journal { leave_a_journal(:unapplied) }
     reader = hold("db/t.slots", shared: true)
     running = start_command(command)
     scenarios.wait(1s)
@@ -161,7 +132,7 @@ test "a change that's waiting for readers, even to finish a journal, looks again
 
 test "a journal that's removed while a change waits to finish it isn't applied" {
   with_a_backup(() => {
-    leave_a_journal()
+    leave_a_journal(:unapplied)
     reader = hold("db/t.slots", shared: true)
     put = start_command("db put t y new")
     scenarios.wait(1s)
@@ -262,7 +233,7 @@ test "where there's no table, a command leaves a folder that has a draft just as
   set_time_limit(120s)
   command = each(every_command)
   others = each("", "lock", "journal", "lock journal")
-  scenarios.run(main.main, autostart: false, () => {
+  with_machine(() => {
     for suffix in "draft {others}".words() { scenarios.write_file("db/t.{suffix}", "my {suffix}") }
     before = store()
     expect run_command("db {command}").exit_code == if command == "stats" { 0 } else { 2 }

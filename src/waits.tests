@@ -1,8 +1,8 @@
 // Commands that hold each other up, on a simulated machine.
 import io
 import tasks
-import server/scenarios { CommandResult, main_host, read_file_bytes, run_command, start_command }
-import ./main
+import server/scenarios { CommandResult, read_file_bytes, run_command, start_command }
+import ./commands { hold, leave_a_journal, succeed, with_table }
 import ./samples { noise }
 
 with scenarios
@@ -10,9 +10,8 @@ with scenarios
 const busy = CommandResult { exit_code: 5, stderr: "slots: the table is busy\n" }
 
 fn with_a_row(scene: fn()) {
-  scenarios.run(main.main, autostart: false, () => {
-    expect run_command("db create t --page-size 2048 --slot-size 512").exit_code == 0
-    expect run_command("db put t k old").exit_code == 0
+  with_table(() => {
+    succeed("db put t k old")
     scene()
   })
 }
@@ -32,23 +31,9 @@ test "a put that a load is waiting for gives up after a minute, and the load goe
   })
 }
 
-// Takes the lock that another command would, and keeps it until the result is dropped.
-fn hold(path: Path, shared: Bool = false) -> io.Lock {
-  main_host().run_function(() => io.lock(path, 0s, shared) catch e { panic("{e}") })
-}
-
-// The limit on a file's size leaves room for the journal, but not for the table to grow.
-fn leave_a_journal() {
-  expect run_command("db put t long", noise(3000)).exit_code == 0
-  main_host().edit_disk(disk => disk.max_file_size = disk.files["db/t.slots"].size)
-  expect run_command("db put t later", noise(600)).exit_code == 0
-  main_host().edit_disk(disk => disk.max_file_size = 1 << 30)
-  expect read_file_bytes("db/t.journal") is not none
-}
-
 fn leave_free_slots() {
-  expect run_command("db put t long", noise(600)).exit_code == 0
-  expect run_command("db delete t long").exit_code == 0
+  succeed("db put t long", noise(600))
+  succeed("db delete t long")
 }
 
 table Command | arguments: Str        | reads: Bool | changes: Bool {
@@ -85,7 +70,7 @@ test "whatever holds a command up, it waits as long as it may, and then changes 
   (command, holder, has_journal) = (each(Command.all), each(Holder.all), each(false, true))
   (option, limit) = each(("", 60s), ("--wait 0", 0s), ("--wait 1", 1s), ("--wait 7", 7s))
   with_a_row(() => {
-    if has_journal { leave_a_journal() }
+    if has_journal { leave_a_journal(:partly_applied) }
     if command is :compact and not has_journal { leave_free_slots() }
     rows = run_command("db scan t").stdout
 
@@ -111,7 +96,7 @@ test "a command's waits are added up, and it goes on if they're within its limit
   (command, limit) = (each(Command.put, Command.load), each(5s, 7s))
   has_journal = each(false, true)
   with_a_row(() => {
-    if has_journal { leave_a_journal() }
+    if has_journal { leave_a_journal(:partly_applied) }
     (writer, reader) = (Holder.writer.hold(), Holder.reader.hold())
     running =
       start_command("db --wait {limit.seconds()} {command.arguments}", piped_input: "k\tnew".bytes)
@@ -126,7 +111,7 @@ test "a command's waits are added up, and it goes on if they're within its limit
 
 test "stats has one limit for all of its tables, and still reports those that aren't busy" {
   with_a_row(() => {
-    for name in ["a", "b"] { expect run_command("db create {name}").exit_code == 0 }
+    for name in ["a", "b"] { succeed("db create {name}") }
     _held = (hold("db/a.slots"), hold("db/b.slots"))
     running = start_command("db stats --wait 4")
     expect running.wait_for_exit(5s) == busy.exit_code
@@ -171,7 +156,7 @@ test "of several writers at once that won't wait, just those that succeed are sa
 test "--wait takes a whole number from 0, before or after the command" {
   with_a_row(() => {
     for seconds in ["0", "5", "007", "9".repeat(18), "9".repeat(40)] {
-      expect run_command("db --wait {seconds} put t k {seconds}") == CommandResult {}
+      succeed("db --wait {seconds} put t k {seconds}")
       expect run_command("db get t --wait {seconds} k") == CommandResult { stdout: seconds }
     }
 
@@ -190,7 +175,7 @@ test "a reader that begins once a change is ready waits for it, for as long as i
   has_journal = each(false, true)
   set_time_limit(120s)
   with_a_row(() => {
-    if has_journal { leave_a_journal() } else { leave_free_slots() }
+    if has_journal { leave_a_journal(:partly_applied) } else { leave_free_slots() }
     earlier = Holder.reader.hold()
     changing = start_command("db {change.arguments}", piped_input: "k\tnew\n".bytes)
     scenarios.wait(2s)
