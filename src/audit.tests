@@ -3,14 +3,14 @@ import ./entries { Edit }
 import ./layout { Layout }
 import ./samples { noise }
 import ./slack { Slack }
-import ./slot_file
+import ./stores { open_to_write }
 
 with Fs, Disk, FileInfo, FileControl = FakeDisk.new()
 
 // Row a is in slot 1, and row b is in slot 3. Slot 2 is the root.
 fn two_leaves() -> Pager {
   pager.create("db", "t", Layout { page_size: 1024, slot_size: 512 }, Slack(0, 1))
-  var pages = Pager(slot_file.open_to_write("db", "t"))
+  var pages = Pager(open_to_write())
   for key in ["a", "b"] {
     tree.put(edit pages, key, cell.store(edit pages, key, noise(300, key[0])))
   }

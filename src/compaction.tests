@@ -5,18 +5,10 @@ import tasks
 import ./layout { Damaged, Layout }
 import ./pager { Counts, Header }
 import ./patience { Allowance, Patience }
-import ./samples { noise, repetitive }
+import ./samples { Rows, noise, repetitive }
+import ./stores { checked_rows, leave_a_journal, open_to_read, open_to_write, try_put }
 
 with Fs, Disk, FileInfo, FileControl = FakeDisk.new()
-
-type Rows = List<(List<u8>, List<u8>)>
-
-fn rows_of(name: TableName) -> Rows {
-  var rows: Rows = [], reader = tables.open("db", name)
-  reader.scan([], none, (edit _reader, key, value) => rows.push((copy key, copy value)))
-  reader.check()
-  rows
-}
 
 fn header() -> Header { tables.open("db", "t").pages.header }
 
@@ -80,24 +72,24 @@ test "compacting keeps the rows, the history and the slack, and says what it gav
   set_time_limit(120s)
   var rng = random.new(seed)
   churn(edit rng, [0, 1024][rng.below(2)])
-  (rows, was, old_file) = (rows_of("t"), header(), file())
+  (rows, was, old_file) = (checked_rows(), header(), file())
 
   outcome = compact("db", "t")
   expect outcome == Outcome { before: old_file.size, after: file().size }
-  expect rows_of("t") == rows and io.list_names("db") == ["t.lock", "t.slots"]
+  expect checked_rows() == rows and io.list_names("db") == ["t.lock", "t.slots"]
   expect history(header().counts) == history(was.counts) and header().slack == was.slack
   expect file() == old_file or (outcome.after < outcome.before and header().counts.free_slots == 0)
 
   // The table takes later changes.
   load("t", rows.map(row => (copy row.0, row.1 + [1])))
-  expect rows_of("t") == rows.map(row => (copy row.0, row.1 + [1]))
+  expect checked_rows() == rows.map(row => (copy row.0, row.1 + [1]))
 }
 
 test "the rows and the history come through any series of new sizes" (seed: Int) {
   set_time_limit(120s)
   var rng = random.new(seed)
   churn(edit rng, 1024)
-  (rows, was) = (rows_of("t"), header())
+  (rows, was) = (checked_rows(), header())
   for _ in 0..3 {
     slot_size = 512 << rng.below(4)
     page_size = slot_size * 2 + rng.below(5000)
@@ -105,7 +97,7 @@ test "the rows and the history come through any series of new sizes" (seed: Int)
     outcome = compact("db", "t", Request { page_size, slot_size, max_slack: rng.below(slot_size) })
     expect outcome == Outcome { before, after: file().size }
     expect tables.open("db", "t").pages.layout == Layout { page_size, slot_size }
-    expect rows_of("t") == rows and history(header().counts) == history(was.counts)
+    expect checked_rows() == rows and history(header().counts) == history(was.counts)
   }
 }
 
@@ -116,7 +108,7 @@ test "a table with no slack ends within 1% of a new one that's loaded with its r
   after = compact("db", "t", some_request(edit rng)).after
 
   tables.create("db", "fresh", tables.open("db", "t").pages.layout, 0)
-  load("fresh", rows_of("t"))
+  load("fresh", checked_rows())
   expect after * 100 <= io.read("db/fresh.slots").size * 101
 }
 
@@ -157,7 +149,7 @@ test "a slot from before a compaction is reported if it's put back" {
   at = each(0..compact("db", "t").after / 512) * 512
   if earlier[at..at + 512] == file()[at..at + 512] { return }
   io.open_to_write("db/t.slots").write_at(at, earlier[at..at + 512])
-  expect rows_of("t") fails Damaged { .. }
+  expect checked_rows() fails Damaged { .. }
 }
 
 test "shrinking needs room for the new table and its journal's index, and gives it all back" {
@@ -195,9 +187,9 @@ test "a compaction's journal is refused beside any other version of the table" {
   older = file()
   load("t", [(noise(1), noise(5))])
   before = file()
-  Disk.resize.answer_next(:failed(:full))
-  expect compact("db", "t", Request { slot_size: each(512, 1024) }).warning is not none
-  (journal, rows) = (io.read("db/t.journal"), rows_of("t"))
+  request = Request { slot_size: each(512, 1024) }
+  leave_a_journal(:unapplied, () => compact("db", "t", request).warning)
+  (journal, rows) = (io.read("db/t.journal"), checked_rows())
 
   // With the journal finished, there's nothing more to gain.
   outcome = compact("db", "t")
@@ -209,9 +201,9 @@ test "a compaction's journal is refused beside any other version of the table" {
     io.save("db/t.slots", version)
     io.save("db/t.journal", journal)
     if version == before or version == compacted {
-      expect rows_of("t") == rows
+      expect checked_rows() == rows
     } else {
-      expect rows_of("t") fails Damaged { .. }
+      expect checked_rows() fails Damaged { .. }
       expect compact("db", "t") fails Damaged { .. }
       expect file() == version
     }
@@ -223,9 +215,7 @@ test "a dry run gives the real one's numbers, and writes nothing" (seed: Int, ha
   var rng = random.new(seed)
   churn(edit rng, [0, 1024][rng.below(2)])
   if has_journal {
-    Disk.resize.answer_next(:failed(:full))
-    outcome = tables.change("db", "t", work: (edit opened) => opened.put("last", noise(900)))
-    expect outcome is not none
+    leave_a_journal(:unapplied, () => try_put("last", noise(900)))
   }
 
   request = some_request(edit rng)
@@ -239,7 +229,7 @@ test "a dry run that has begun doesn't wait behind a change that's waiting for i
   purged()
   (planned, _) = tasks.all(
     () => {
-      target = slot_file.open_to_read("db", "t")
+      target = open_to_read()
       _ = tasks.sleep(1s)
       with Patience = Allowance { time: 0s } { rebuild(target, Request {}).outcome() }
     },
@@ -251,9 +241,9 @@ test "a dry run that has begun doesn't wait behind a change that's waiting for i
 
 test "readers go on while a compaction is built" {
   purged()
-  rows = rows_of("t")
-  rebuilt = rebuild(slot_file.open_to_write("db", "t"), Request {})
-  with Patience = Allowance { time: 0s } { expect rows_of("t") == rows }
+  rows = checked_rows()
+  rebuilt = rebuild(open_to_write(), Request {})
+  with Patience = Allowance { time: 0s } { expect checked_rows() == rows }
   expect (take rebuilt.table).commit() is none
 }
 
@@ -278,7 +268,7 @@ test "a table that has lost every row ends as small as a new one, and no old row
   with_a_row = file()
   _ = tables.change("db", "t", work: (edit opened) => opened.remove(noise(1)))
   expect dry_run("db", "t").after == new_size and compact("db", "t").after == new_size
-  expect rows_of("t") == [] and file().size == new_size
+  expect checked_rows() == [] and file().size == new_size
 
   emptied = file()
   for at in [0, 512] {
@@ -289,14 +279,13 @@ test "a table that has lost every row ends as small as a new one, and no old row
   }
 
   load("t", rows)
-  expect rows_of("t") == rows
+  expect checked_rows() == rows
 }
 
 test "a refusal leaves a journal as it is, and is the dry run's refusal" {
   purged()
   _ = compact("db", "t", Request { slot_size: 1024 })
-  Disk.resize.answer_next(:failed(:full))
-  expect tables.change("db", "t", work: (edit opened) => opened.put(noise(129), "v")) is not none
+  leave_a_journal(:unapplied, () => try_put(noise(129), "v"))
 
   // Finishing the journal would cut this byte off, but `check` calls it damage.
   is_damaged = each(false, true)
@@ -304,7 +293,7 @@ test "a refusal leaves a journal as it is, and is the dry run's refusal" {
   (old_file, journal) = (file(), io.read("db/t.journal"))
 
   if is_damaged {
-    expect rows_of("t") fails Damaged { .. }
+    expect checked_rows() fails Damaged { .. }
     expect dry_run("db", "t") fails Damaged { .. }
     expect compact("db", "t") fails Damaged { .. }
   } else {

@@ -1,6 +1,7 @@
 import crc
 import system { FakeDisk }
 import ./samples { noise }
+import ./stores { open_to_read, open_to_write }
 
 with Fs, Disk, FileInfo, FileControl = FakeDisk.new()
 
@@ -17,11 +18,11 @@ fn Saved.open(self, take file: SlotFile) -> Ledger {
   if @top is some(link) { open(file, link) } else { start(file, @slot_count) }
 }
 
-fn Saved.reader(self) -> Ledger { @open(slot_file.open_to_read("db", "t")) }
+fn Saved.reader(self) -> Ledger { @open(open_to_read()) }
 
 // Writes the payload to these slots and to `added` new ones, and returns the ids of them all.
 fn Saved.change(edit self, payload: [u8], ids: [SlotId] = [], added: Size = 0) -> List<SlotId> {
-  var writer = @open(slot_file.open_to_write("db", "t"))
+  var writer = @open(open_to_write())
   written = ids + List.filled_by(added, i => SlotId(@slot_count + i))
   @slot_count += added
   for id in written { writer.write(id, payload) }
@@ -48,7 +49,7 @@ test "the first change starts a ledger, from the slots that are there" {
 test "the format, worked by hand" {
   var saved = Saved()
   _ = saved.change("x", added: 123)
-  file = slot_file.open_to_read("db", "t")
+  file = open_to_read()
   (first_leaf, second_leaf, top) = (file.read(125), file.read(126), file.read(127))
 
   change = u64(1).le_bytes()

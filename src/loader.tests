@@ -1,18 +1,21 @@
 import random
 import system { FakeDisk }
 import ./layout { Layout }
+import ./samples { Rows }
 import ./slot_file { TableName }
+import ./stores { checked_rows }
 
 with Fs, Disk, FileInfo, FileControl = FakeDisk.new(), Stdin = system.FakeStdin { input: [] }
 
 // This is far smaller than the tables, as the real cache is for a large load.
 const cache_size = 64 << 10
 
-type Rows = List<(Text, Text)>
-
 // The keys rise, and most come several times. Each row's line is 200 bytes, and has its own value.
 fn rising_rows(count: Size) -> Rows {
-  List.filled_by(count, i => ((i * 2 / 5).zero_pad(6), "{i}".pad_end(192, '.')))
+  List.filled_by(
+    count,
+    i => ((i * 2 / 5).zero_pad(6).into_bytes(), "{i}".pad_end(192, '.').into_bytes()),
+  )
 }
 
 type Order = rising | falling | shuffled | odds_after_evens | shuffled_tail | last_line_first
@@ -23,7 +26,7 @@ fn Order.arrange(self, take rows: Rows) -> Rows {
     :rising => {}
     :falling => rows.reverse()
     :shuffled => rng.shuffle(edit rows)
-    :odds_after_evens => rows.sort_by(row => row.0.bytes[5] % 2)
+    :odds_after_evens => rows.sort_by(row => row.0[5] % 2)
     :shuffled_tail => rng.shuffle(edit rows[rows.size / 2..])
     :last_line_first => rows.insert(0, rows.pop() else panic("there are rows"))
   }
@@ -31,7 +34,9 @@ fn Order.arrange(self, take rows: Rows) -> Rows {
   rows
 }
 
-fn lines_of(rows: Rows) -> Text { rows.map(((key, value)) => "{key}\t{value}\n").join("") }
+fn lines_of(rows: Rows) -> Text {
+  rows.map(((key, value)) => "{key.utf8_lossy()}\t{value.utf8_lossy()}\n").join("")
+}
 
 fn change<E>(name: TableName, work: fn(edit Table) fails E) {
   tables.create("db", name, Layout { page_size: 4096, slot_size: 1024 }, 2048)
@@ -56,19 +61,12 @@ fn put_one_by_one(name: TableName, rows: Rows) {
   change(name, (edit opened) => for (key, value) in rows { opened.put(key, value) })
 }
 
-fn scanned(name: TableName) -> List<(List<u8>, List<u8>)> {
-  var rows = List<(List<u8>, List<u8>)>(), reader = tables.open("db", name)
-  reader.scan([], none, (edit _reader, key, value) => rows.push((copy key, copy value)))
-  reader.check()
-  rows
-}
-
 test "in any order, a large load gives the rows that puts would, for about a sorted one's work" {
   set_time_limit(120s)
   rows = each(Order.all).arrange(rising_rows(12_000))
   writes = load("loaded", lines_of(rows), each(300_000, default_batch_size))
   put_one_by_one("put", rows)
-  expect scanned("loaded") == scanned("put")
+  expect checked_rows("loaded") == checked_rows("put")
   expect writes <= 3 * load("sorted", lines_of(rows.sorted_by(row => row.0[..])))
 }
 
@@ -77,7 +75,7 @@ test "a load that's in order, or isn't over 1 MiB, gives the very file that puts
   (order, count) = each((Order.rising, 12_000), (Order.shuffled, 5242), (Order.falling, 5242))
 
   // With this row, which has no newline, 5242 others make exactly 1 MiB.
-  rows = order.arrange(rising_rows(count)) + [(copy "z", "z".repeat(174))]
+  rows = order.arrange(rising_rows(count)) + [(copy "z".bytes, "z".repeat(174).into_bytes())]
   _ = load("loaded", lines_of(rows).trim_suffix("\n"))
   put_one_by_one("put", rows)
   expect io.read("db/loaded.slots") == io.read("db/put.slots")
@@ -90,7 +88,7 @@ test "a load only needs room to sort in if it's out of order, and more than a ba
   Fs.free_bytes = text.size + text.size / 2
   if order is :shuffled and batch_size < text.size {
     expect load("t", text, batch_size) fails io.Error { reason: :full, .. }
-    expect scanned("t") == [] and io.list_names("db") == ["t.lock", "t.slots"]
+    expect checked_rows("t") == [] and io.list_names("db") == ["t.lock", "t.slots"]
   } else {
     _ = load("t", text, batch_size)
   }
@@ -125,7 +123,7 @@ test "a load that was set aside is sorted in little more room than its input too
   })
 
   put_one_by_one("put", rows)
-  expect scanned("loaded") == scanned("put")
+  expect checked_rows("loaded") == checked_rows("put")
 }
 
 test "in any order, a refusal names the first bad line, and leaves nothing" {
@@ -138,5 +136,5 @@ test "in any order, a refusal names the first bad line, and leaves nothing" {
 
   text = lines_of(order.arrange(rising_rows(6000))) + first + "a".repeat(300) + "\tv\n\\q\tv\n"
   expect load("t", text) fails BadLine { number: 6001, problem }
-  expect scanned("t") == [] and io.list_names("db") == ["t.lock", "t.slots"]
+  expect checked_rows("t") == [] and io.list_names("db") == ["t.lock", "t.slots"]
 }

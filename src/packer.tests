@@ -1,13 +1,11 @@
 import random
 import system { FakeDisk }
 import ./audit
-import ./samples { noise, repetitive }
+import ./samples { Rows, noise, repetitive }
 import ./slack { Slack }
-import ./slot_file
+import ./stores { open_to_read, open_to_write }
 
 with Fs, Disk, FileInfo, FileControl = FakeDisk.new()
-
-type Rows = List<(List<u8>, List<u8>)>
 
 fn packed(rows: Rows, page_size: Int, slack_size: Int = 0) -> Pager {
   sizes = Layout { page_size, slot_size: 512 }
@@ -15,13 +13,12 @@ fn packed(rows: Rows, page_size: Int, slack_size: Int = 0) -> Pager {
   for _ in 0..2 { slack.record(has_failed: true) }
   pager.create("db", "t", sizes, slack)
 
-  blank = Pager(slot_file.open_to_read("db", "t"))
-    .successor(slot_file.open_to_write("db", "t"), sizes, slack)
+  blank = Pager(open_to_read()).successor(open_to_write(), sizes, slack)
   var packer = Packer(blank)
   for (key, value) in rows { packer.add_row(key, value) }
   expect packer.finish().commit() is none
 
-  var pages = Pager(slot_file.open_to_read("db", "t"))
+  var pages = Pager(open_to_read())
   audit.check(edit pages)
   expect pages.header.counts.rows == rows.size and pages.header.slack == slack
   for (key, value) in rows {

@@ -1,4 +1,5 @@
 import system { FakeDisk }
+import ./stores { open_to_read, open_to_write }
 
 with Fs, Disk, FileInfo, FileControl = FakeDisk.new()
 
@@ -6,7 +7,7 @@ const small = Layout { page_size: 1024, slot_size: 512 }
 
 test "changed pages are saved, even those that left the cache" {
   create("db", "t", small, Slack(0, 1))
-  var writer = Pager(slot_file.open_to_write("db", "t"), cache_size: each(0, 2048, 1 << 20))
+  var writer = Pager(open_to_write(), cache_size: each(0, 2048, 1 << 20))
   empty = copy writer.page(1)
   for _ in 0..4 { _ = writer.add_page(empty) }
   for key in ["a", "b"] {
@@ -17,7 +18,7 @@ test "changed pages are saved, even those that left the cache" {
 
   expect writer.commit() is none
 
-  var reader = Pager(slot_file.open_to_read("db", "t"))
+  var reader = Pager(open_to_read())
   expect reader.header.slot_count == 7 and reader.header.counts.pages == 5
   for key in ["a", "b"] {
     for id in 1..=5 { expect reader.page(id).entries.get(key) == "{key}{id}".bytes }
@@ -30,7 +31,5 @@ test "a header with impossible sizes is damage" {
   (slot_size, slack_limit) = each((1024, 0), (512, 513))
   header = Header { page_size: 1024, slack: Slack(slack_limit, 1) }
   slot_file.create("db", "t", slot_size, bytes.encode(header), [])
-  expect Pager(slot_file.open_to_read("db", "t")) fails Damaged {
-    problem: "its header has impossible sizes",
-  }
+  expect Pager(open_to_read()) fails Damaged { problem: "its header has impossible sizes" }
 }

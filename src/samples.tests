@@ -1,6 +1,9 @@
 // Data for the tests.
 import random
 
+// Each is a key and a value.
+pub type Rows = List<(List<u8>, List<u8>)>
+
 // Bytes that won't compress.
 pub fn noise(size: Size, seed: Int = 1) -> List<u8> {
   var rng = random.new(seed)

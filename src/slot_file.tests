@@ -1,6 +1,7 @@
 import file_details
 import system { FakeDisk }
 import tasks
+import ./stores { leave_a_journal }
 
 with Fs, Disk, FileInfo, FileControl = FakeDisk.new()
 
@@ -49,12 +50,6 @@ test "a change that only reached the journal is read from there, and the next wr
   expect io.list_names("db") == ["t.lock", "t.slots"]
 }
 
-fn leave_in_the_journal(take writer: SlotFile) {
-  Fs.free_bytes = 100
-  expect writer.commit() is not none
-  Fs.free_bytes = 100_000
-}
-
 // Checks that `write` leaves the table's file alone for as long as a reader has it open.
 fn expect_waits_for_a_reader(write: fn() fails Busy | Damaged | Hazard | TableError | io.Error) {
   _ = tasks.all(
@@ -96,14 +91,14 @@ test "a reader gets in at the first short gap between slow commits" {
 }
 
 test "finishing a journal waits for readers" {
-  leave_in_the_journal(writer_with_a_change())
+  leave_a_journal(:partly_applied, () => writer_with_a_change().commit())
   expect_waits_for_a_reader(() => open_to_write("db", "t").discard())
 }
 
 test "a power cut can't leave half of a journal whose writer died before syncing its name" {
   create("db", "t", 512, "old header", "old")
   untouched = io.read("db/t.slots")
-  leave_in_the_journal(change_table())
+  leave_a_journal(:partly_applied, () => change_table().commit())
 
   // This is how things stand just after the commit's rename.
   io.save("db/t.slots", untouched)
@@ -117,14 +112,14 @@ test "a power cut can't leave half of a journal whose writer died before syncing
 }
 
 test "readers are let in again as soon as a journal has been finished" {
-  leave_in_the_journal(writer_with_a_change())
+  leave_a_journal(:partly_applied, () => writer_with_a_change().commit())
   writer = open_to_write("db", "t")
   io.open("db/t.slots").lock(wait: 0s, shared: true)
   writer.discard()
 }
 
 test "a header that was torn as a journal was applied is read from the journal" {
-  leave_in_the_journal(writer_with_a_change())
+  leave_a_journal(:partly_applied, () => writer_with_a_change().commit())
   io.open_to_write("db/t.slots").write_at(0, List.filled(512, u8(0xff)))
   expect shows("new")
   open_to_write("db", "t").discard()
@@ -132,7 +127,7 @@ test "a header that was torn as a journal was applied is read from the journal" 
 }
 
 test "a journal that can't be opened isn't taken to be missing" {
-  leave_in_the_journal(writer_with_a_change())
+  leave_a_journal(:partly_applied, () => writer_with_a_change().commit())
   Fs.denied = ["db/t.journal"]
   expect open_to_read("db", "t") fails io.Error { reason: :denied, .. }
   expect open_to_write("db", "t") fails io.Error { reason: :denied, .. }
@@ -153,7 +148,7 @@ test "a reader goes on past a draft that it can't open" {
 }
 
 test "a new table isn't made under an old one's journal" {
-  leave_in_the_journal(writer_with_a_change())
+  leave_a_journal(:partly_applied, () => writer_with_a_change().commit())
   io.remove("db/t.slots")
   expect create("db", "t", 512, "", "") fails Damaged { .. }
   expect not io.exists("db/t.slots")
@@ -197,9 +192,12 @@ test "a draft and a journal can be read by just those who can read the table" {
   file_details.chmod("db/t.slots", mode)
   Fs.default_umask = umask
 
-  writer = change_table()
-  expect mode_of("db/t.draft") == mode
-  leave_in_the_journal(writer)
+  leave_a_journal(:partly_applied, () => {
+    writer = change_table()
+    expect mode_of("db/t.draft") == mode
+    writer.commit()
+  })
+
   expect mode_of("db/t.journal") == mode
 }
 
@@ -221,7 +219,7 @@ test "whatever makes a file for a table gives it the permissions of the table's 
   match each(0..4) {
     0 => expect create("db", "t", 512, "", "") fails TableError.exists
     1 => _ = change_table()
-    2 => leave_in_the_journal(change_table())
+    2 => leave_a_journal(:partly_applied, () => change_table().commit())
     else => {
       io.save("db/t.draft", "abandoned")
       remove_abandoned_draft("db", "t")
@@ -243,7 +241,7 @@ fn permissions_of(path: Path) -> (Int, Int, Int)? {
 }
 
 test "a reader's copy is private, and is the table's file with any journal applied" {
-  leave_in_the_journal(writer_with_a_change())
+  leave_a_journal(:partly_applied, () => writer_with_a_change().commit())
   var reader = open_to_read("db", "t")
   _ = tasks.all(
     () => {
@@ -258,36 +256,33 @@ test "a reader's copy is private, and is the table's file with any journal appli
   expect io.list_names("db") == ["t.lock", "t.slots"]
 }
 
-// The table has four slots of 1024 bytes, and the writer has a new one of two slots.
-fn writer_of_a_new_table(slot_size: SlotSize) -> SlotFile {
+fn create_with_four_slots() {
   create("db", "t", 1024, "old header", "old")
   var grower = open_to_write("db", "t")
   for id in 2..4 { grower.write(id, "added") }
   expect grower.commit() is none
+}
 
+// The new table has two slots, and readers don't see it yet.
+fn writer_of_a_new_table(slot_size: SlotSize) -> SlotFile {
   var writer = open_to_write("db", "t")
   writer.start_over(slot_size)
   writer.write(1, "new")
   writer.write_header("new header")
+  expect shows("old")
   writer
-}
-
-fn leave_unapplied(take writer: SlotFile) {
-  Disk.resize.answer_next(:failed(:full))
-  expect writer.commit() is not none
 }
 
 test "a new table takes the place of the whole file, at once or from the journal" {
   slot_size = each(512, 1024, 4096)
-  writer = writer_of_a_new_table(slot_size)
-  expect shows("old")
+  create_with_four_slots()
   if each(false, true) {
-    leave_unapplied(writer)
+    leave_a_journal(:unapplied, () => writer_of_a_new_table(slot_size).commit())
     expect shows("new") and io.read("db/t.slots").size == 4 * 1024
     open_to_read("db", "t").check_size(2)
     open_to_write("db", "t").discard()
   } else {
-    expect writer.commit() is none
+    expect writer_of_a_new_table(slot_size).commit() is none
   }
 
   expect shows("new") and io.read("db/t.slots").size == 2 * slot_size
@@ -296,7 +291,8 @@ test "a new table takes the place of the whole file, at once or from the journal
 
 test "a new table survives a power cut while it's applied" {
   slot_size = each(512, 4096)
-  leave_unapplied(writer_of_a_new_table(slot_size))
+  create_with_four_slots()
+  leave_a_journal(:unapplied, () => writer_of_a_new_table(slot_size).commit())
   Disk.garbles_torn_writes = true
   Disk.power_loss_after = each(0..10)
   open_to_write("db", "t").discard() catch io.Error(_) {}
@@ -308,6 +304,7 @@ test "a new table survives a power cut while it's applied" {
 }
 
 test "a new table isn't committed if the file has no room to grow to it" {
+  create_with_four_slots()
   writer = writer_of_a_new_table(4096)
   Fs.free_bytes = 4000
   expect writer.commit() fails io.Error { reason: :full, .. }
@@ -315,7 +312,8 @@ test "a new table isn't committed if the file has no room to grow to it" {
 }
 
 test "a reader of a new table that's in the journal copies none of the old one" {
-  leave_unapplied(writer_of_a_new_table(512))
+  create_with_four_slots()
+  leave_a_journal(:unapplied, () => writer_of_a_new_table(512).commit())
   reader = open_to_read("db", "t")
   Fs.free_bytes = 2 * 512 - 1
   writes = Disk.write_at.calls.size

@@ -1,10 +1,8 @@
 import random
 import system { FakeDisk }
-import ./samples { noise }
+import ./samples { Rows, noise }
 
 with Fs, Disk, FileInfo, FileControl = FakeDisk.new()
-
-type Rows = List<(List<u8>, List<u8>)>
 
 // Makes a run of each list, and returns the merged rows.
 fn merged(batches: [Rows]) -> Rows {

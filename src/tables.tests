@@ -4,7 +4,8 @@ import tasks
 import ./baseline { Hazard }
 import ./layout { Damaged }
 import ./patience { Allowance, Busy, Patience }
-import ./samples { noise, repetitive }
+import ./samples { Rows, noise, repetitive }
+import ./stores { leave_a_journal, open_to_write, scanned, try_put }
 
 with Fs, Disk, FileInfo, FileControl = FakeDisk.new()
 
@@ -12,12 +13,6 @@ type Model = Map<List<u8>, List<u8>>
 
 fn create_small(page_size: Int = 2048) {
   create("db", "t", Layout { page_size, slot_size: 512 }, page_size / 2)
-}
-
-fn scanned(from: [u8] = [], to: [u8]? = none) -> List<(List<u8>, List<u8>)> {
-  var rows = List<(List<u8>, List<u8>)>(), reader = open("db", "t")
-  reader.scan(from, to, (edit _reader, key, value) => rows.push((copy key, copy value)))
-  rows
 }
 
 fn expect_holds(model: Model) {
@@ -81,11 +76,11 @@ test "a scan starts at its first bound and stops before its second" {
   create_small()
   _ = change("db", "t", work: (edit opened) => for i in 10..50 { opened.put("{i}", noise(200, i)) })
   for from in 9..52 {
-    keys = scanned("{from.zero_pad(2)}", "{from + 5}".bytes).map(row => row.0.to_int() else -1)
+    keys = scanned("t", "{from.zero_pad(2)}", "{from + 5}".bytes).map(row => row.0.to_int() else -1)
     expect keys == List.filled_by(5, i => from + i).filter(key => 10 <= key < 50)
   }
 
-  expect scanned("30", "20".bytes) == []
+  expect scanned("t", "30", "20".bytes) == []
 }
 
 test "a change that fails saves nothing" {
@@ -163,16 +158,10 @@ test "any slot that's put back to any older version is reported, and changes no 
   }
 }
 
-// Makes a change that stays in the journal, as if its writer had died just after committing it.
-fn leave_in_the_journal(work: fn(edit Table) fails Damaged | KeyTooLong | io.Error) -> List<u8> {
-  Disk.resize.answer_next(:failed(:full))
-  expect change("db", "t", work: work) is not none
-  io.read("db/t.journal")
-}
-
 test "an old journal that's put back is reported, and takes away no later row" {
   create_small()
-  old_journal = leave_in_the_journal((edit opened) => opened.put("k", "old"))
+  leave_a_journal(:unapplied, () => try_put("k", "old"))
+  old_journal = io.read("db/t.journal")
   _ = change("db", "t", work: (edit opened) => for i in 0..9 { opened.put("{i}", noise(300, i)) })
   latest = io.read("db/t.slots")
 
@@ -188,7 +177,8 @@ type Step { before: List<u8>, journal: List<u8>, after: List<u8> }
 fn random_step(edit rng: random.Rng) -> Step {
   before = io.read("db/t.slots")
   value = noise([5, 300, 1200][rng.below(3)], rng.below(1 << 30))
-  journal = leave_in_the_journal((edit opened) => opened.put([u8(rng.below(3))], value))
+  leave_a_journal(:unapplied, () => try_put([u8(rng.below(3))], value))
+  journal = io.read("db/t.journal")
   _ = change("db", "t", work: (edit _opened) => {})
   Step { before, journal, after: io.read("db/t.slots") }
 }
@@ -228,7 +218,7 @@ test "a journal finishes its own change, and is refused beside any other file" (
 fn table_with_no_ledger(last_byte: u8) -> List<u8> {
   io.remove("db/t.slots")
   create_small()
-  var opened = Table { pages: Pager(slot_file.open_to_write("db", "t")) }
+  var opened = Table { pages: Pager(open_to_write()) }
   opened.put("long", noise(70_000) + [last_byte])
   expect (take opened.pages).finish(has_ledger: false).commit() is none
   io.read("db/t.slots")
@@ -304,9 +294,7 @@ test "a report gives the true size of the table's file, or there's no report" {
   _ = change("db", "t", work: (edit opened) => opened.put("small", "v"))
   _ = change("db", "t", work: (edit opened) => opened.put("long", noise(2000)))
   size = io.read("db/t.slots").size
-  if each(false, true) {
-    _ = leave_in_the_journal((edit opened) => opened.put("small", "w"))
-  }
+  if each(false, true) { leave_a_journal(:unapplied, () => try_put("small", "w")) }
 
   new_size = 512 * each(1..12) + each(-1, 0, 1)
   io.open_to_write("db/t.slots").resize(new_size)
@@ -318,8 +306,8 @@ test "a report gives the true size of the table's file, or there's no report" {
 }
 
 fn put_one(key: [u8], value: [u8]) {
-  outcome = change("db", "t", work: (edit opened) => opened.put(key, value))
-  expect outcome is none
+  warning = try_put(key, value)
+  expect warning is none
 }
 
 test "slow readers each see one version, and let several writers through" (seed: Int) {
@@ -328,7 +316,7 @@ test "slow readers each see one version, and let several writers through" (seed:
   _ = history(edit rng, edit model)
   put_one("last", noise(600))
   if rng.below(2) == 0 {
-    _ = leave_in_the_journal((edit opened) => opened.put("more", noise(900)))
+    leave_a_journal(:unapplied, () => try_put("more", noise(900)))
   }
 
   // Each writer gives every row a value of its own.
@@ -345,7 +333,7 @@ test "slow readers each see one version, and let several writers through" (seed:
 
       expect Clock.monotonic() < started + 1s
     } else {
-      var rows = List<(List<u8>, List<u8>)>(), reader = open("db", "t")
+      var rows: Rows = [], reader = open("db", "t")
       first = scanned()
       reader.scan([], none, (edit idle, key, value) => {
         rows.push((copy key, copy value))
