@@ -29,6 +29,11 @@ pub fn refusal(exit_code: Int, message: Str) -> CommandResult {
   CommandResult { exit_code, stderr: "slots: {message}\n" }
 }
 
+// What a compaction prints.
+pub fn file_bytes(before: Int, after: Int) -> Text {
+  "file bytes before: {before}\nfile bytes after: {after}\n"
+}
+
 pub fn table_file() -> List<u8> {
   read_file_bytes("db/t.slots") else panic("the table has a file")
 }
