@@ -45,6 +45,25 @@ test "a request that can't be met exits with 2" {
   })
 }
 
+test "a table has the most slack that its sizes allow, and refusals leave its rows alone" {
+  (create, value) = ("shop create notes --page-size 1024", "two\\n\tlines\r\n\n")
+  with_machine(() => {
+    expect run_command("{create} --slot-size 512 --max-slack 513")
+      == refusal(2, "--max-slack can be at most --page-size less --slot-size (see --help)")
+    expect run_command("{create} --slot-size 1024 --max-slack 513")
+      == refusal(2, "--slot-size can be at most half of --page-size (see --help)")
+    succeed("{create} --slot-size 512 --max-slack 512")
+    succeed("shop put notes -- -k", value)
+
+    expect run_command("shop load notes", "k\tsaved?\n-k\tbad \\q\n")
+      == refusal(2, `line 2: a backslash has to start \\, \t, \n, \r or \xHH`)
+    expect run_command("shop get notes k") == refusal(1, "there's no such row")
+    expect run_command("shop compact notes --slot-size 1024")
+      == refusal(2, "--slot-size can be at most half of --page-size")
+    expect printed("shop get notes -- -k") == value and printed("shop check notes") == "ok\n"
+  })
+}
+
 test "someone's own draft isn't deleted, and no table is made beside it" {
   document = "My report, first draft.\n"
   with_machine(() => {

@@ -259,3 +259,14 @@ test "a command whose table goes while it runs or waits leaves a draft that it d
     expect store() == before
   })
 }
+
+test "a change that's refused before its turn removes a leftover draft, unless a writer has it" {
+  (is_linked, has_writer) = (each(false, true), each(false, true))
+  with_a_backup(() => {
+    if is_linked { Meddling.link.carry_out() } else { leave_a_journal(:unapplied) }
+    scenarios.write_file("db/t.draft", "left by a change that was killed")
+    _writer = if has_writer { hold("db/t.lock") } else { none }
+    expect run_command("db compact t --slot-size 2048").exit_code == if is_linked { 4 } else { 2 }
+    expect (read_file_bytes("db/t.draft") is not none) == has_writer
+  })
+}
