@@ -1,7 +1,6 @@
 #!/bin/sh
 # Compacts a large table with the built program, $PROGRAM: short of room, killed, and beside others.
-set -eu
-export LC_ALL=C
+. "$(dirname "$0")/helpers.sh"
 
 # Prints the orders from one number up to another, with that status.
 orders() {
@@ -17,14 +16,9 @@ size_of() {
   wc -c < "$1"
 }
 
-new_table() {
-  rm -rf db
-  cp -R original db
-}
-
-expect_only_the_table() {
+expect_sound_and_tidy() {
   "$PROGRAM" db check t > /dev/null
-  test "$(ls -A db | xargs)" = "t.lock t.slots"
+  expect_only_tables t
 }
 
 # The orders are all updated, and then the oldest 80% are purged.
@@ -38,14 +32,14 @@ old_size=$(size_of original/t.slots)
 # With any sizes, it does as well as a new table, and as the dry run said.
 for sizes in "--page-size 1024 --slot-size 512" "--page-size 65536 --slot-size 32768" \
     "--page-size 65536 --slot-size 512" ""; do
-  new_table
+  copy_original
   "$PROGRAM" db compact t --dry-run $sizes > planned
   cmp db/t.slots original/t.slots
   "$PROGRAM" db compact t $sizes | cmp - planned
   new_size=$(size_of db/t.slots)
   printf 'file bytes before: %d\nfile bytes after: %d\n' "$old_size" "$new_size" | cmp - planned
   "$PROGRAM" db scan t | cmp - rows
-  expect_only_the_table
+  expect_sound_and_tidy
 
   "$PROGRAM" db create fresh --max-slack 0 $sizes
   "$PROGRAM" db load fresh < rows
@@ -55,30 +49,28 @@ test $((new_size * 5)) -lt "$old_size"
 
 # Runs a compaction in which no file may be written past that percentage of the new size.
 compact_within() {
-  (trap '' XFSZ && ulimit -f $((new_size * $1 / 100 / 512)) && "$PROGRAM" db compact t)
+  with_file_limit $((new_size * $1 / 100 / 512)) "$PROGRAM" db compact t
 }
 
-new_table
-code=0
-compact_within 90 > out 2> /dev/null || code=$?
-test "$code" -eq 4
+copy_original
+expect_exit 4 compact_within 90
 test ! -s out
 cmp db/t.slots original/t.slots
-expect_only_the_table
+expect_sound_and_tidy
 compact_within 101 | cmp - planned
-expect_only_the_table
+expect_sound_and_tidy
 
 # A kill changes no row, and the next change gets the room back.
 for delay in 0.01 0.03 0.06 0.09 0.12 0.2; do
-  new_table
+  copy_original
   timeout -s KILL "$delay" "$PROGRAM" db compact t --slot-size 2048 > /dev/null || test $? -eq 137
   "$PROGRAM" db scan t | cmp - rows
   "$PROGRAM" db put t other row
-  expect_only_the_table
+  expect_sound_and_tidy
 done
 
 # Changes that are made while the slots keep changing size are all kept.
-new_table
+copy_original
 for writer in a b; do
   for i in $(seq 20); do "$PROGRAM" db put t "$writer$i" row; done &
 done
@@ -88,14 +80,14 @@ for slot_size in 512 8192 1024 4096; do
 done
 wait
 test "$("$PROGRAM" db scan t --to order | wc -l)" -eq 40
-expect_only_the_table
+expect_sound_and_tidy
 
 # A scan whose output isn't being taken makes way, and still prints the same.
-new_table
+copy_original
 timeout 100 "$PROGRAM" db scan t | {
   dd bs=1 count=1 2> /dev/null
   "$PROGRAM" db --wait 20 compact t --slot-size 1024 > /dev/null
   cat
 } | cmp - rows
 test "$(size_of db/t.slots)" -lt "$old_size"
-expect_only_the_table
+expect_sound_and_tidy

@@ -1,7 +1,6 @@
 #!/bin/sh
 # Runs the built program, $PROGRAM, on more rows than its cache holds, and at the extreme sizes.
-set -eu
-export LC_ALL=C
+. "$(dirname "$0")/helpers.sh"
 
 statistic() {
   "$PROGRAM" db stats "$1" | sed -n "s/^$2: \(-\{0,1\}[0-9]*\).*/\1/p"
@@ -53,9 +52,7 @@ changed=$(cmp -l before after | awk '{ print int(($1 - 1) / 4096) }' | uniq)
 test "$(echo "$changed" | wc -l)" -eq 4
 for slot in $changed; do
   dd if=before of=db/orders.slots bs=4096 skip="$slot" seek="$slot" count=1 conv=notrunc 2> /dev/null
-  code=0
-  "$PROGRAM" db get orders order:00600000 > out 2> /dev/null || code=$?
-  test "$code" -eq 3
+  expect_exit 3 "$PROGRAM" db get orders order:00600000
   test ! -s out
   cp after db/orders.slots
 done

@@ -1,7 +1,6 @@
 #!/bin/sh
 # Touches a table's file with the real cp, mv, rm and ln during a load by the built program, $PROGRAM.
-set -eu
-export LC_ALL=C
+. "$(dirname "$0")/helpers.sh"
 
 "$PROGRAM" original create t
 seq 20000 | sed 's/$/\told value of the row/' | "$PROGRAM" original load t
@@ -10,8 +9,8 @@ cp original/t.slots older
 
 for action in "cp backup db/t.slots" "cp -p backup db/t.slots" "mv backup db/t.slots" \
     "mv db/t.slots db/u.slots" "rm db/t.slots" "ln db/t.slots db/u.slots" "ln db/t.slots backup2"; do
-  rm -rf db backup2
-  cp -R original db
+  copy_original
+  rm -f backup2
   cp older backup
 
   code=0

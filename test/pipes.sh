@@ -1,19 +1,12 @@
 #!/bin/sh
 # Pipes a table's scan into commands that change the same table, with the built program, $PROGRAM.
-set -eu
-export LC_ALL=C
+. "$(dirname "$0")/helpers.sh"
 
 # These are many times what a pipe holds.
 new_table() {
   rm -rf db
   "$PROGRAM" db create t
   seq 100000 160000 | sed 's/$/\tshipped from the north depot/' | "$PROGRAM" db load t
-}
-
-# The limit on a file's size leaves room for the journal, but not for the table's last slots.
-leave_a_journal() {
-  (trap '' XFSZ && ulimit -f 200 && "$PROGRAM" db put t other row 2> /dev/null)
-  test -e db/t.journal
 }
 
 # This writer takes its lock, and then has to wait for the scan.
@@ -34,7 +27,7 @@ rewrite() {
   test "$("$PROGRAM" db scan t | grep -c 'returned from the north depot$')" -eq 60000
   test "$("$PROGRAM" db get t other)" = row
   "$PROGRAM" db check t
-  test "$(ls -A db | xargs)" = "t.lock t.slots"
+  expect_only_tables t
 }
 
 # A load can be held up by a journal, by another writer, or by a writer that a journal holds up.

@@ -1,7 +1,6 @@
 #!/bin/sh
 # Runs streams of readers and of changes beside each other, with the built program, $PROGRAM.
-set -eu
-export LC_ALL=C
+. "$(dirname "$0")/helpers.sh"
 
 "$PROGRAM" db create t
 seq -w 1000000 | sed 's/$/\tshipped from the north depot/' | "$PROGRAM" db load t

@@ -1,24 +1,11 @@
 #!/bin/sh
 # Changes a table while the output of a reader sits in a pipe, with the built program, $PROGRAM.
-set -eu
-export LC_ALL=C
+. "$(dirname "$0")/helpers.sh"
 
 # The rows and the long value are each many times what a pipe holds.
 "$PROGRAM" original create t
 seq 100000 160000 | sed 's/$/\tshipped from the north depot/' | "$PROGRAM" original load t
 head -c 1000000 /dev/urandom | "$PROGRAM" original put t long
-
-new_table() {
-  rm -rf db
-  cp -R original db
-}
-
-# The limit on a file's size leaves room for the journal, but not for the table's last slots.
-new_table_with_a_journal() {
-  new_table
-  (trap '' XFSZ && ulimit -f 200 && "$PROGRAM" db put t other row 2> /dev/null)
-  test -e db/t.journal
-}
 
 # These change every leaf, and use the long value's slots for something else.
 change() {
@@ -51,13 +38,14 @@ interrupt() {
 
   echo end | cat expected - | cmp - printed
   "$PROGRAM" db check t > /dev/null
-  test "$(ls -A db | xargs)" = "t.lock t.slots"
+  expect_only_tables t
 }
 
-for table in new_table new_table_with_a_journal; do
+for beforehand in true leave_a_journal; do
   for meanwhile in change change_while_sipping; do
     for reader in "scan t" "scan t --from 120000 --to 150000" "scan t --raw --to long" "get t long"; do
-      "$table"
+      copy_original
+      "$beforehand"
       interrupt "$meanwhile" $reader
       test "$("$PROGRAM" db get t 150000)" = returned
     done
@@ -66,7 +54,7 @@ done
 
 # A few bytes of output wait too, if the pipe is already full.
 for reader in "scan t --to 100001" "get t 100000" "stats" "check t" "compact t" "compact t --dry-run"; do
-  new_table
+  copy_original
   { head -c 65536 /dev/zero && timeout 100 "$PROGRAM" db $reader; } | {
     sleep 0.5
     change
@@ -75,7 +63,7 @@ for reader in "scan t --to 100001" "get t 100000" "stats" "check t" "compact t" 
 done
 
 # A raw scan that has come to a row that it can't print lets go of the table before it waits.
-new_table
+copy_original
 "$PROGRAM" db -e put t 100001 'two\nlines'
 { head -c 65536 /dev/zero && timeout 100 "$PROGRAM" db scan t --raw 2> /dev/null || echo $? > code; } | {
   sleep 0.5
@@ -85,15 +73,15 @@ new_table
 test "$(cat code)" -eq 2
 
 # A scan that has no room for a copy still prints everything, and the change gives up.
-new_table
+copy_original
 "$PROGRAM" db scan t > expected
-(trap '' XFSZ && ulimit -f 200 && timeout 100 "$PROGRAM" db scan t) | {
+with_file_limit 200 timeout 100 "$PROGRAM" db scan t | {
   dd bs=1 count=1 2> /dev/null
   "$PROGRAM" db --wait 2 put t other row 2> /dev/null || echo $? > code
   cat
 } | cmp - expected
 test "$(cat code)" -eq 5
-test "$(ls -A db | xargs)" = "t.lock t.slots"
+expect_only_tables t
 
 # A scan that's killed leaves no copy behind.
 sh -c 'echo $$ > pid && exec "$PROGRAM" db scan t' | {
@@ -102,7 +90,7 @@ sh -c 'echo $$ > pid && exec "$PROGRAM" db scan t' | {
   kill -KILL "$(cat pid)"
   cat > /dev/null
 }
-test "$(ls -A db | xargs)" = "t.lock t.slots"
+expect_only_tables t
 
 # A scan whose output is no longer wanted ends as any program does.
 { "$PROGRAM" db scan t 2> /dev/null || echo $? > code; } | head -n 1 > /dev/null

@@ -1,8 +1,7 @@
 #!/bin/sh
 # Loads 100 MB of short rows in no order, with the built program, $PROGRAM. That may take three times
 # as long as sorting and loading them.
-set -eu
-export LC_ALL=C
+. "$(dirname "$0")/helpers.sh"
 
 seq -w 0 9999999 | sed 's/$/\t1/' | shuf > rows
 "$PROGRAM" db create sorted
@@ -18,4 +17,4 @@ timeout "$limit" "$PROGRAM" db load t < rows
 "$PROGRAM" db create wide --page-size 65536 --slot-size 32768
 cat rows | timeout "$limit" "$PROGRAM" db load wide
 "$PROGRAM" db scan wide | cmp - sorted
-test "$(ls -A db | xargs)" = "sorted.lock sorted.slots t.lock t.slots wide.lock wide.slots"
+expect_only_tables sorted t wide
