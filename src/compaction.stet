@@ -39,7 +39,7 @@ pub fn compact(store: Path, name: TableName, request: Request = Request {}) -> O
 
   // A request that's refused has committed nothing.
   claim if fails SlotTooSmall(_) { Journal.commit never called }
-  claim if fails resize.Problem(_) { Journal.commit never called }
+  claim if fails layout.Mismatch(_) { Journal.commit never called }
 
   // It never says that the file's size has changed unless it has committed the new table.
   claim if succeeds and result.after != result.before { Journal.commit returned _ }

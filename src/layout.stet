@@ -15,7 +15,26 @@ pub type SlotId = Int where 0 <= it < 1 << 40
 
 pub const checksum_size = 4
 
-pub data Layout { page_size: PageSize, slot_size: SlotSize } where slot_size * 2 <= page_size
+pub data Layout { page_size: PageSize, slot_size: SlotSize } where slot_fits(page_size, slot_size)
+
+// A page, a slot and a limit on slack don't go together.
+pub table Mismatch | message: LogLine {
+  slot_too_large   | "--slot-size can be at most half of --page-size"
+  too_much_slack   | "--max-slack can be at most --page-size less --slot-size"
+}
+
+// Returns none if a table may have these sizes. Whatever gives a table its sizes, or reads them
+// from a file, asks this.
+pub fn mismatch(page_size: PageSize, slot_size: SlotSize, slack_limit: Int) -> Mismatch? {
+  if not slot_fits(page_size, slot_size) { return :slot_too_large }
+  if slack_limit > Layout { page_size, slot_size }.highest_slack_limit() { return :too_much_slack }
+  none
+}
+
+fn slot_fits(page_size: PageSize, slot_size: SlotSize) -> Bool { slot_size * 2 <= page_size }
+
+// With more slack than this, pages would be split that fit their slots without being compressed.
+pub fn Layout.highest_slack_limit(self) -> Int { @page_size - @slot_size }
 
 pub fn Layout.max_payload_size(self) -> Size { @slot_size - checksum_size }
 

@@ -5,7 +5,7 @@ import system
 import ./baseline { Hazard }
 import ./compaction { SlotTooSmall }
 import ./journal { Journal }
-import ./layout { Damaged, Layout, PageSize, SlotSize }
+import ./layout { Damaged, Layout, Mismatch, PageSize, SlotSize }
 import ./lines { NeedsEscapes }
 import ./loader { BadLine, Loader }
 import ./patience { Allowance, Busy, Patience }
@@ -59,15 +59,16 @@ data Sizes {
   slot_size: SlotSize = 4096,    // bytes that a page gets on disk
   max_slack: Size?,              // the most bytes of a page to keep empty (default: half)
 }
-  where slot_size * 2 <= page_size, "--slot-size can be at most half of --page-size",
-    (max_slack else 0) <= page_size - slot_size,
-    "--max-slack can be at most --page-size less --slot-size"
 
 Sizes is cli.Cli {
   page_size as "--page-size BYTES",
   slot_size as "--slot-size BYTES",
   max_slack as "--max-slack BYTES"
 }
+
+fn Sizes.slack_limit(self) -> Int { @max_slack else (@page_size / 2) }
+
+fn Sizes.mismatch(self) -> Mismatch? { layout.mismatch(@page_size, @slot_size, @slack_limit()) }
 
 data Compacting {
   dry_run: Bool,         // print what it would come to, and change nothing
@@ -116,6 +117,10 @@ table Exit    | code: u8 {
 
 fn main() -> u8 {
   options = cli.read<Options>("slots") catch e { return cli.report(e) }
+  if options.command is :create(_, sizes) and sizes.mismatch() is some(mismatch) {
+    return cli.report(cli.invalid("slots", mismatch.message))
+  }
+
   with Patience = Allowance { time: options.wait.time } {
     exit_code_of(work: () => run(options.store.path(), options.command, options.escaped))
   }
@@ -125,7 +130,7 @@ fn main() -> u8 {
 // the failure's code.
 fn exit_code_of(
   prefix: Str = "",
-  work: fn() -> u8 fails NoSuchRow | TableError | InTheWay | Busy | KeyTooLong | SlotTooSmall | resize.Problem | lines.Problem | BadLine | NeedsEscapes | Damaged | Hazard | io.Error,
+  work: fn() -> u8 fails NoSuchRow | TableError | InTheWay | Busy | KeyTooLong | SlotTooSmall | Mismatch | lines.Problem | BadLine | NeedsEscapes | Damaged | Hazard | io.Error,
 ) -> u8 {
   work() catch e {
     (exit, message): (Exit, Text) = match e {
@@ -138,7 +143,7 @@ fn exit_code_of(
       KeyTooLong(key) => (:bad_request, key.message())
       SlotTooSmall(slot) =>
         (:bad_request, "a key has {slot.key_size} bytes, and the new slot's limit is {slot.limit}")
-      resize.Problem(problem) => (:bad_request, problem.message)
+      Mismatch(mismatch) => (:bad_request, mismatch.message)
       lines.Problem(problem) => (:bad_request, problem.message)
       BadLine(line) => (:bad_request, "line {line.number}: {line.problem}")
       NeedsEscapes(row) => (:bad_request, needs_escapes(row))
@@ -164,7 +169,7 @@ fn run(store: Path, command: Command, is_escaped: Bool) -> u8 {
   match command {
     :create(name, sizes) => {
       shape = Layout { page_size: sizes.page_size, slot_size: sizes.slot_size }
-      tables.create(store, name, shape, sizes.max_slack else (sizes.page_size / 2))
+      tables.create(store, name, shape, sizes.slack_limit())
     }
     :put(name, key, value) => {
       contents = if value is some(text) { operand_bytes(text, is_escaped) } else { io.read_stdin() }

@@ -63,8 +63,7 @@ pub fn Pager.new(take file: SlotFile, cache_size: Size = default_cache_size) -> 
   var at = 0
   header = bytes.try_decode_at<Header>(file.read_header(), edit at)
     else fail Damaged { problem: "its header can't be read" }
-  if file.slot_size * 2 > header.page_size
-      or header.slack.limit > header.page_size - file.slot_size {
+  if layout.mismatch(header.page_size, file.slot_size, header.slack.limit) is not none {
     fail Damaged { problem: "its header has impossible sizes" }
   }
 

@@ -4,10 +4,14 @@
 // as soon as its failures count as frequent, and adds a step of slack. Several calm rounds in a row
 // take one away, so that a table whose rows have come to compress better gets its space back.
 import bytes { Bytes }
+import ./layout { Layout }
 
 const round_size = 32
 const frequent_failures = 2  // That's over 5% of a round.
 const calm_rounds_to_shrink = 4
+
+// How many steps of slack would take up a whole page.
+const steps_per_page = 64
 
 type Amount = Int where 0 <= it <= 65_536
 
@@ -29,6 +33,13 @@ pub fn Slack.new(limit: Amount, step: Amount) -> Slack {
   require step > 0
 
   Slack { limit, step }
+}
+
+// The slack of a table that has learned nothing yet.
+pub fn initial(sizes: Layout, limit: Int) -> Slack {
+  require 0 <= limit <= sizes.highest_slack_limit()
+
+  Slack(limit, sizes.page_size / steps_per_page)
 }
 
 // Keeps all that has been learned, as far as the limit allows.

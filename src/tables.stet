@@ -7,12 +7,9 @@ import ./layout { Layout }
 import ./pager { Pager }
 import ./patience
 import ./report
-import ./slack { Slack }
+import ./slack
 import ./slot_file { SlotFile, TableName }
 import ./tree
-
-// How many steps of slack would take up a whole page.
-const slack_steps_per_page = 64
 
 // A scan reads each leaf once, so this only has to hold the branches above one.
 const reader_cache_size = 1 << 20
@@ -27,19 +24,8 @@ pub fn KeyTooLong.message(self) -> Text {
 
 pub type Table { pub readonly pages: Pager, has_changed: Bool = false }
 
-// With more slack than this, pages would be split that fit their slots without being compressed.
-pub fn highest_slack_limit(sizes: Layout) -> Int { sizes.page_size - sizes.slot_size }
-
-pub fn new_slack(sizes: Layout, limit: Int) -> Slack {
-  require 0 <= limit <= highest_slack_limit(sizes)
-
-  Slack(limit, sizes.page_size / slack_steps_per_page)
-}
-
 pub fn create(store: Path, name: TableName, sizes: Layout, slack_limit: Int) {
-  require 0 <= slack_limit <= highest_slack_limit(sizes)
-
-  pager.create(store, name, sizes, new_slack(sizes, slack_limit))
+  pager.create(store, name, sizes, slack.initial(sizes, slack_limit))
 }
 
 // Opens a table only to read it. Its rows stay as they are for as long as it's open, which holds up
