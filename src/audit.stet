@@ -11,11 +11,11 @@ type Audit {
   longest_key: Size = 0,
 }
 
-// Fails at the first problem.
-pub fn check(edit pages: Pager) { _ = check_and_measure(edit pages) }
+// What a check has learned about a table that's sound.
+pub data Findings { longest_key: Size }
 
-// Returns the size of the longest key too.
-pub fn check_and_measure(edit pages: Pager) -> Size {
+// Fails at the first problem.
+pub fn check(edit pages: Pager) -> ignorable Findings {
   var audit = Audit {}
   root = pages.header.root
   audit.visit_page(edit pages, root, pages.page(root).level, [], none)
@@ -24,6 +24,8 @@ pub fn check_and_measure(edit pages: Pager) -> Size {
   pages.follow_chain(pages.header.first_free, :free, (id, _) => free.push(id))
   for id in free { audit.note(id, pages.header.slot_count) }
   audit.counts.free_slots = free.size
+
+  pages.check_file_not_longer()
   for id in pages.ledger_slots() { audit.note(id, pages.header.slot_count) }
 
   for id in 1..pages.header.slot_count {
@@ -36,7 +38,7 @@ pub fn check_and_measure(edit pages: Pager) -> Size {
     fail Damaged { problem: "its header's counts aren't those of its slots" }
   }
 
-  audit.longest_key
+  Findings { longest_key: audit.longest_key }
 }
 
 fn holdings(counts: Counts) -> [Int; 5] {

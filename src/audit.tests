@@ -83,8 +83,8 @@ test "a page at the wrong level is found, and its entries aren't taken for rows"
 test "a long value that can't be expanded is found" {
   var pages = two_leaves()
   tree.put(edit pages, "c", cell.store(edit pages, "c", noise(600)))
-  (next, _) = pages.read_linked(4, :overflow)
-  pages.write_linked(4, :overflow, next, [1, 9])
+  (next, _) = pages.read_chained(4, :overflow)
+  pages.write_chained(4, :overflow, next, [1, 9])
   expect check(edit pages) fails Damaged {
     problem: "the value that starts in slot 4 can't be read",
   }

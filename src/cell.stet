@@ -83,11 +83,11 @@ fn write_chain(edit pages: Pager, value: [u8]) -> SlotId {
     cursor.put_length_prefixed(edit stream, squeeze.compress(block))
   }
 
-  pieces = stream.chunks(pages.layout.max_payload_size() - pager.link_size).list()
+  pieces = stream.chunks(pages.layout.max_payload_size() - pager.chain_head_size).list()
   ids = List.filled_by(pieces.size, _ => pages.allocate())
   for i, piece in pieces {
     next = if i + 1 < ids.size { ids[i + 1] } else { pager.end_of_chain }
-    pages.write_linked(ids[i], :overflow, next, piece)
+    pages.write_chained(ids[i], :overflow, next, piece)
   }
 
   pages.header.counts.overflow_slots += ids.size

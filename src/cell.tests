@@ -42,8 +42,8 @@ test "long values come back, at the edges of slots and blocks" {
 test "a chain that's cut short or loops is damage" {
   var pages = new_pager()
   cell = store(edit pages, "k", noise(1200))
-  (_, piece) = pages.read_linked(3, :overflow)
-  pages.write_linked(3, :overflow, each(pager.end_of_chain, 1, 2), piece)
+  (_, piece) = pages.read_chained(3, :overflow)
+  pages.write_chained(3, :overflow, each(pager.end_of_chain, 1, 2), piece)
   expect value_of(edit pages, cell) fails Damaged { .. }
 }
 

@@ -35,7 +35,7 @@ pub fn compact(store: Path, name: TableName, request: Request = Request {}) -> O
   claim before Table.scan(_, _, _, _) { slot_file.open_to_write returned _ }
 
   // Damage is never packed into a table that looks sound.
-  claim before Journal.commit(_, _, _, _) { audit.check_and_measure returned _ }
+  claim before Journal.commit(_, _, _, _) { audit.check returned _ }
 
   // A request that's refused has committed nothing.
   claim if fails SlotTooSmall(_) { Journal.commit never called }
@@ -116,7 +116,7 @@ fn rebuild(take target: SlotFile, request: Request) -> Rebuilt {
 fn approve(edit source: Table, request: Request) -> (Layout, Slack) {
   (sizes, slack) = request.apply(source.pages.layout, source.pages.header.slack)
   source.pages.check_file_size()
-  (key_size, limit) = (source.check_and_measure(), sizes.max_key_size())
+  (key_size, limit) = (source.check().longest_key, sizes.max_key_size())
   if key_size > limit { fail SlotTooSmall { key_size, limit } }
   (sizes, slack)
 }

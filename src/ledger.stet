@@ -55,7 +55,7 @@ pub fn open(take file: SlotFile, top: Link) -> Ledger {
 // Opens a table that has no ledger yet. A writer starts one, from the slots as they are.
 pub fn start(take file: SlotFile, slot_count: SlotId) -> Ledger {
   // Starting a ledger makes the file longer, so this refuses a header from before that.
-  file.check_ends_by(slot_count)
+  file.check_file_not_longer(slot_count)
   file.has_ledger = false
 
   var started = Ledger { file, top: none, nodes: Map() }
@@ -123,11 +123,15 @@ pub fn Ledger.discard(take self) { (take @file).discard() }
 
 pub fn Ledger.make_way(edit self) { @file.make_way() }
 
-pub fn Ledger.check_size(self, slot_count: SlotId) { @file.check_size(slot_count) }
+pub fn Ledger.check_file_size(self, slot_count: SlotId) { @file.check_file_size(slot_count) }
 
-// Checks the whole ledger and the size of the file, and returns the slots that the ledger takes up.
-pub fn Ledger.own_slots(edit self, slot_count: SlotId) -> List<SlotId> {
-  @file.check_ends_by(slot_count)
+pub fn Ledger.check_file_not_longer(self, slot_count: SlotId) {
+  @file.check_file_not_longer(slot_count)
+}
+
+// Returns the slots that the ledger itself takes up. It reads them all, so it fails if one is
+// damaged.
+pub fn Ledger.ledger_slots(edit self, slot_count: SlotId) -> List<SlotId> {
   for id in 0..slot_count by @leaf_width() { _ = @recorded(id) }
   @nodes.filter_map((_, node) => node.id)
 }

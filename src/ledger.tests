@@ -28,6 +28,7 @@ fn Saved.change(edit self, payload: [u8], ids: [SlotId] = [], added: Size = 0) -
   for id in written { writer.write(id, payload) }
   @top = writer.save(edit @slot_count)
   expect writer.commit("") is none
+  open_to_read().check_file_size(@slot_count)
   written
 }
 
@@ -38,10 +39,10 @@ fn put_back(earlier: [u8], id: SlotId) {
 test "the first change starts a ledger, from the slots that are there" {
   var saved = Saved()
   expect saved.reader().read(1).starts_with("first")
-  expect saved.reader().own_slots(2) == []
+  expect saved.reader().ledger_slots(2) == []
 
   _ = saved.change("added", added: 1)
-  expect saved.reader().own_slots(saved.slot_count) == [3] and saved.slot_count == 4
+  expect saved.reader().ledger_slots(saved.slot_count) == [3] and saved.slot_count == 4
   expect saved.reader().read(1).starts_with("first")
   expect saved.reader().read(2).starts_with("added")
 }
@@ -71,7 +72,7 @@ test "slots read back as the ledger grows, by a level at a time or by two at onc
   for step, added in steps {
     for id in saved.change("step {step}", added: added) { model[id] = "step {step}" }
     var reader = saved.reader()
-    own = reader.own_slots(saved.slot_count)
+    own = reader.ledger_slots(saved.slot_count)
     expect (own + model.keys()).sorted() == List.filled_by(saved.slot_count - 2, i => i + 2)
     for id, payload in model { expect reader.read(id).starts_with(payload) }
   }
@@ -139,5 +140,5 @@ test "a reader keeps few nodes however many slots it reads, and still checks eac
   }
 
   expect reader.read(ids[0]) fails Damaged { .. }
-  expect reader.own_slots(saved.slot_count).size == saved.slot_count - 2 - ids.size
+  expect reader.ledger_slots(saved.slot_count).size == saved.slot_count - 2 - ids.size
 }

@@ -41,7 +41,7 @@ pub fn Packer.finish(take self) -> Finished {
 
   // A new table has no ledger until it has rows, and this one mustn't be larger.
   has_rows = packed.header.counts.rows > 0
-  packed.finish(has_ledger: has_rows)
+  packed.finish(saves_ledger: has_rows)
 }
 
 fn Packer.add_entry(edit self, level: u8, key: [u8], value: [u8]) {

@@ -12,11 +12,12 @@ import ./slot_file { SlotFile, TableName }
 // How many bytes of uncompressed pages to keep.
 pub const default_cache_size = 64 << 20
 
-// Slot 0 is the header, so no slot links to it.
+// Slot 0 is the header, so it's in no chain.
 pub const end_of_chain = 0
 
-// A linked slot's payload begins with its kind and the next slot's id.
-pub const link_size = 9
+// Free slots and overflow slots are kept in chains. The payload of each begins with its kind and
+// the next slot's id.
+pub const chain_head_size = 9
 
 // What a table holds, and what has been done to it since it was made.
 pub data Counts {
@@ -112,12 +113,13 @@ pub fn Pager.successor(self, take file: SlotFile, sizes: Layout, take slack: Sla
 
 pub fn Pager.make_way(edit self) { @file.make_way() }
 
-pub fn Pager.check_file_size(self) { @file.check_size(@header.slot_count) }
+pub fn Pager.check_file_size(self) { @file.check_file_size(@header.slot_count) }
+
+pub fn Pager.check_file_not_longer(self) { @file.check_file_not_longer(@header.slot_count) }
 
 pub fn Pager.file_bytes(self) -> Size { @header.slot_count * @layout.slot_size }
 
-// Checks the ledger and the size of the file, and returns the slots that the ledger takes up.
-pub fn Pager.ledger_slots(edit self) -> List<SlotId> { @file.own_slots(@header.slot_count) }
+pub fn Pager.ledger_slots(edit self) -> List<SlotId> { @file.ledger_slots(@header.slot_count) }
 
 // Only read the result. A change has to go through the methods below, or it won't be saved.
 pub fn Pager.page(edit self, id: SlotId) -> edit Page fails Damaged | io.Error {
@@ -165,26 +167,26 @@ pub fn Pager.allocate(edit self) -> SlotId {
     return @header.slot_count - 1
   }
 
-  @header.first_free = @read_linked(id, :free).0
+  @header.first_free = @read_chained(id, :free).0
   @header.counts.free_slots -= 1
   id
 }
 
 pub fn Pager.release(edit self, id: SlotId) {
-  @write_linked(id, :free, @header.first_free, [])
+  @write_chained(id, :free, @header.first_free, [])
   @header.first_free = id
   @header.counts.free_slots += 1
 }
 
-pub fn Pager.write_linked(edit self, id: SlotId, kind: SlotKind, next: SlotId, contents: [u8]) {
+pub fn Pager.write_chained(edit self, id: SlotId, kind: SlotKind, next: SlotId, contents: [u8]) {
   @file.write(id, concat([[kind.mark], u64(next).le_bytes(), contents]))
 }
 
 // Returns the next slot's id, and the rest of the payload.
-pub fn Pager.read_linked(edit self, id: SlotId, kind: SlotKind) -> (SlotId, List<u8>) {
+pub fn Pager.read_chained(edit self, id: SlotId, kind: SlotKind) -> (SlotId, List<u8>) {
   payload = @file.read(id)
   if payload[0] == kind.mark and SlotId.of(payload.load_le64(1)) is some(next) {
-    return (next, copy payload[link_size..])
+    return (next, copy payload[chain_head_size..])
   }
 
   fail Damaged { problem: "slot {id} isn't the {kind.name} slot that it should be" }
@@ -199,7 +201,7 @@ pub fn Pager.follow_chain(edit self, first: SlotId, kind: SlotKind, visit: fn(Sl
     }
 
     seen.add(id)
-    (next, contents) = @read_linked(id, kind)
+    (next, contents) = @read_chained(id, kind)
     visit(id, contents)
     id = next
   }
@@ -228,7 +230,7 @@ pub fn Pager.commit(take self) -> io.Error? { @finish().commit() }
 // A table whose slots have all been written to its draft, but for the header.
 pub type Finished { pub readonly file_bytes: Size, file: Ledger, header: Header }
 
-pub fn Pager.finish(take self, has_ledger: Bool = true) -> Finished {
+pub fn Pager.finish(take self, saves_ledger: Bool = true) -> Finished {
   Pager { header, layout: sizes, file, cache, unwritten } = take self
   var draft = file, new_header = copy header
   for id in unwritten {
@@ -236,7 +238,7 @@ pub fn Pager.finish(take self, has_ledger: Bool = true) -> Finished {
     draft.write(id, cache.value(index).payload())
   }
 
-  if has_ledger { new_header.ledger = draft.save(edit new_header.slot_count) }
+  if saves_ledger { new_header.ledger = draft.save(edit new_header.slot_count) }
   Finished { file_bytes: new_header.slot_count * sizes.slot_size, file: draft, header: new_header }
 }
 

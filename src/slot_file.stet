@@ -379,15 +379,15 @@ fn SlotFile.size_in_use(self) -> Size {
   if @changes is some(unfinished) and unfinished.is_whole_table() { 0 } else { @file.size() }
 }
 
-pub fn SlotFile.check_ends_by(self, slot_count: SlotId) {
+pub fn SlotFile.check_file_not_longer(self, slot_count: SlotId) {
   if @size_in_use() > slot_count * @slot_size {
     fail Damaged { problem: "its file is longer than its header says" }
   }
 }
 
 // Fails unless the file has just that many slots, or will once its journal has been applied.
-pub fn SlotFile.check_size(self, slot_count: SlotId) {
-  @check_ends_by(slot_count)
+pub fn SlotFile.check_file_size(self, slot_count: SlotId) {
+  @check_file_not_longer(slot_count)
   if @file.size() < (@changes?.kept_slot_count else slot_count) * @slot_size {
     fail Damaged { problem: "its file has been cut short" }
   }

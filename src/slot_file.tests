@@ -279,7 +279,7 @@ test "a new table takes the place of the whole file, at once or from the journal
   if each(false, true) {
     leave_a_journal(:unapplied, () => writer_of_a_new_table(slot_size).commit())
     expect shows("new") and io.read("db/t.slots").size == 4 * 1024
-    open_to_read("db", "t").check_size(2)
+    open_to_read("db", "t").check_file_size(2)
     open_to_write("db", "t").discard()
   } else {
     expect writer_of_a_new_table(slot_size).commit() is none

@@ -141,7 +141,4 @@ pub fn Table.report(self) -> Text {
 }
 
 // Reads the whole table, and fails if it's damaged.
-pub fn Table.check(edit self) { audit.check(edit @pages) }
-
-// Returns the size of the longest key too.
-pub fn Table.check_and_measure(edit self) -> Size { audit.check_and_measure(edit @pages) }
+pub fn Table.check(edit self) -> ignorable audit.Findings { audit.check(edit @pages) }

@@ -220,7 +220,7 @@ fn table_with_no_ledger(last_byte: u8) -> List<u8> {
   create_small()
   var opened = Table { pages: Pager(open_to_write()) }
   opened.put("long", noise(70_000) + [last_byte])
-  expect (take opened.pages).finish(has_ledger: false).commit() is none
+  expect (take opened.pages).finish(saves_ledger: false).commit() is none
   io.read("db/t.slots")
 }
 
