@@ -45,15 +45,11 @@ fn change<E>(name: TableName, work: fn(edit Table) fails E) {
 }
 
 // Returns how many changes it made to files.
-fn load(name: TableName, text: Str, batch_size: Size = 300_000) -> Int {
+fn load_text(name: TableName, text: Str, batch_size: Size = 300_000) -> Int {
   io.save("input", text)
   before = Fs.changes_tried
-  var input = io.open("input").into_reader(), rows = Loader("db", :escaped, batch_size)
-  change(name, (edit opened) => {
-    rows.add_lines(edit opened, edit input)
-    rows.finish(edit opened)
-  })
-
+  var inputs: List<io.Reader> = [io.open("input").into_reader()]
+  change(name, (edit opened) => load(edit opened, "db", :escaped, edit inputs, batch_size))
   Fs.changes_tried - before
 }
 
@@ -64,10 +60,10 @@ fn put_one_by_one(name: TableName, rows: Rows) {
 test "in any order, a large load gives the rows that puts would, for about a sorted one's work" {
   set_time_limit(120s)
   rows = each(Order.all).arrange(rising_rows(12_000))
-  writes = load("loaded", lines_of(rows), each(300_000, default_batch_size))
+  writes = load_text("loaded", lines_of(rows), each(300_000, default_batch_size))
   put_one_by_one("put", rows)
   expect checked_rows("loaded") == checked_rows("put")
-  expect writes <= 3 * load("sorted", lines_of(rows.sorted_by(row => row.0[..])))
+  expect writes <= 3 * load_text("sorted", lines_of(rows.sorted_by(row => row.0[..])))
 }
 
 test "a load that's in order, or isn't over 1 MiB, gives the very file that puts would" {
@@ -76,7 +72,7 @@ test "a load that's in order, or isn't over 1 MiB, gives the very file that puts
 
   // With this row, which has no newline, 5242 others make exactly 1 MiB.
   rows = order.arrange(rising_rows(count)) + [(copy "z".bytes, "z".repeat(174).into_bytes())]
-  _ = load("loaded", lines_of(rows).trim_suffix("\n"))
+  _ = load_text("loaded", lines_of(rows).trim_suffix("\n"))
   put_one_by_one("put", rows)
   expect io.read("db/loaded.slots") == io.read("db/put.slots")
 }
@@ -87,10 +83,10 @@ test "a load only needs room to sort in if it's out of order, and more than a ba
   text = lines_of(order.arrange(rising_rows(12_000)))
   Fs.free_bytes = text.size + text.size / 2
   if order is :shuffled and batch_size < text.size {
-    expect load("t", text, batch_size) fails io.Error { reason: :full, .. }
+    expect load_text("t", text, batch_size) fails io.Error { reason: :full, .. }
     expect checked_rows("t") == [] and io.list_names("db") == ["t.lock", "t.slots"]
   } else {
-    _ = load("t", text, batch_size)
+    _ = load_text("t", text, batch_size)
   }
 }
 
@@ -99,7 +95,8 @@ test "input that's set aside keeps its lines whole, wherever its parts end" {
     lines_of(rising_rows(each(0, 1, 21, 100))) + each("", "k\tno newline", "k\t{"v".repeat(9000)}")
   io.save("input", text)
   var input = io.open("input").into_reader()
-  parts = set_aside(".", edit input, min_part_size: 1).map(part => part.read_all())
+  var parts = List<List<u8>>()
+  for part in take set_aside(".", edit input, min_part_size: 1) { parts.push(part.read_all()) }
   expect parts.flatten().trim_end() == text.bytes.trim_end()
   for i in 1..parts.size { expect parts[i - 1].ends_with("\n") }
 }
@@ -115,13 +112,9 @@ test "a load that was set aside is sorted in little more room than its input too
   io.make_folders("db")
   Fs.free_bytes = text.size + text.size / 3
 
-  var input = io.open("input").into_reader(), loader = Loader("db", :escaped, 300_000)
+  var input = io.open("input").into_reader()
   var parts = set_aside("db", edit input, min_part_size: 100_000)
-  change("loaded", (edit opened) => {
-    loader.add_parts(edit opened, edit parts)
-    loader.finish(edit opened)
-  })
-
+  change("loaded", (edit opened) => load(edit opened, "db", :escaped, edit parts, 300_000))
   put_one_by_one("put", rows)
   expect checked_rows("loaded") == checked_rows("put")
 }
@@ -135,6 +128,6 @@ test "in any order, a refusal names the first bad line, and leaves nothing" {
   )
 
   text = lines_of(order.arrange(rising_rows(6000))) + first + "a".repeat(300) + "\tv\n\\q\tv\n"
-  expect load("t", text) fails BadLine { number: 6001, problem }
+  expect load_text("t", text) fails BadLine { number: 6001, problem }
   expect checked_rows("t") == [] and io.list_names("db") == ["t.lock", "t.slots"]
 }

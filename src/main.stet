@@ -7,7 +7,7 @@ import ./compaction { SlotTooSmall }
 import ./journal { Journal }
 import ./layout { Damaged, Layout, Mismatch, PageSize, SlotSize }
 import ./lines { NeedsEscapes }
-import ./loader { BadLine, Loader }
+import ./loader { BadLine }
 import ./patience { Allowance, Busy, Patience }
 import ./resize
 import ./slot_file { InTheWay, TableError, TableName }
@@ -215,20 +215,16 @@ fn line_form(is_raw: Bool) -> lines.Form {
 // A pipe may be fed by the command that's holding this one up. So a load that can't start sets the
 // whole of a pipe aside before it waits any longer.
 fn load(store: Path, name: TableName, form: lines.Form) {
-  var input = io.stdin(), rows = Loader(store, form)
-  var may_set_aside = input.size() is none and Patience.left() > wait_with_unread_pipe
+  var input: List<io.Reader> = [io.stdin()]
+  var may_set_aside = input[0].size() is none and Patience.left() > wait_with_unread_pipe
   wait = if may_set_aside { wait_with_unread_pipe } else { forever }
   change(store, name, (edit opened) => {
     may_set_aside = false  // Lines that have been read can't be read again.
-    rows.add_lines(edit opened, edit input)
-    rows.finish(edit opened)
+    loader.load(edit opened, store, form, edit input)
   }, wait) catch Busy(busy) {
     if not may_set_aside { fail busy }
-    var parts = loader.set_aside(store, edit input)
-    change(store, name, (edit opened) => {
-      rows.add_parts(edit opened, edit parts)
-      rows.finish(edit opened)
-    })
+    var parts = loader.set_aside(store, edit input[0])
+    change(store, name, (edit opened) => loader.load(edit opened, store, form, edit parts))
   }
 }
 
