@@ -216,16 +216,26 @@ fn line_form(is_raw: Bool) -> lines.Form {
 // whole of a pipe aside before it waits any longer.
 fn load(store: Path, name: TableName, form: lines.Form) {
   var input: List<io.Reader> = [io.stdin()]
-  var may_set_aside = input[0].size() is none and Patience.left() > wait_with_unread_pipe
-  wait = if may_set_aside { wait_with_unread_pipe } else { forever }
-  change(store, name, (edit opened) => {
-    may_set_aside = false  // Lines that have been read can't be read again.
-    loader.load(edit opened, store, form, edit input)
-  }, wait) catch Busy(busy) {
-    if not may_set_aside { fail busy }
-    var parts = loader.set_aside(store, edit input[0])
-    change(store, name, (edit opened) => loader.load(edit opened, store, form, edit parts))
+  is_pipe = input[0].size() is none
+  if is_pipe and Patience.left() > wait_with_unread_pipe {
+    {
+      return put_lines(store, name, form, edit input, wait_with_unread_pipe)
+    } catch Busy(:not_started) {
+      input = loader.set_aside(store, edit input[0])
+    }
   }
+
+  put_lines(store, name, form, edit input, forever)
+}
+
+fn put_lines(
+  store: Path,
+  name: TableName,
+  form: lines.Form,
+  edit input: List<io.Reader>,
+  wait: Duration,
+) {
+  change(store, name, (edit opened) => loader.load(edit opened, store, form, edit input), wait)
 }
 
 fn scan(store: Path, name: TableName, from: [u8], to: [u8]?, form: lines.Form) {

@@ -2,7 +2,9 @@
 import io
 
 // Other commands have held this one up for too long.
-pub data Busy {}
+pub type Busy =
+  | gave_up
+  | not_started  // a change hadn't begun its work, so it can be tried again
 
 pub shared port Patience = Allowance { left, spend }
 
@@ -25,7 +27,7 @@ pub fn lock(file: io.File, shared: Bool = false, wait: Duration = forever) {
   started = Clock.monotonic()
   file.lock(min(wait, Patience.left()), shared) catch e {
     Patience.spend(Clock.monotonic() - started)
-    if e.reason is :busy { fail Busy {} }
+    if e.reason is :busy { fail Busy.gave_up }
     fail e
   }
 

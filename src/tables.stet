@@ -5,7 +5,7 @@ import ./audit
 import ./cell
 import ./layout { Layout }
 import ./pager { Pager }
-import ./patience
+import ./patience { Busy }
 import ./report
 import ./slack
 import ./slot_file { SlotFile, TableName }
@@ -46,7 +46,7 @@ pub fn change<E>(
   work: fn(edit Table) fails E,
 ) -> io.Error? {
   {
-    writer = slot_file.open_to_write(store, name, wait)
+    writer = slot_file.open_to_write(store, name, wait) catch Busy(_) { fail Busy.not_started }
     writer.or_abandon((take file, _) => attempt(file, cache_size, work))
   } catch e {
     // The first failure is the one to report, and the next writer removes any draft that's left.
