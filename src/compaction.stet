@@ -11,7 +11,8 @@ import ./pager { Finished }
 import ./patience
 import ./resize { Request }
 import ./slack { Slack }
-import ./slot_file { SlotFile, TableName, Turn }
+import ./slot_file { SlotFile, Turn }
+import ./table_paths { Paths, TableName }
 import ./tables { Table }
 
 // The file's bytes. There's a `warning` if the new table is saved, but had to be left in the
@@ -65,7 +66,7 @@ fn rehearse(store: Path, name: TableName, request: Request) -> Rebuilt {
 
 fn attempt(store: Path, name: TableName, request: Request) -> Outcome {
   // Opening a table to write finishes its journal, and a refusal mustn't do even that.
-  if slot_file.has_journal(store, name) {
+  if io.exists(Paths(store, name).journal) {
     var reader = tables.open(store, name)
     _ = approve(edit reader, request)
   }

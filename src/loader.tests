@@ -2,8 +2,8 @@ import random
 import system { FakeDisk }
 import ./layout { Layout }
 import ./samples { Rows }
-import ./slot_file { TableName }
 import ./stores { checked_rows }
+import ./table_paths { TableName }
 
 with Fs, Disk, FileInfo, FileControl = FakeDisk.new(), Stdin = system.FakeStdin { input: [] }
 

@@ -10,7 +10,8 @@ import ./lines { NeedsEscapes }
 import ./loader { BadLine }
 import ./patience { Allowance, Busy, Patience }
 import ./resize
-import ./slot_file { InTheWay, TableError, TableName }
+import ./slot_file { InTheWay }
+import ./table_paths { TableError, TableName }
 import ./tables { KeyTooLong, Table }
 
 // Keeps tables of rows in the folder STORE, with each page compressed into a smaller slot.
@@ -197,7 +198,7 @@ fn run(store: Path, command: Command, is_escaped: Bool) -> u8 {
     }
     :compact(name, options) => compact(store, name, options)
     :stats(some(name)) => return print_reports(store, [name])
-    :stats(none) => return print_reports(store, slot_file.table_names(store))
+    :stats(none) => return print_reports(store, table_paths.table_names(store))
   }
 
   0

@@ -7,7 +7,8 @@ import ./layout { Damaged, Layout, PageSize, SlotId, SlotKind }
 import ./ledger { Ledger }
 import ./page { Page }
 import ./slack { Slack }
-import ./slot_file { SlotFile, TableName }
+import ./slot_file { SlotFile }
+import ./table_paths { TableName }
 
 // How many bytes of uncompressed pages to keep.
 pub const default_cache_size = 64 << 20

@@ -1,27 +1,18 @@
-// One table's files, opened to read slots or to change them all at once.
-//
-//   NAME.slots    the slots. Readers share a lock on it, and a writer takes that lock only to commit
-//   NAME.lock     held by the one writer for as long as it runs
-//   NAME.draft    the slots that the writer has changed so far. It locks this while it waits for
-//                 readers, which asks them to make way, and has new ones wait behind it
-//   NAME.journal  a change that's committed, but may not be in NAME.slots yet
+// One table, opened to read slots or to change them all at once.
 //
 // Slot 0 begins with 'H', a signature and the slot size, and the rest of it is the caller's header.
 import file_changes
-import file_details
 import io
 import system { Disk }
 import ./baseline { Baseline, Hazard }
 import ./journal { Journal }
 import ./layout { Damaged, SlotId, SlotKind, SlotSize }
+import ./locks {
+  is_writer_waiting, keeps_readers_out, lock_out_readers, lock_out_writers,
+  wait_behind_ready_change,
+}
 import ./patience { Busy }
-
-// A name is part of a file's name. It has no capitals, since some disks ignore their case.
-pub type TableName = Text
-  where 1 <= it.size <= 200 and it.bytes.all(byte => byte is 'a'..='z' | '0'..='9' | '_' | '-'),
-    "must be 1 to 200 lower-case letters, digits, _ or -"
-
-pub type TableError = missing | exists
+import ./table_paths { Paths, TableError, TableName }
 
 // A file has the name of a table's draft, but there's no such table, so it may be someone's own.
 pub data InTheWay { file_name: Text }
@@ -33,18 +24,6 @@ const pause_between_copies = 1s
 
 // A reader that's done by then is out of a change's way sooner than if it had copied a large table.
 const pause_before_first_copy = 100ms
-
-type Paths { store: Path, slots: Path, lock: Path, draft: Path, journal: Path }
-
-fn Paths.new(store: Path, name: TableName) -> Paths {
-  Paths {
-    store,
-    slots: "{store}/{name}.slots",
-    lock: "{store}/{name}.lock",
-    draft: "{store}/{name}.draft",
-    journal: "{store}/{name}.journal",
-  }
-}
 
 // A draft that this command made. It's found again by its folder, which may have been renamed.
 type OwnDraft { folder: io.Folder, name: Text, stat: io.Stat }
@@ -118,22 +97,16 @@ pub fn create(store: Path, name: TableName, slot_size: SlotSize, header: [u8], p
   io.save(paths.slots, first + layout.seal(1, payload, slot_size))
 }
 
-fn has_table(paths: Paths) -> Bool { io.stat(paths.slots)?.kind == :file }
-
 fn check_no_stray_draft(paths: Paths, name: TableName) {
-  if io.exists(paths.draft) and not has_table(paths) { fail InTheWay { file_name: "{name}.draft" } }
+  if io.exists(paths.draft) and not paths.has_table() {
+    fail InTheWay { file_name: "{name}.draft" }
+  }
 }
 
 // The caller has to have locked out other writers.
 fn remove_leftover_draft(paths: Paths) {
-  if has_table(paths) { io.remove(paths.draft, durable: false) }
+  if paths.has_table() { io.remove(paths.draft, durable: false) }
 }
-
-pub fn table_names(store: Path) -> List<TableName> {
-  io.list_names(store).filter_map(name => TableName.of(try name.strip_suffix(".slots")))
-}
-
-pub fn has_journal(store: Path, name: TableName) -> Bool { io.exists(Paths(store, name).journal) }
 
 pub fn open_to_read(store: Path, name: TableName) -> SlotFile {
   // A new reader takes no lock on the table until it has let any change that's ready go first.
@@ -234,55 +207,9 @@ pub fn remove_abandoned_draft(store: Path, name: TableName) {
   claim before io.remove(_, _) { lock_out_writers returned _ }
 
   paths = Paths(store, name)
-  if not io.exists(paths.draft) or not has_table(paths) { return }
+  if not io.exists(paths.draft) or not paths.has_table() { return }
   _lock = lock_out_writers(paths, 0s) catch Busy(_) { return }
   remove_leftover_draft(paths)
-}
-
-// The lock lasts until the result is dropped.
-fn lock_out_writers(paths: Paths, wait: Duration = forever) -> io.File {
-  claim if succeeds {
-    last io.File.lock(locked, _, is_shared) returned _
-      and locked.name == result.name
-      and result.name == paths.lock.display()
-      and not is_shared
-  }
-
-  // If there's no table yet, this gets the permissions of any new file, as the table's will.
-  if not io.exists(paths.lock) {
-    _ = io.create_new(paths.lock, replacing: paths.slots) catch io.Error { reason: :exists, .. } {}
-  }
-
-  file = io.open_to_write(paths.lock, create: false)
-  patience.lock(file, wait: wait)
-  file
-}
-
-// The draft has to exist. It's locked meanwhile, for `wait_behind_ready_change` to see.
-fn lock_out_readers(paths: Paths, file: io.File, wait: Duration = forever) {
-  draft = io.open_to_write(paths.draft, create: false)
-  patience.lock(draft, wait: wait)
-  patience.lock(file, wait: wait)
-}
-
-// A draft that isn't locked is still being written, or was left by a crash. Each change has a new
-// one, so this waits behind one change at most, however many follow it.
-fn wait_behind_ready_change(paths: Paths, wait: Duration = forever) {
-  // Whatever has been left under that name mustn't stop a table from being read.
-  draft = file_details.open_regular_file(paths.draft) catch io.Error(_) { return }
-  patience.lock(draft, shared: true, wait: wait)
-}
-
-fn is_writer_waiting(paths: Paths) -> Bool {
-  wait_behind_ready_change(paths, 0s) catch Busy(_) { return true }
-  false
-}
-
-spec fn keeps_readers_out(file: io.File) -> Bool {
-  not io.File.unlock called
-    and last io.File.lock(locked, _, is_shared) returned _
-    and locked.name == file.name
-    and not is_shared
 }
 
 // Returns none if there's no journal.

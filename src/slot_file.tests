@@ -171,7 +171,7 @@ test "tables are made once, and have to exist to be opened" {
   expect open_to_write("db", "t") fails TableError.missing
   create("db", "t", 512, "", "")
   expect create("db", "t", 512, "", "") fails TableError.exists
-  expect table_names("db") == ["t"]
+  expect table_paths.table_names("db") == ["t"]
 }
 
 test "a file of another kind isn't taken for a table" {

@@ -2,7 +2,8 @@
 import io
 import system { FakeDisk }
 import ./samples { Progress, Rows }
-import ./slot_file { SlotFile, TableName }
+import ./slot_file { SlotFile }
+import ./table_paths { TableName }
 import ./tables
 
 with Fs, Disk, FileInfo, FileControl = FakeDisk.new()

@@ -8,7 +8,8 @@ import ./pager { Pager }
 import ./patience { Busy }
 import ./report
 import ./slack
-import ./slot_file { SlotFile, TableName }
+import ./slot_file { SlotFile }
+import ./table_paths { TableName }
 import ./tree
 
 // A scan reads each leaf once, so this only has to hold the branches above one.
