@@ -45,11 +45,12 @@ pub fn compact(store: Path, name: TableName, request: Request = Request {}) -> O
   // It never says that the file's size has changed unless it has committed the new table.
   claim if succeeds and result.after != result.before { Journal.commit returned _ }
 
-  attempt(store, name, request) catch e {
-    // The first failure is the one to report, and the next writer removes any draft that's left.
-    slot_file.remove_abandoned_draft(store, name) catch _ {}
-    fail e
-  }
+  slot_file.change(
+    store,
+    name,
+    vet: () => refuse_early(store, name, request),
+    work: (take target, turn) => rewrite(target, turn, store, name, request),
+  )
 }
 
 pub fn dry_run(store: Path, name: TableName, request: Request = Request {}) -> Outcome {
@@ -64,15 +65,11 @@ fn rehearse(store: Path, name: TableName, request: Request) -> Rebuilt {
   rebuild(slot_file.open_to_read(store, name), request)
 }
 
-fn attempt(store: Path, name: TableName, request: Request) -> Outcome {
-  // Opening a table to write finishes its journal, and a refusal mustn't do even that.
-  if io.exists(Paths(store, name).journal) {
-    var reader = tables.open(store, name)
-    _ = approve(edit reader, request)
-  }
-
-  writer = slot_file.open_to_write(store, name)
-  writer.or_abandon((take target, turn) => rewrite(target, turn, store, name, request))
+// Opening a table to write finishes its journal, and a refusal mustn't do even that.
+fn refuse_early(store: Path, name: TableName, request: Request) {
+  if not io.exists(Paths(store, name).journal) { return }
+  var reader = tables.open(store, name)
+  _ = approve(edit reader, request)
 }
 
 fn rewrite(

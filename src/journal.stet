@@ -26,17 +26,9 @@ pub type Journal {
   positions: Map<SlotId, Size>,  // in the order of the file
 }
 
-// Makes an empty file with the permissions of the table's.
-pub fn blank_draft(path: Path, table_path: Path) -> io.File {
-  // A draft that a crash left behind was never committed.
-  io.remove(path, durable: false)
-  io.create_new(path, replacing: table_path)
-}
-
-// `old_header` is the whole of the table's slot 0.
+// `file` has to be empty. `old_header` is the whole of the table's slot 0.
 pub fn start_draft(
-  path: Path,
-  table_path: Path,
+  take file: io.File,
   slot_size: SlotSize,
   kept_slot_count: SlotId,
   old_header: [u8],
@@ -45,7 +37,7 @@ pub fn start_draft(
     slot_size,
     kept_slot_count,
     old_header_fingerprint: xxh.xxh64(old_header),
-    file: blank_draft(path, table_path),
+    file,
     positions: Map(),
   }
 }
@@ -58,8 +50,6 @@ pub fn Journal.start_over(edit self, slot_size: SlotSize) {
 }
 
 pub fn Journal.is_whole_table(self) -> Bool { @kept_slot_count == 0 }
-
-pub fn Journal.stat(self) -> io.Stat { @file.stat() }
 
 // How many bytes its slots take up.
 pub fn Journal.slots_size(self) -> Size { @positions.size * @slot_size }

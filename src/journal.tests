@@ -9,7 +9,7 @@ fn slots(payloads: [Str]) -> List<u8> {
 // Commits a journal that turns the table a, b into a, B, C.
 fn commit_a_change() {
   io.save("table", slots(["a", "b"]))
-  var draft = start_draft("draft", "table", 512, 2, slots(["a"]))
+  var draft = start_draft(io.create_new("draft", replacing: "table"), 512, 2, slots(["a"]))
   draft.write(2, "replaced")
   draft.write(1, "B")
   draft.write(2, "C")
@@ -43,7 +43,7 @@ test "slots that a failed sync lost are saved by the next attempt" {
   // The added slots reach a new block of the disk.
   payloads = "a b c d e f g h i j".words().list()
   io.save("table", slots(payloads[..2]))
-  var draft = start_draft("draft", "table", 512, 2, slots(["a"]))
+  var draft = start_draft(io.create_new("draft", replacing: "table"), 512, 2, slots(["a"]))
   for id in 2..payloads.size { draft.write(id, payloads[id]) }
   draft.commit("draft", "journal", () => {})
 

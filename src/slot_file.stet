@@ -5,6 +5,7 @@ import file_changes
 import io
 import system { Disk }
 import ./baseline { Baseline, Hazard }
+import ./drafts { OwnDraft }
 import ./journal { Journal }
 import ./layout { Damaged, SlotId, SlotKind, SlotSize }
 import ./locks {
@@ -25,19 +26,6 @@ const pause_between_copies = 1s
 // A reader that's done by then is out of a change's way sooner than if it had copied a large table.
 const pause_before_first_copy = 100ms
 
-// A draft that this command made. It's found again by its folder, which may have been renamed.
-type OwnDraft { folder: io.Folder, name: Text, stat: io.Stat }
-
-fn OwnDraft.new(store: Path, name: TableName, stat: io.Stat) -> OwnDraft {
-  OwnDraft { folder: io.Folder.open_to_edit(store), name: "{name}.draft", stat }
-}
-
-fn OwnDraft.remove(self) {
-  if @folder.stat(@name) is some(found) and found.is_same_file(@stat) {
-    @folder.remove(@name, durable: false)
-  }
-}
-
 // Other writers are kept out until this is dropped.
 pub type Turn { lock: io.File, pub readonly baseline: Baseline, draft: OwnDraft, journal: Path }
 
@@ -45,7 +33,7 @@ pub type Turn { lock: io.File, pub readonly baseline: Baseline, draft: OwnDraft,
 // fails with the `Hazard`, since whatever the change read after that can't be trusted.
 pub fn Turn.abandon(self) {
   {
-    @draft.remove()
+    drafts.remove_by_identity(@draft)
     is_committed = io.exists(@journal)
     if not is_committed { @baseline.check() }
   } catch io.Error(_) {}  // The change's own failure is the one to report.
@@ -62,7 +50,7 @@ pub type SlotFile {
   paths: Paths,
   file: io.File,
   role: Role,
-  turn: Turn? = none,  // a writer has this, unless `or_abandon` is holding it
+  turn: Turn? = none,  // a writer has this, unless `change` is holding it
 
   // The slots that stand in for the file's. A writer has its draft here. A reader has any journal
   // that a crash left, so it needn't write, and works on a disk that's full.
@@ -78,12 +66,12 @@ pub fn create(store: Path, name: TableName, slot_size: SlotSize, header: [u8], p
   io.make_folders(store)
 
   // With no lock file there's no writer to wait for, and a refusal needn't leave one behind.
-  if not io.exists(paths.lock) { check_no_stray_draft(paths, name) }
+  if not io.exists(paths.lock) { check_no_stray_draft(paths) }
   _lock = lock_out_writers(paths)
-  check_no_stray_draft(paths, name)
+  check_no_stray_draft(paths)
 
   // A writer that has just failed leaves its draft to whoever has the lock.
-  remove_leftover_draft(paths)
+  if paths.has_table() { drafts.remove_by_name(paths) }
   if io.exists(paths.slots) {
     io.sync_parent(paths.slots)  // Whoever made it may have been killed before doing this.
     fail TableError.exists
@@ -97,15 +85,10 @@ pub fn create(store: Path, name: TableName, slot_size: SlotSize, header: [u8], p
   io.save(paths.slots, first + layout.seal(1, payload, slot_size))
 }
 
-fn check_no_stray_draft(paths: Paths, name: TableName) {
+fn check_no_stray_draft(paths: Paths) {
   if io.exists(paths.draft) and not paths.has_table() {
-    fail InTheWay { file_name: "{name}.draft" }
+    fail InTheWay { file_name: paths.draft_name }
   }
-}
-
-// The caller has to have locked out other writers.
-fn remove_leftover_draft(paths: Paths) {
-  if paths.has_table() { io.remove(paths.draft, durable: false) }
 }
 
 pub fn open_to_read(store: Path, name: TableName) -> SlotFile {
@@ -143,7 +126,7 @@ fn start_reading(take paths: Paths, take file: io.File) -> SlotFile {
 pub fn open_to_write(store: Path, name: TableName, wait: Duration = forever) -> SlotFile {
   // Only the one writer looks for a journal, or starts a draft.
   claim before journal.open(_) { lock_out_writers returned _ }
-  claim before journal.start_draft(_, _, _, _, _) { lock_out_writers returned _ }
+  claim before drafts.make(_) { lock_out_writers returned _ }
 
   // A table is never changed under a reader.
   claim before Journal.apply(_, _, table_file) { keeps_readers_out(table_file) }
@@ -167,12 +150,12 @@ pub fn open_to_write(store: Path, name: TableName, wait: Duration = forever) -> 
   lock = lock_out_writers(paths, wait)
   var found = Baseline(paths.slots, file)
   if open_journal(paths.journal, file) is not none {
-    blank = OwnDraft(store, name, journal.blank_draft(paths.draft, paths.slots).stat())
+    (_, blank) = drafts.make(paths)
     {
       lock_out_readers(paths, file, wait)
       found.check()
     } catch e {
-      blank.remove() catch _ {}
+      drafts.remove_by_identity(blank) catch _ {}
       fail e
     }
 
@@ -190,26 +173,49 @@ pub fn open_to_write(store: Path, name: TableName, wait: Duration = forever) -> 
   slot_count = SlotId.of(file.size() / slot_size)
     else fail Damaged { problem: "its file is too large" }
   old_header = read_slot(file, 0, slot_size)
-  draft = journal.start_draft(paths.draft, paths.slots, slot_size, slot_count, old_header)
-  turn = Turn {
-    lock,
-    baseline: found,
-    draft: OwnDraft(store, name, draft.stat()),
-    journal: paths.journal,
-  }
+  (blank, own) = drafts.make(paths)
+  draft = journal.start_draft(blank, slot_size, slot_count, old_header)
+  turn = Turn { lock, baseline: found, draft: own, journal: paths.journal }
 
   SlotFile { slot_size, paths, file, role: :writer(found), turn, changes: draft }
 }
 
-// Gives back the room that a failed writer's draft takes up. If another writer has started since,
-// that one has done so, and the draft is its own.
-pub fn remove_abandoned_draft(store: Path, name: TableName) {
+// Opens a table to write and hands it to `work`, which has to commit or discard it. `vet` can
+// refuse the change before that, while no lock has been taken and no journal has been finished.
+//
+// Every change goes through this, so that whatever fails, it leaves no draft.
+pub fn change<T: Owned, E>(
+  store: Path,
+  name: TableName,
+  wait: Duration = forever,
+  vet: fn() fails E | Hazard = no_objection,
+  work: fn(take SlotFile, Turn) -> T fails E | Hazard,
+) -> T {
+  {
+    vet()
+    var writer = open_to_write(store, name, wait) catch Busy(_) { fail Busy.not_started }
+    turn = writer.turn.take() else panic("a writer has a turn")
+    work(writer, turn) catch e {
+      turn.abandon()
+      fail e
+    }
+  } catch e {
+    // The first failure is the one to report, and the next writer removes any draft that's left.
+    remove_leftover_draft(Paths(store, name)) catch _ {}
+    fail e
+  }
+}
+
+pub fn no_objection() {}
+
+// A change that fails before it has a `Turn` to abandon may have made a draft, or may not have come
+// as far as removing a killed one's. If another writer has started since, the draft is that one's.
+fn remove_leftover_draft(paths: Paths) {
   claim before io.remove(_, _) { lock_out_writers returned _ }
 
-  paths = Paths(store, name)
   if not io.exists(paths.draft) or not paths.has_table() { return }
   _lock = lock_out_writers(paths, 0s) catch Busy(_) { return }
-  remove_leftover_draft(paths)
+  if paths.has_table() { drafts.remove_by_name(paths) }
 }
 
 // Returns none if there's no journal.
@@ -247,19 +253,6 @@ fn header_payload(slot_size: SlotSize, header: [u8]) -> List<u8> {
 }
 
 pub fn SlotFile.is_writer(self) -> Bool { @role is :writer(_) }
-
-// Hands a writer to `work`, and if that fails, abandons the change before the next writer can
-// start.
-pub fn SlotFile.or_abandon<T: Owned, E>(
-  take self,
-  work: fn(take SlotFile, Turn) -> T fails E | Hazard,
-) -> T {
-  turn = @turn.take() else panic("a writer has a turn")
-  work(self, turn) catch e {
-    turn.abandon()
-    fail e
-  }
-}
 
 fn SlotFile.check_untouched(self) {
   :writer(found) = @role else panic("only a writer has a baseline")
@@ -384,5 +377,5 @@ pub fn SlotFile.discard(take self) {
   claim if succeeds { Baseline.check returned _ }
 
   @check_untouched()
-  io.remove(@paths.draft, durable: false)
+  drafts.remove_by_name(@paths)
 }

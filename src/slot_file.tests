@@ -222,7 +222,7 @@ test "whatever makes a file for a table gives it the permissions of the table's 
     2 => leave_a_journal(:partly_applied, () => change_table().commit())
     else => {
       io.save("db/t.draft", "abandoned")
-      remove_abandoned_draft("db", "t")
+      remove_leftover_draft(Paths("db", "t"))
     }
   }
 

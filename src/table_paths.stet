@@ -13,7 +13,14 @@ pub type TableName = Text
 
 pub type TableError = missing | exists
 
-pub data Paths { store: Path, slots: Path, lock: Path, draft: Path, journal: Path }
+pub data Paths {
+  store: Path,
+  slots: Path,
+  lock: Path,
+  draft: Path,
+  journal: Path,
+  draft_name: Text,
+}
 
 pub fn Paths.new(store: Path, name: TableName) -> Paths {
   Paths {
@@ -22,6 +29,7 @@ pub fn Paths.new(store: Path, name: TableName) -> Paths {
     lock: "{store}/{name}.lock",
     draft: "{store}/{name}.draft",
     journal: "{store}/{name}.journal",
+    draft_name: "{name}.draft",
   }
 }
 

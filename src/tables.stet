@@ -5,7 +5,7 @@ import ./audit
 import ./cell
 import ./layout { Layout }
 import ./pager { Pager }
-import ./patience { Busy }
+import ./patience
 import ./report
 import ./slack
 import ./slot_file { SlotFile }
@@ -46,22 +46,13 @@ pub fn change<E>(
   wait: Duration = forever,
   work: fn(edit Table) fails E,
 ) -> io.Error? {
-  {
-    writer = slot_file.open_to_write(store, name, wait) catch Busy(_) { fail Busy.not_started }
-    writer.or_abandon((take file, _) => attempt(file, cache_size, work))
-  } catch e {
-    // The first failure is the one to report, and the next writer removes any draft that's left.
-    slot_file.remove_abandoned_draft(store, name) catch _ {}
-    fail e
-  }
-}
-
-fn attempt<E>(take file: SlotFile, cache_size: Size, work: fn(edit Table) fails E) -> io.Error? {
-  var opened = Table { pages: Pager(file, cache_size) }
-  work(edit opened)
-  if opened.has_changed { return (take opened.pages).commit() }
-  (take opened.pages).discard()
-  none
+  slot_file.change(store, name, wait, work: (take file, _) => {
+    var opened = Table { pages: Pager(file, cache_size) }
+    work(edit opened)
+    if opened.has_changed { return (take opened.pages).commit() }
+    (take opened.pages).discard()
+    none
+  })
 }
 
 pub fn Table.get(edit self, key: [u8]) -> List<u8>? {
