@@ -1,5 +1,6 @@
 import crc
 import system { FakeDisk }
+import ./creation
 import ./samples { noise }
 import ./stores { open_to_read, open_to_write }
 
@@ -10,7 +11,7 @@ with Fs, Disk, FileInfo, FileControl = FakeDisk.new()
 data Saved { top: Link? = none, slot_count: SlotId = 2 }
 
 fn Saved.new() -> Saved {
-  slot_file.create("db", "t", 512, "", "first")
+  creation.create("db", "t", 512, "", "first")
   Saved {}
 }
 

@@ -4,13 +4,13 @@ import io
 import system
 import ./baseline { Hazard }
 import ./compaction { SlotTooSmall }
+import ./creation { InTheWay }
 import ./journal { Journal }
 import ./layout { Damaged, Layout, Mismatch, PageSize, SlotSize }
 import ./lines { NeedsEscapes }
 import ./loader { BadLine }
 import ./patience { Allowance, Busy, Patience }
 import ./resize
-import ./slot_file { InTheWay }
 import ./table_paths { TableError, TableName }
 import ./tables { KeyTooLong, Table }
 

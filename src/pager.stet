@@ -2,6 +2,7 @@
 import bytes { Bytes }
 import io
 import lru
+import ./creation
 import ./entries { Edit, Entries }
 import ./layout { Damaged, Layout, PageSize, SlotId, SlotKind }
 import ./ledger { Ledger }
@@ -58,7 +59,7 @@ pub type Pager {
 pub fn create(store: Path, name: TableName, sizes: Layout, take slack: Slack) {
   root = page.pack(sizes, 0, Entries.new()) else panic("an empty page fits")
   header = Header { page_size: sizes.page_size, slack }
-  slot_file.create(store, name, sizes.slot_size, bytes.encode(header), root.payload())
+  creation.create(store, name, sizes.slot_size, bytes.encode(header), root.payload())
 }
 
 pub fn Pager.new(take file: SlotFile, cache_size: Size = default_cache_size) -> Pager {

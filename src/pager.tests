@@ -30,6 +30,6 @@ test "changed pages are saved, even those that left the cache" {
 test "a header with impossible sizes is damage" {
   (slot_size, slack_limit) = each((1024, 0), (512, 513))
   header = Header { page_size: 1024, slack: Slack(slack_limit, 1) }
-  slot_file.create("db", "t", slot_size, bytes.encode(header), [])
+  creation.create("db", "t", slot_size, bytes.encode(header), [])
   expect Pager(open_to_read()) fails Damaged { problem: "its header has impossible sizes" }
 }

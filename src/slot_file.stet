@@ -1,25 +1,21 @@
 // One table, opened to read slots or to change them all at once.
-//
-// Slot 0 begins with 'H', a signature and the slot size, and the rest of it is the caller's header.
 import file_changes
 import io
-import system { Disk }
 import ./baseline { Baseline, Hazard }
 import ./drafts { OwnDraft }
 import ./journal { Journal }
-import ./layout { Damaged, SlotId, SlotKind, SlotSize }
+import ./layout { Damaged, SlotId, SlotSize }
 import ./locks {
   is_writer_waiting, keeps_readers_out, lock_out_readers, lock_out_writers,
   wait_behind_ready_change,
 }
 import ./patience { Busy }
+import ./recovery
+import ./table_file {
+  check_room, header_payload, open_journal, prefix_size, read_slot, read_slot_size,
+}
 import ./table_paths { Paths, TableError, TableName }
 
-// A file has the name of a table's draft, but there's no such table, so it may be someone's own.
-pub data InTheWay { file_name: Text }
-
-const signature = "squeeze1"
-const prefix_size = 1 + signature.size + 2
 const copy_chunk_size = 256 << 10
 const pause_between_copies = 1s
 
@@ -60,37 +56,6 @@ pub type SlotFile {
   pub has_ledger: Bool = true,
 }
 
-// Makes a table whose slot 0 has the header, and whose slot 1 has the other payload.
-pub fn create(store: Path, name: TableName, slot_size: SlotSize, header: [u8], payload: [u8]) {
-  paths = Paths(store, name)
-  io.make_folders(store)
-
-  // With no lock file there's no writer to wait for, and a refusal needn't leave one behind.
-  if not io.exists(paths.lock) { check_no_stray_draft(paths) }
-  _lock = lock_out_writers(paths)
-  check_no_stray_draft(paths)
-
-  // A writer that has just failed leaves its draft to whoever has the lock.
-  if paths.has_table() { drafts.remove_by_name(paths) }
-  if io.exists(paths.slots) {
-    io.sync_parent(paths.slots)  // Whoever made it may have been killed before doing this.
-    fail TableError.exists
-  }
-
-  if io.exists(paths.journal) {
-    fail Damaged { problem: "it has a journal, but no file of slots" }
-  }
-
-  first = layout.seal(0, header_payload(slot_size, header), slot_size)
-  io.save(paths.slots, first + layout.seal(1, payload, slot_size))
-}
-
-fn check_no_stray_draft(paths: Paths) {
-  if io.exists(paths.draft) and not paths.has_table() {
-    fail InTheWay { file_name: paths.draft_name }
-  }
-}
-
 pub fn open_to_read(store: Path, name: TableName) -> SlotFile {
   // A new reader takes no lock on the table until it has let any change that's ready go first.
   claim before start_reading(_, _) { wait_behind_ready_change(wait: forever) returned _ }
@@ -128,18 +93,8 @@ pub fn open_to_write(store: Path, name: TableName, wait: Duration = forever) -> 
   claim before journal.open(_) { lock_out_writers returned _ }
   claim before drafts.make(_) { lock_out_writers returned _ }
 
-  // A table is never changed under a reader.
-  claim before Journal.apply(_, _, table_file) { keeps_readers_out(table_file) }
-
-  // Nor is it changed by a journal that isn't its own.
-  claim before Journal.apply(_, _, _) { last Journal.is_for returned true }
-
-  // Nor if its file was touched during the wait for readers.
-  claim before Journal.apply(_, _, _) { Baseline.check returned _ }
-  claim before Baseline.check(_, _) { lock_out_readers returned _ }
-
-  // A power cut can't take away a journal that has been partly applied.
-  claim before Journal.apply(_, path, _) { io.sync_parent(path) returned _ }
+  // Opening changes the table only by finishing a journal, under the claims that are made of that.
+  claim never uses Journal.apply except [recovery.finish_any_journal]
 
   paths = Paths(store, name)
   file = io.open_to_write(paths.slots, create: false) catch io.Error { reason: :missing, .. } {
@@ -148,26 +103,7 @@ pub fn open_to_write(store: Path, name: TableName, wait: Duration = forever) -> 
 
   baseline.check_name(paths.slots, file.stat())  // There's no need to wait, just to be refused.
   lock = lock_out_writers(paths, wait)
-  var found = Baseline(paths.slots, file)
-  if open_journal(paths.journal, file) is not none {
-    (_, blank) = drafts.make(paths)
-    {
-      lock_out_readers(paths, file, wait)
-      found.check()
-    } catch e {
-      drafts.remove_by_identity(blank) catch _ {}
-      fail e
-    }
-
-    // Whoever restores a backup removes the journal, and may have done so during that wait.
-    if open_journal(paths.journal, file) is some(unfinished) {
-      io.sync_parent(paths.journal)  // Its writer may have been killed before doing this.
-      unfinished.apply(paths.journal, file)
-    }
-
-    file.unlock()
-    found = Baseline(paths.slots, file)
-  }
+  found = recovery.finish_any_journal(paths, file, wait)
 
   slot_size = read_slot_size(file)
   slot_count = SlotId.of(file.size() / slot_size)
@@ -218,40 +154,6 @@ fn remove_leftover_draft(paths: Paths) {
   if paths.has_table() { drafts.remove_by_name(paths) }
 }
 
-// Returns none if there's no journal.
-fn open_journal(path: Path, file: io.File) -> Journal? {
-  found = try journal.open(path)
-  if not found.is_for(file.size(), intact_header(file)) {
-    fail Damaged { problem: "its journal is for another table, or another version of this one" }
-  }
-
-  found
-}
-
-fn intact_header(file: io.File) -> List<u8>? {
-  slot = read_slot(file, 0, read_slot_size(file)) catch Damaged(_) { return none }
-  if layout.unseal(0, slot) is none { none } else { slot }
-}
-
-fn read_slot(file: io.File, id: SlotId, slot_size: SlotSize) -> List<u8> {
-  file.read_exact(id * slot_size, slot_size)
-    else fail Damaged { problem: "its file ends before slot {id} does" }
-}
-
-fn read_slot_size(file: io.File) -> SlotSize {
-  if file.read_exact(layout.checksum_size, prefix_size) is some(prefix)
-      and SlotSize.of(prefix.load_le16(prefix_size - 2)) is some(slot_size)
-      and prefix == header_payload(slot_size, []) {
-    return slot_size
-  }
-
-  fail Damaged { problem: "its file doesn't begin like a table's" }
-}
-
-fn header_payload(slot_size: SlotSize, header: [u8]) -> List<u8> {
-  concat([[SlotKind.header.mark], signature, u16(slot_size).le_bytes(), header])
-}
-
 pub fn SlotFile.is_writer(self) -> Bool { @role is :writer(_) }
 
 fn SlotFile.check_untouched(self) {
@@ -287,11 +189,6 @@ fn SlotFile.unnamed_copy(self) -> io.File {
 
   if @changes is some(unfinished) { unfinished.copy_into(table_copy) }
   table_copy
-}
-
-// Filling the disk just to find that it's short of room could make other changes fail.
-fn check_room(file: io.File, growth: Int) {
-  if Disk.free_space(file.handle) is :ok(room) and room < growth { fail file.error(:full) }
 }
 
 // The size of the file, unless a journal stands in for all of it.
@@ -350,7 +247,7 @@ pub fn SlotFile.write_header(edit self, header: [u8]) {
 pub fn SlotFile.commit(take self) -> io.Error? {
   require @is_writer()
   claim before Journal.commit(_, _, _, _) { keeps_readers_out(old @file) }
-  claim before Journal.apply(_, _, table_file) { keeps_readers_out(table_file) }
+  claim before Journal.apply(_, _, applied_to) { keeps_readers_out(applied_to) }
 
   // The table isn't touched, and success isn't reported, until the journal has been committed.
   claim before Journal.apply(_, path, _) { Journal.commit(path: path) returned _ }

@@ -1,6 +1,7 @@
 import file_details
 import system { FakeDisk }
 import tasks
+import ./creation { create }
 import ./stores { leave_a_journal }
 
 with Fs, Disk, FileInfo, FileControl = FakeDisk.new()
