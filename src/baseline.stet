@@ -14,6 +14,11 @@ pub table Hazard | message: Str {
   symbolic_link  | "is a symbolic link"
 }
 
+// What tells two versions of a table apart.
+pub type VersionMark =
+  | header      // one that names a ledger is unlike that of any other version
+  | write_time  // with no ledger, two versions can have the same header, so this counts too
+
 pub type Baseline { path: Path, stat: io.Stat, head: List<u8> }
 
 // `file` has to have been opened at `path`.
@@ -23,13 +28,13 @@ pub fn Baseline.new(path: Path, file: io.File) -> Baseline {
   Baseline { path, stat, head: read_head(file) }
 }
 
-// Fails unless the path still names the same file, which holds the same version of the table. A
-// header with a ledger tells versions apart. Without one, the time of the last write has to.
-pub fn Baseline.check(self, has_ledger: Bool = true) {
+// Fails unless the path still names the same file, which holds the same version of the table.
+pub fn Baseline.check(self, mark: VersionMark) {
   check_name(@path, @stat)
   file = io.open(@path)
   (head, now) = (read_head(file), file.stat())
-  may_differ_past_head = not has_ledger and now.size > head_size and now.modified != @stat.modified
+  may_differ_past_head =
+    mark is :write_time and now.size > head_size and now.modified != @stat.modified
   if head != @head or now.size != @stat.size or may_differ_past_head { fail Hazard.overwritten }
 }
 

@@ -85,7 +85,7 @@ fn rewrite(
     // A table that wouldn't shrink needs no room.
     turn.abandon()
     rehearsed = rehearse(store, name, request)
-    turn.baseline.check()
+    turn.check_file()
     if not rehearsed.is_needless() { fail e }
     return rehearsed.outcome()
   }

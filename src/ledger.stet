@@ -12,6 +12,7 @@
 import bytes { Bytes }
 import io
 import xxh
+import ./baseline { VersionMark }
 import ./layout { Damaged, SlotId, SlotKind }
 import ./slot_file { SlotFile }
 
@@ -38,6 +39,9 @@ pub type Ledger {
   top: Place?,              // none for a reader of a table that has no ledger yet
   nodes: Map<Place, Node>,  // those that have been needed, which includes the top
   change_number: u64 = 0,
+
+  // This goes by whether the table had a ledger when it was opened.
+  version_mark: VersionMark,
 }
 
 pub fn open(take file: SlotFile, top: Link) -> Ledger {
@@ -49,16 +53,15 @@ pub fn open(take file: SlotFile, top: Link) -> Ledger {
   place = Place { level: payload[1], index: 0 }
   change_number = payload.load_le64(2)
   nodes = Map.of_pairs([(place, Node { id: top.id, payload })])
-  Ledger { file, top: place, nodes, change_number }
+  Ledger { file, top: place, nodes, change_number, version_mark: :header }
 }
 
 // Opens a table that has no ledger yet. A writer starts one, from the slots as they are.
 pub fn start(take file: SlotFile, slot_count: SlotId) -> Ledger {
   // Starting a ledger makes the file longer, so this refuses a header from before that.
   file.check_file_not_longer(slot_count)
-  file.has_ledger = false
 
-  var started = Ledger { file, top: none, nodes: Map() }
+  var started = Ledger { file, top: none, nodes: Map(), version_mark: :write_time }
   if not started.file.is_writer() { return started }
 
   started.add_top(0)
@@ -68,8 +71,14 @@ pub fn start(take file: SlotFile, slot_count: SlotId) -> Ledger {
 
 // Starts the ledger of a table that has no slots yet, and is to take this one's place.
 pub fn Ledger.successor(self, take file: SlotFile) -> Ledger {
-  file.has_ledger = @file.has_ledger
-  var started = Ledger { file, top: none, nodes: Map(), change_number: @change_number }
+  var started = Ledger {
+    file,
+    top: none,
+    nodes: Map(),
+    change_number: @change_number,
+    version_mark: @version_mark,
+  }
+
   started.add_top(0)
   started
 }
@@ -116,10 +125,10 @@ pub fn Ledger.save(edit self, edit slot_count: SlotId) -> Link {
 pub fn Ledger.commit(take self, header: [u8]) -> io.Error? {
   var draft = take @file
   draft.write_header(header)
-  draft.commit()
+  draft.commit(@version_mark)
 }
 
-pub fn Ledger.discard(take self) { (take @file).discard() }
+pub fn Ledger.discard(take self) { (take @file).discard(@version_mark) }
 
 pub fn Ledger.make_way(edit self) { @file.make_way() }
 

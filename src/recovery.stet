@@ -30,7 +30,9 @@ pub fn finish_any_journal(paths: Paths, file: io.File, wait: Duration) -> Baseli
   (_, blank) = drafts.make(paths)
   {
     lock_out_readers(paths, file, wait)
-    found.check()
+
+    // A journal goes by the header to tell which version it's for, with or without a ledger.
+    found.check(:header)
   } catch e {
     drafts.remove_by_identity(blank) catch _ {}
     fail e

@@ -1,7 +1,7 @@
 // One table, opened to read slots or to change them all at once.
 import file_changes
 import io
-import ./baseline { Baseline, Hazard }
+import ./baseline { Baseline, Hazard, VersionMark }
 import ./drafts { OwnDraft }
 import ./journal { Journal }
 import ./layout { Damaged, SlotId, SlotSize }
@@ -23,7 +23,7 @@ const pause_between_copies = 1s
 const pause_before_first_copy = 100ms
 
 // Other writers are kept out until this is dropped.
-pub type Turn { lock: io.File, pub readonly baseline: Baseline, draft: OwnDraft, journal: Path }
+pub type Turn { lock: io.File, baseline: Baseline, draft: OwnDraft, journal: Path }
 
 // Removes the draft of a change that has failed. If the table's file was touched meanwhile, this
 // fails with the `Hazard`, since whatever the change read after that can't be trusted.
@@ -31,9 +31,13 @@ pub fn Turn.abandon(self) {
   {
     drafts.remove_by_identity(@draft)
     is_committed = io.exists(@journal)
-    if not is_committed { @baseline.check() }
+    if not is_committed { @check_file() }
   } catch io.Error(_) {}  // The change's own failure is the one to report.
 }
+
+// Fails if the table's file has been touched. This is for a change that's saving nothing, and that
+// may have failed before it could read whether there's a ledger, so it goes by the header alone.
+pub fn Turn.check_file(self) { @baseline.check(:header) }
 
 type Role =
   | writer(Baseline)
@@ -51,9 +55,6 @@ pub type SlotFile {
   // The slots that stand in for the file's. A writer has its draft here. A reader has any journal
   // that a crash left, so it needn't write, and works on a disk that's full.
   changes: Journal?,
-
-  // Whether the table had a ledger when it was opened. See `Baseline.check`.
-  pub has_ledger: Bool = true,
 }
 
 pub fn open_to_read(store: Path, name: TableName) -> SlotFile {
@@ -156,9 +157,9 @@ fn remove_leftover_draft(paths: Paths) {
 
 pub fn SlotFile.is_writer(self) -> Bool { @role is :writer(_) }
 
-fn SlotFile.check_untouched(self) {
+fn SlotFile.check_untouched(self, mark: VersionMark) {
   :writer(found) = @role else panic("only a writer has a baseline")
-  found.check(@has_ledger)
+  found.check(mark)
 }
 
 // A reader that's keeping a writer waiting goes on with a copy of the table, and lets go of the
@@ -244,7 +245,7 @@ pub fn SlotFile.write_header(edit self, header: [u8]) {
 
 // Saves all that was written, or none of it. A failure that comes once the change is safe in the
 // journal doesn't undo it, so that's returned instead, and the next writer finishes the work.
-pub fn SlotFile.commit(take self) -> io.Error? {
+pub fn SlotFile.commit(take self, mark: VersionMark) -> io.Error? {
   require @is_writer()
   claim before Journal.commit(_, _, _, _) { keeps_readers_out(old @file) }
   claim before Journal.apply(_, _, applied_to) { keeps_readers_out(applied_to) }
@@ -262,17 +263,17 @@ pub fn SlotFile.commit(take self) -> io.Error? {
 
   // A new table that was left in the journal would hold up every change until there was room.
   if draft.is_whole_table() { check_room(@file, draft.slots_size() - @file.size()) }
-  draft.commit(@paths.draft, @paths.journal, () => @check_untouched())
+  draft.commit(@paths.draft, @paths.journal, () => @check_untouched(mark))
   draft.apply(@paths.journal, @file) catch io.Error(e) { return e }
   none
 }
 
 // Drops all that was written. A change that had nothing to save found that out from the table's
 // file, so this fails as a commit would if that has been touched.
-pub fn SlotFile.discard(take self) {
+pub fn SlotFile.discard(take self, mark: VersionMark) {
   require @is_writer()
   claim if succeeds { Baseline.check returned _ }
 
-  @check_untouched()
+  @check_untouched(mark)
   drafts.remove_by_name(@paths)
 }

@@ -28,13 +28,13 @@ test "a writer sees its own changes, and readers see them once they're committed
   writer = writer_with_a_change()
   expect writer.read(1).starts_with("new")
   expect shows("old")
-  expect writer.commit() is none
+  expect writer.commit(:header) is none
   expect shows("new")
   expect io.list_names("db") == ["t.lock", "t.slots"]
 }
 
 test "a discarded change leaves nothing behind" {
-  writer_with_a_change().discard()
+  writer_with_a_change().discard(:header)
   expect shows("old")
   expect io.list_names("db") == ["t.lock", "t.slots"]
 }
@@ -42,11 +42,11 @@ test "a discarded change leaves nothing behind" {
 test "a change that only reached the journal is read from there, and the next writer finishes it" {
   writer = writer_with_a_change()
   Fs.free_bytes = 100  // This is room for the journal's footer, but not for the added slot.
-  expect writer.commit() is some(e) and e.reason is :full
+  expect writer.commit(:header) is some(e) and e.reason is :full
   expect shows("new") and open_to_read("db", "t").read(2).starts_with("added")
 
   Fs.free_bytes = 10_000
-  open_to_write("db", "t").discard()
+  open_to_write("db", "t").discard(:header)
   expect shows("new") and io.read("db/t.slots").size == 3 * 512
   expect io.list_names("db") == ["t.lock", "t.slots"]
 }
@@ -71,7 +71,7 @@ fn expect_waits_for_a_reader(write: fn() fails Busy | Damaged | Hazard | TableEr
 
 test "a commit waits for readers" {
   create("db", "t", 512, "old header", "old")
-  expect_waits_for_a_reader(() => { expect change_table().commit() is none })
+  expect_waits_for_a_reader(() => { expect change_table().commit(:header) is none })
 }
 
 test "a reader gets in at the first short gap between slow commits" {
@@ -92,14 +92,14 @@ test "a reader gets in at the first short gap between slow commits" {
 }
 
 test "finishing a journal waits for readers" {
-  leave_a_journal(:partly_applied, () => writer_with_a_change().commit())
-  expect_waits_for_a_reader(() => open_to_write("db", "t").discard())
+  leave_a_journal(:partly_applied, () => writer_with_a_change().commit(:header))
+  expect_waits_for_a_reader(() => open_to_write("db", "t").discard(:header))
 }
 
 test "a power cut can't leave half of a journal whose writer died before syncing its name" {
   create("db", "t", 512, "old header", "old")
   untouched = io.read("db/t.slots")
-  leave_a_journal(:partly_applied, () => change_table().commit())
+  leave_a_journal(:partly_applied, () => change_table().commit(:header))
 
   // This is how things stand just after the commit's rename.
   io.save("db/t.slots", untouched)
@@ -107,28 +107,28 @@ test "a power cut can't leave half of a journal whose writer died before syncing
   io.rename("db/t.draft", "db/t.journal", durable: false)
 
   Disk.power_loss_after = each(0..8)
-  open_to_write("db", "t").discard() catch io.Error(_) {}
+  open_to_write("db", "t").discard(:header) catch io.Error(_) {}
   Disk.restart(each(0..12))
   expect shows("old") or shows("new")
 }
 
 test "readers are let in again as soon as a journal has been finished" {
-  leave_a_journal(:partly_applied, () => writer_with_a_change().commit())
+  leave_a_journal(:partly_applied, () => writer_with_a_change().commit(:header))
   writer = open_to_write("db", "t")
   io.open("db/t.slots").lock(wait: 0s, shared: true)
-  writer.discard()
+  writer.discard(:header)
 }
 
 test "a header that was torn as a journal was applied is read from the journal" {
-  leave_a_journal(:partly_applied, () => writer_with_a_change().commit())
+  leave_a_journal(:partly_applied, () => writer_with_a_change().commit(:header))
   io.open_to_write("db/t.slots").write_at(0, List.filled(512, u8(0xff)))
   expect shows("new")
-  open_to_write("db", "t").discard()
+  open_to_write("db", "t").discard(:header)
   expect shows("new")
 }
 
 test "a journal that can't be opened isn't taken to be missing" {
-  leave_a_journal(:partly_applied, () => writer_with_a_change().commit())
+  leave_a_journal(:partly_applied, () => writer_with_a_change().commit(:header))
   Fs.denied = ["db/t.journal"]
   expect open_to_read("db", "t") fails io.Error { reason: :denied, .. }
   expect open_to_write("db", "t") fails io.Error { reason: :denied, .. }
@@ -149,7 +149,7 @@ test "a reader goes on past a draft that it can't open" {
 }
 
 test "a new table isn't made under an old one's journal" {
-  leave_a_journal(:partly_applied, () => writer_with_a_change().commit())
+  leave_a_journal(:partly_applied, () => writer_with_a_change().commit(:header))
   io.remove("db/t.slots")
   expect create("db", "t", 512, "", "") fails Damaged { .. }
   expect not io.exists("db/t.slots")
@@ -196,7 +196,7 @@ test "a draft and a journal can be read by just those who can read the table" {
   leave_a_journal(:partly_applied, () => {
     writer = change_table()
     expect mode_of("db/t.draft") == mode
-    writer.commit()
+    writer.commit(:header)
   })
 
   expect mode_of("db/t.journal") == mode
@@ -220,7 +220,7 @@ test "whatever makes a file for a table gives it the permissions of the table's 
   match each(0..4) {
     0 => expect create("db", "t", 512, "", "") fails TableError.exists
     1 => _ = change_table()
-    2 => leave_a_journal(:partly_applied, () => change_table().commit())
+    2 => leave_a_journal(:partly_applied, () => change_table().commit(:header))
     else => {
       io.save("db/t.draft", "abandoned")
       remove_leftover_draft(Paths("db", "t"))
@@ -242,14 +242,14 @@ fn permissions_of(path: Path) -> (Int, Int, Int)? {
 }
 
 test "a reader's copy is private, and is the table's file with any journal applied" {
-  leave_a_journal(:partly_applied, () => writer_with_a_change().commit())
+  leave_a_journal(:partly_applied, () => writer_with_a_change().commit(:header))
   var reader = open_to_read("db", "t")
   _ = tasks.all(
     () => {
       _ = tasks.sleep(1s)
       reader.make_way()
     },
-    () => open_to_write("db", "t").discard(),
+    () => open_to_write("db", "t").discard(:header),
   )
 
   expect reader.file.read_all() == io.read("db/t.slots") and reader.changes is none
@@ -261,7 +261,7 @@ fn create_with_four_slots() {
   create("db", "t", 1024, "old header", "old")
   var grower = open_to_write("db", "t")
   for id in 2..4 { grower.write(id, "added") }
-  expect grower.commit() is none
+  expect grower.commit(:header) is none
 }
 
 // The new table has two slots, and readers don't see it yet.
@@ -278,12 +278,12 @@ test "a new table takes the place of the whole file, at once or from the journal
   slot_size = each(512, 1024, 4096)
   create_with_four_slots()
   if each(false, true) {
-    leave_a_journal(:unapplied, () => writer_of_a_new_table(slot_size).commit())
+    leave_a_journal(:unapplied, () => writer_of_a_new_table(slot_size).commit(:header))
     expect shows("new") and io.read("db/t.slots").size == 4 * 1024
     open_to_read("db", "t").check_file_size(2)
-    open_to_write("db", "t").discard()
+    open_to_write("db", "t").discard(:header)
   } else {
-    expect writer_of_a_new_table(slot_size).commit() is none
+    expect writer_of_a_new_table(slot_size).commit(:header) is none
   }
 
   expect shows("new") and io.read("db/t.slots").size == 2 * slot_size
@@ -293,14 +293,14 @@ test "a new table takes the place of the whole file, at once or from the journal
 test "a new table survives a power cut while it's applied" {
   slot_size = each(512, 4096)
   create_with_four_slots()
-  leave_a_journal(:unapplied, () => writer_of_a_new_table(slot_size).commit())
+  leave_a_journal(:unapplied, () => writer_of_a_new_table(slot_size).commit(:header))
   Disk.garbles_torn_writes = true
   Disk.power_loss_after = each(0..10)
-  open_to_write("db", "t").discard() catch io.Error(_) {}
+  open_to_write("db", "t").discard(:header) catch io.Error(_) {}
   Disk.restart(each(0..8))
   expect shows("new")
 
-  open_to_write("db", "t").discard()
+  open_to_write("db", "t").discard(:header)
   expect shows("new") and io.read("db/t.slots").size == 2 * slot_size
 }
 
@@ -308,13 +308,13 @@ test "a new table isn't committed if the file has no room to grow to it" {
   create_with_four_slots()
   writer = writer_of_a_new_table(4096)
   Fs.free_bytes = 4000
-  expect writer.commit() fails io.Error { reason: :full, .. }
+  expect writer.commit(:header) fails io.Error { reason: :full, .. }
   expect shows("old") and not io.exists("db/t.journal")
 }
 
 test "a reader of a new table that's in the journal copies none of the old one" {
   create_with_four_slots()
-  leave_a_journal(:unapplied, () => writer_of_a_new_table(512).commit())
+  leave_a_journal(:unapplied, () => writer_of_a_new_table(512).commit(:header))
   reader = open_to_read("db", "t")
   Fs.free_bytes = 2 * 512 - 1
   writes = Disk.write_at.calls.size
