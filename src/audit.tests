@@ -3,14 +3,14 @@ import ./entries { Edit }
 import ./layout { Layout }
 import ./samples { noise }
 import ./slack { Slack }
-import ./stores { open_to_write }
+import ./stores { open_a_draft }
 
 with Fs, Disk, FileInfo, FileControl = FakeDisk.new()
 
 // Row a is in slot 1, and row b is in slot 3. Slot 2 is the root.
 fn two_leaves() -> Pager {
   pager.create("db", "t", Layout { page_size: 1024, slot_size: 512 }, Slack(0, 1))
-  var pages = Pager(open_to_write())
+  var pages = Pager(open_a_draft())
   for key in ["a", "b"] {
     tree.put(edit pages, key, cell.store(edit pages, key, noise(300, key[0])))
   }

@@ -1,13 +1,13 @@
 import system { FakeDisk }
 import ./samples { noise, repetitive }
 import ./slack { Slack }
-import ./stores { open_to_write }
+import ./stores { open_a_draft }
 
 with Fs, Disk, FileInfo, FileControl = FakeDisk.new()
 
 fn new_pager() -> Pager {
   pager.create("db", "t", Layout { page_size: 2048, slot_size: 512 }, Slack(0, 1))
-  Pager(open_to_write())
+  Pager(open_a_draft())
 }
 
 // Stores a value, checks that it comes back, and returns how many overflow slots it took.

@@ -9,11 +9,13 @@ import ./layout { Layout }
 import ./packer { Packer }
 import ./pager { Finished }
 import ./patience
+import ./reading
 import ./resize { Request }
 import ./slack { Slack }
-import ./slot_file { SlotFile, Turn }
+import ./slot_file { SlotFile }
 import ./table_paths { Paths, TableName }
 import ./tables { Table }
+import ./writing { Draft, Writer }
 
 // The file's bytes. There's a `warning` if the new table is saved, but had to be left in the
 // journal.
@@ -33,7 +35,7 @@ fn Rebuilt.outcome(self) -> Outcome {
 
 pub fn compact(store: Path, name: TableName, request: Request = Request {}) -> Outcome {
   // The rows are only read once other writers have been locked out.
-  claim before Table.scan(_, _, _, _) { slot_file.open_to_write returned _ }
+  claim before Table.scan(_, _, _, _) { writing.open returned _ }
 
   // Damage is never packed into a table that looks sound.
   claim before Journal.commit(_, _, _, _) { audit.check returned _ }
@@ -45,11 +47,11 @@ pub fn compact(store: Path, name: TableName, request: Request = Request {}) -> O
   // It never says that the file's size has changed unless it has committed the new table.
   claim if succeeds and result.after != result.before { Journal.commit returned _ }
 
-  slot_file.change(
-    store,
-    name,
-    vet: () => refuse_early(store, name, request),
-    work: (take target, turn) => rewrite(target, turn, store, name, request),
+  paths = Paths(store, name)
+  writing.change(
+    paths,
+    vet: () => refuse_early(paths, request),
+    work: (writer, take draft) => rewrite(writer, draft, paths, request),
   )
 }
 
@@ -57,51 +59,45 @@ pub fn dry_run(store: Path, name: TableName, request: Request = Request {}) -> O
   // It makes, removes and renames no file, and opens none to write.
   claim never uses files except [files.read, patience.lock, Journal.write]
 
-  rehearse(store, name, request).outcome()
+  rehearse(Paths(store, name), request).outcome()
 }
 
 // Builds the same new table as a writer would, but as a reader, so that it goes nowhere.
-fn rehearse(store: Path, name: TableName, request: Request) -> Rebuilt {
-  rebuild(slot_file.open_to_read(store, name), request)
+fn rehearse(paths: Paths, request: Request) -> Rebuilt {
+  rebuild(:reader(reading.open(paths)), paths, request)
 }
 
 // Opening a table to write finishes its journal, and a refusal mustn't do even that.
-fn refuse_early(store: Path, name: TableName, request: Request) {
-  if not io.exists(Paths(store, name).journal) { return }
-  var reader = tables.open(store, name)
+fn refuse_early(paths: Paths, request: Request) {
+  if not io.exists(paths.journal) { return }
+  var reader = tables.reader_of(reading.open(paths))
   _ = approve(edit reader, request)
 }
 
-fn rewrite(
-  take target: SlotFile,
-  turn: Turn,
-  store: Path,
-  name: TableName,
-  request: Request,
-) -> Outcome {
-  rebuilt = rebuild(target, request) catch io.Error(e) {
+fn rewrite(writer: Writer, take draft: Draft, paths: Paths, request: Request) -> Outcome {
+  rebuilt = rebuild(:draft(draft), paths, request) catch io.Error(e) {
     if e.reason is not :full | :too_large { fail e }
 
     // A table that wouldn't shrink needs no room.
-    turn.abandon()
-    rehearsed = rehearse(store, name, request)
-    turn.check_file()
+    writer.abandon()
+    rehearsed = rehearse(paths, request)
+    writer.check_file()
     if not rehearsed.is_needless() { fail e }
     return rehearsed.outcome()
   }
 
   outcome = rebuilt.outcome()
   if not rebuilt.is_needless() {
-    return Outcome { ..outcome, warning: (take rebuilt.table).commit() }
+    return Outcome { ..outcome, warning: (take rebuilt.table).commit(writer) }
   }
 
-  (take rebuilt.table).discard()
+  (take rebuilt.table).discard(writer)
   outcome
 }
 
-// `target` keeps the table from changing meanwhile.
-fn rebuild(take target: SlotFile, request: Request) -> Rebuilt {
-  var source = tables.reader_of(target.open_again())
+// `target` is the table at `paths`, which can't have changed by the time that it's opened again.
+fn rebuild(take target: SlotFile, paths: Paths, request: Request) -> Rebuilt {
+  var source = tables.reader_of(reading.open_again(paths))
   (sizes, slack) = approve(edit source, request)
   has_new_sizes = sizes != source.pages.layout or slack.limit != source.pages.header.slack.limit
 

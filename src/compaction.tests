@@ -231,7 +231,9 @@ test "a dry run that has begun doesn't wait behind a change that's waiting for i
     () => {
       target = open_to_read()
       _ = tasks.sleep(1s)
-      with Patience = Allowance { time: 0s } { rebuild(target, Request {}).outcome() }
+      with Patience = Allowance { time: 0s } {
+        rebuild(target, Paths("db", "t"), Request {}).outcome()
+      }
     },
     () => load("t", [(noise(1), noise(5))]),
   )
@@ -242,9 +244,10 @@ test "a dry run that has begun doesn't wait behind a change that's waiting for i
 test "readers go on while a compaction is built" {
   purged()
   rows = checked_rows()
-  rebuilt = rebuild(open_to_write(), Request {})
+  (writer, draft) = open_to_write()
+  rebuilt = rebuild(draft, Paths("db", "t"), Request {})
   with Patience = Allowance { time: 0s } { expect checked_rows() == rows }
-  expect (take rebuilt.table).commit() is none
+  expect (take rebuilt.table).commit(writer) is none
 }
 
 test "a dry run needs no room, no lock file and no right to write" {

@@ -15,6 +15,7 @@ import xxh
 import ./baseline { VersionMark }
 import ./layout { Damaged, SlotId, SlotKind }
 import ./slot_file { SlotFile }
+import ./writing { Writer }
 
 const head_size = 10
 const fingerprint_size = 4
@@ -45,7 +46,7 @@ pub type Ledger {
 }
 
 pub fn open(take file: SlotFile, top: Link) -> Ledger {
-  payload = file.read(top.id)
+  payload = file.view().read(top.id)
   if fingerprint(payload) != top.fingerprint {
     fail Damaged { problem: "its header and slot {top.id} are from different versions of it" }
   }
@@ -59,13 +60,16 @@ pub fn open(take file: SlotFile, top: Link) -> Ledger {
 // Opens a table that has no ledger yet. A writer starts one, from the slots as they are.
 pub fn start(take file: SlotFile, slot_count: SlotId) -> Ledger {
   // Starting a ledger makes the file longer, so this refuses a header from before that.
-  file.check_file_not_longer(slot_count)
+  file.view().check_file_not_longer(slot_count)
 
   var started = Ledger { file, top: none, nodes: Map(), version_mark: :write_time }
-  if not started.file.is_writer() { return started }
+  if not started.file.is_draft() { return started }
 
   started.add_top(0)
-  for id in 1..slot_count { started.record(id, fingerprint(started.file.read(id))) }
+  for id in 1..slot_count {
+    started.record(id, fingerprint(started.file.view().read(id)))
+  }
+
   started
 }
 
@@ -85,12 +89,12 @@ pub fn Ledger.successor(self, take file: SlotFile) -> Ledger {
 
 // Returns the slot's payload, with the zeros after it.
 pub fn Ledger.read(edit self, id: SlotId) -> List<u8> {
-  if @nodes.size >= max_nodes_for_reading and not @file.is_writer() {
+  if @nodes.size >= max_nodes_for_reading and not @file.is_draft() {
     top = @top
     @nodes.retain((place, _) => place == top)
   }
 
-  payload = @file.read(id)
+  payload = @file.view().read(id)
   if @top is not none and @recorded(id) != fingerprint(payload) { fail out_of_date(id) }
   payload
 }
@@ -121,21 +125,21 @@ pub fn Ledger.save(edit self, edit slot_count: SlotId) -> Link {
   @save_node(top, edit slot_count)
 }
 
-// The header has to have the link that `save` returned. See `SlotFile.commit` for the result.
-pub fn Ledger.commit(take self, header: [u8]) -> io.Error? {
+// The header has to have the link that `save` returned. See `Writer.commit` for the result.
+pub fn Ledger.commit(take self, writer: Writer, header: [u8]) -> io.Error? {
   var draft = take @file
   draft.write_header(header)
-  draft.commit(@version_mark)
+  writer.commit(draft.into_draft(), @version_mark)
 }
 
-pub fn Ledger.discard(take self) { (take @file).discard(@version_mark) }
+pub fn Ledger.discard(take self, writer: Writer) { writer.discard(@version_mark) }
 
 pub fn Ledger.make_way(edit self) { @file.make_way() }
 
-pub fn Ledger.check_file_size(self, slot_count: SlotId) { @file.check_file_size(slot_count) }
+pub fn Ledger.check_file_size(self, slot_count: SlotId) { @file.view().check_file_size(slot_count) }
 
 pub fn Ledger.check_file_not_longer(self, slot_count: SlotId) {
-  @file.check_file_not_longer(slot_count)
+  @file.view().check_file_not_longer(slot_count)
 }
 
 // Returns the slots that the ledger itself takes up. It reads them all, so it fails if one is
@@ -192,7 +196,7 @@ fn Ledger.load(edit self, place: Place) fails Damaged | io.Error {
     return
   }
 
-  payload = @file.read(id)
+  payload = @file.view().read(id)
   if fingerprint(payload) != @nodes[parent].payload.load_le32(at + 8) { fail out_of_date(id) }
   @nodes[place] = Node { id, payload }
 }
@@ -234,7 +238,7 @@ fn Ledger.link_position(self, child: Place) -> (Place, Int) {
   (parent, head_size + child.index % width * link_size)
 }
 
-fn Ledger.payload_size(self) -> Int { @file.slot_size - layout.checksum_size }
+fn Ledger.payload_size(self) -> Int { @file.slot_size() - layout.checksum_size }
 
 fn Ledger.leaf_width(self) -> Int { (@payload_size() - head_size) / fingerprint_size }
 

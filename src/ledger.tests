@@ -23,13 +23,14 @@ fn Saved.reader(self) -> Ledger { @open(open_to_read()) }
 
 // Writes the payload to these slots and to `added` new ones, and returns the ids of them all.
 fn Saved.change(edit self, payload: [u8], ids: [SlotId] = [], added: Size = 0) -> List<SlotId> {
-  var writer = @open(open_to_write())
+  (writer, draft) = open_to_write()
+  var slots = @open(draft)
   written = ids + List.filled_by(added, i => SlotId(@slot_count + i))
   @slot_count += added
-  for id in written { writer.write(id, payload) }
-  @top = writer.save(edit @slot_count)
-  expect writer.commit("") is none
-  open_to_read().check_file_size(@slot_count)
+  for id in written { slots.write(id, payload) }
+  @top = slots.save(edit @slot_count)
+  expect slots.commit(writer, "") is none
+  open_to_read().view().check_file_size(@slot_count)
   written
 }
 
@@ -51,7 +52,8 @@ test "the first change starts a ledger, from the slots that are there" {
 test "the format, worked by hand" {
   var saved = Saved()
   _ = saved.change("x", added: 123)
-  file = open_to_read()
+  reader = open_to_read()
+  file = reader.view()
   (first_leaf, second_leaf, top) = (file.read(125), file.read(126), file.read(127))
 
   change = u64(1).le_bytes()

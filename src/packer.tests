@@ -13,10 +13,11 @@ fn packed(rows: Rows, page_size: Int, slack_size: Int = 0) -> Pager {
   for _ in 0..2 { slack.record(has_failed: true) }
   pager.create("db", "t", sizes, slack)
 
-  blank = Pager(open_to_read()).successor(open_to_write(), sizes, slack)
+  (writer, draft) = open_to_write()
+  blank = Pager(open_to_read()).successor(draft, sizes, slack)
   var packer = Packer(blank)
   for (key, value) in rows { packer.add_row(key, value) }
-  expect packer.finish().commit() is none
+  expect packer.finish().commit(writer) is none
 
   var pages = Pager(open_to_read())
   audit.check(edit pages)

@@ -10,6 +10,7 @@ import ./page { Page }
 import ./slack { Slack }
 import ./slot_file { SlotFile }
 import ./table_paths { TableName }
+import ./writing { Writer }
 
 // How many bytes of uncompressed pages to keep.
 pub const default_cache_size = 64 << 20
@@ -64,13 +65,13 @@ pub fn create(store: Path, name: TableName, sizes: Layout, take slack: Slack) {
 
 pub fn Pager.new(take file: SlotFile, cache_size: Size = default_cache_size) -> Pager {
   var at = 0
-  header = bytes.try_decode_at<Header>(file.read_header(), edit at)
+  header = bytes.try_decode_at<Header>(file.view().read_header(), edit at)
     else fail Damaged { problem: "its header can't be read" }
-  if layout.mismatch(header.page_size, file.slot_size, header.slack.limit) is not none {
+  if layout.mismatch(header.page_size, file.slot_size(), header.slack.limit) is not none {
     fail Damaged { problem: "its header has impossible sizes" }
   }
 
-  sizes = Layout { page_size: header.page_size, slot_size: file.slot_size }
+  sizes = Layout { page_size: header.page_size, slot_size: file.slot_size() }
   cache = lru.Lru.new<SlotId, Page>(cache_size / header.page_size, 0)
   checked = match header.ledger {
     some(top) => ledger.open(file, top)
@@ -226,8 +227,8 @@ fn Pager.keep(edit self, id: SlotId, take kept: Page) {
   _ = @cache.put(id, kept, 0)
 }
 
-// Saves every change, or none. See `SlotFile.commit` for the result.
-pub fn Pager.commit(take self) -> io.Error? { @finish().commit() }
+// Saves every change, or none. See `Writer.commit` for the result.
+pub fn Pager.commit(take self, writer: Writer) -> io.Error? { @finish().commit(writer) }
 
 // A table whose slots have all been written to its draft, but for the header.
 pub type Finished { pub readonly file_bytes: Size, file: Ledger, header: Header }
@@ -244,8 +245,10 @@ pub fn Pager.finish(take self, saves_ledger: Bool = true) -> Finished {
   Finished { file_bytes: new_header.slot_count * sizes.slot_size, file: draft, header: new_header }
 }
 
-pub fn Finished.commit(take self) -> io.Error? { (take @file).commit(bytes.encode(@header)) }
+pub fn Finished.commit(take self, writer: Writer) -> io.Error? {
+  (take @file).commit(writer, bytes.encode(@header))
+}
 
-pub fn Finished.discard(take self) { (take @file).discard() }
+pub fn Finished.discard(take self, writer: Writer) { (take @file).discard(writer) }
 
-pub fn Pager.discard(take self) { (take @file).discard() }
+pub fn Pager.discard(take self, writer: Writer) { (take @file).discard(writer) }

@@ -7,16 +7,17 @@ const small = Layout { page_size: 1024, slot_size: 512 }
 
 test "changed pages are saved, even those that left the cache" {
   create("db", "t", small, Slack(0, 1))
-  var writer = Pager(open_to_write(), cache_size: each(0, 2048, 1 << 20))
-  empty = copy writer.page(1)
-  for _ in 0..4 { _ = writer.add_page(empty) }
+  (writer, draft) = open_to_write()
+  var pages = Pager(draft, cache_size: each(0, 2048, 1 << 20))
+  empty = copy pages.page(1)
+  for _ in 0..4 { _ = pages.add_page(empty) }
   for key in ["a", "b"] {
     for id in 1..=5 {
-      expect writer.edit_in_margin(id, Edit { key, value: "{key}{id}".bytes })
+      expect pages.edit_in_margin(id, Edit { key, value: "{key}{id}".bytes })
     }
   }
 
-  expect writer.commit() is none
+  expect pages.commit(writer) is none
 
   var reader = Pager(open_to_read())
   expect reader.header.slot_count == 7 and reader.header.counts.pages == 5

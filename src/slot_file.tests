@@ -1,40 +1,57 @@
 import file_details
+import io
 import system { FakeDisk }
 import tasks
+import ./baseline { Hazard }
 import ./creation { create }
-import ./stores { leave_a_journal }
+import ./layout { Damaged }
+import ./patience { Busy }
+import ./stores { leave_a_journal, open_to_read, open_to_write }
+import ./table_paths { Paths, TableError }
+import ./writing { Writer }
 
 with Fs, Disk, FileInfo, FileControl = FakeDisk.new()
 
-fn writer_with_a_change() -> SlotFile {
+type Change { writer: Writer, slots: SlotFile }
+
+fn Change.new() -> Change {
+  (writer, slots) = open_to_write()
+  Change { writer, slots }
+}
+
+fn Change.commit(take self) -> io.Error? { @writer.commit((take @slots).into_draft(), :header) }
+
+fn Change.discard(take self) { @writer.discard(:header) }
+
+fn writer_with_a_change() -> Change {
   create("db", "t", 512, "old header", "old")
   change_table()
 }
 
-fn change_table() -> SlotFile {
-  var writer = open_to_write("db", "t")
-  writer.write_header("new header")
-  writer.write(1, "new")
-  writer.write(2, "added")
+fn change_table() -> Change {
+  var writer = Change()
+  writer.slots.write_header("new header")
+  writer.slots.write(1, "new")
+  writer.slots.write(2, "added")
   writer
 }
 
 fn shows(age: Str) -> Bool {
-  reader = open_to_read("db", "t")
-  reader.read_header().starts_with("{age} header") and reader.read(1).starts_with(age)
+  reader = open_to_read()
+  reader.view().read_header().starts_with("{age} header") and reader.view().read(1).starts_with(age)
 }
 
 test "a writer sees its own changes, and readers see them once they're committed" {
   writer = writer_with_a_change()
-  expect writer.read(1).starts_with("new")
+  expect writer.slots.view().read(1).starts_with("new")
   expect shows("old")
-  expect writer.commit(:header) is none
+  expect writer.commit() is none
   expect shows("new")
   expect io.list_names("db") == ["t.lock", "t.slots"]
 }
 
 test "a discarded change leaves nothing behind" {
-  writer_with_a_change().discard(:header)
+  writer_with_a_change().discard()
   expect shows("old")
   expect io.list_names("db") == ["t.lock", "t.slots"]
 }
@@ -42,11 +59,11 @@ test "a discarded change leaves nothing behind" {
 test "a change that only reached the journal is read from there, and the next writer finishes it" {
   writer = writer_with_a_change()
   Fs.free_bytes = 100  // This is room for the journal's footer, but not for the added slot.
-  expect writer.commit(:header) is some(e) and e.reason is :full
-  expect shows("new") and open_to_read("db", "t").read(2).starts_with("added")
+  expect writer.commit() is some(e) and e.reason is :full
+  expect shows("new") and open_to_read().view().read(2).starts_with("added")
 
   Fs.free_bytes = 10_000
-  open_to_write("db", "t").discard(:header)
+  Change().discard()
   expect shows("new") and io.read("db/t.slots").size == 3 * 512
   expect io.list_names("db") == ["t.lock", "t.slots"]
 }
@@ -59,10 +76,10 @@ fn expect_waits_for_a_reader(write: fn() fails Busy | Damaged | Hazard | TableEr
       write()
     },
     () => {
-      reader = open_to_read("db", "t")
+      reader = open_to_read()
       before = io.read("db/t.slots")
       _ = tasks.sleep(5s)
-      expect reader.file.read_all() == before
+      expect reader.view().file.read_all() == before
     },
   )
 
@@ -71,7 +88,7 @@ fn expect_waits_for_a_reader(write: fn() fails Busy | Damaged | Hazard | TableEr
 
 test "a commit waits for readers" {
   create("db", "t", 512, "old header", "old")
-  expect_waits_for_a_reader(() => { expect change_table().commit(:header) is none })
+  expect_waits_for_a_reader(() => { expect change_table().commit() is none })
 }
 
 test "a reader gets in at the first short gap between slow commits" {
@@ -92,14 +109,14 @@ test "a reader gets in at the first short gap between slow commits" {
 }
 
 test "finishing a journal waits for readers" {
-  leave_a_journal(:partly_applied, () => writer_with_a_change().commit(:header))
-  expect_waits_for_a_reader(() => open_to_write("db", "t").discard(:header))
+  leave_a_journal(:partly_applied, () => writer_with_a_change().commit())
+  expect_waits_for_a_reader(() => Change().discard())
 }
 
 test "a power cut can't leave half of a journal whose writer died before syncing its name" {
   create("db", "t", 512, "old header", "old")
   untouched = io.read("db/t.slots")
-  leave_a_journal(:partly_applied, () => change_table().commit(:header))
+  leave_a_journal(:partly_applied, () => change_table().commit())
 
   // This is how things stand just after the commit's rename.
   io.save("db/t.slots", untouched)
@@ -107,31 +124,31 @@ test "a power cut can't leave half of a journal whose writer died before syncing
   io.rename("db/t.draft", "db/t.journal", durable: false)
 
   Disk.power_loss_after = each(0..8)
-  open_to_write("db", "t").discard(:header) catch io.Error(_) {}
+  Change().discard() catch io.Error(_) {}
   Disk.restart(each(0..12))
   expect shows("old") or shows("new")
 }
 
 test "readers are let in again as soon as a journal has been finished" {
-  leave_a_journal(:partly_applied, () => writer_with_a_change().commit(:header))
-  writer = open_to_write("db", "t")
+  leave_a_journal(:partly_applied, () => writer_with_a_change().commit())
+  writer = Change()
   io.open("db/t.slots").lock(wait: 0s, shared: true)
-  writer.discard(:header)
+  writer.discard()
 }
 
 test "a header that was torn as a journal was applied is read from the journal" {
-  leave_a_journal(:partly_applied, () => writer_with_a_change().commit(:header))
+  leave_a_journal(:partly_applied, () => writer_with_a_change().commit())
   io.open_to_write("db/t.slots").write_at(0, List.filled(512, u8(0xff)))
   expect shows("new")
-  open_to_write("db", "t").discard(:header)
+  Change().discard()
   expect shows("new")
 }
 
 test "a journal that can't be opened isn't taken to be missing" {
-  leave_a_journal(:partly_applied, () => writer_with_a_change().commit(:header))
+  leave_a_journal(:partly_applied, () => writer_with_a_change().commit())
   Fs.denied = ["db/t.journal"]
-  expect open_to_read("db", "t") fails io.Error { reason: :denied, .. }
-  expect open_to_write("db", "t") fails io.Error { reason: :denied, .. }
+  expect open_to_read() fails io.Error { reason: :denied, .. }
+  expect Change() fails io.Error { reason: :denied, .. }
 }
 
 test "a reader goes on past a draft that it can't open" {
@@ -149,7 +166,7 @@ test "a reader goes on past a draft that it can't open" {
 }
 
 test "a new table isn't made under an old one's journal" {
-  leave_a_journal(:partly_applied, () => writer_with_a_change().commit(:header))
+  leave_a_journal(:partly_applied, () => writer_with_a_change().commit())
   io.remove("db/t.slots")
   expect create("db", "t", 512, "", "") fails Damaged { .. }
   expect not io.exists("db/t.slots")
@@ -168,8 +185,8 @@ test "a table that's been said to exist survives a power cut" {
 }
 
 test "tables are made once, and have to exist to be opened" {
-  expect open_to_read("db", "t") fails TableError.missing
-  expect open_to_write("db", "t") fails TableError.missing
+  expect open_to_read() fails TableError.missing
+  expect Change() fails TableError.missing
   create("db", "t", 512, "", "")
   expect create("db", "t", 512, "", "") fails TableError.exists
   expect table_paths.table_names("db") == ["t"]
@@ -177,12 +194,12 @@ test "tables are made once, and have to exist to be opened" {
 
 test "a file of another kind isn't taken for a table" {
   Fs.files["db/t.slots"] = List.filled(each(0, 1024), u8(2))
-  expect open_to_write("db", "t") fails Damaged { .. }
+  expect Change() fails Damaged { .. }
 }
 
 test "a file with another signature isn't taken for a table" {
   Fs.files["db/t.slots"] = layout.seal(0, concat(["Hsqueeze9", u16(512).le_bytes()]), 512)
-  expect open_to_read("db", "t") fails Damaged { problem: "its file doesn't begin like a table's" }
+  expect open_to_read() fails Damaged { problem: "its file doesn't begin like a table's" }
 }
 
 fn mode_of(path: Path) -> Int? { file_details.metadata(path, follow: false)?.mode }
@@ -196,7 +213,7 @@ test "a draft and a journal can be read by just those who can read the table" {
   leave_a_journal(:partly_applied, () => {
     writer = change_table()
     expect mode_of("db/t.draft") == mode
-    writer.commit(:header)
+    writer.commit()
   })
 
   expect mode_of("db/t.journal") == mode
@@ -220,10 +237,14 @@ test "whatever makes a file for a table gives it the permissions of the table's 
   match each(0..4) {
     0 => expect create("db", "t", 512, "", "") fails TableError.exists
     1 => _ = change_table()
-    2 => leave_a_journal(:partly_applied, () => change_table().commit(:header))
+    2 => leave_a_journal(:partly_applied, () => change_table().commit())
     else => {
       io.save("db/t.draft", "abandoned")
-      remove_leftover_draft(Paths("db", "t"))
+      expect writing.change(
+        Paths("db", "t"),
+        vet: () => fail Busy.gave_up,
+        work: (_writer, take _draft) => {},
+      ) fails Busy.gave_up
     }
   }
 
@@ -242,34 +263,34 @@ fn permissions_of(path: Path) -> (Int, Int, Int)? {
 }
 
 test "a reader's copy is private, and is the table's file with any journal applied" {
-  leave_a_journal(:partly_applied, () => writer_with_a_change().commit(:header))
-  var reader = open_to_read("db", "t")
+  leave_a_journal(:partly_applied, () => writer_with_a_change().commit())
+  var reader = open_to_read()
   _ = tasks.all(
     () => {
       _ = tasks.sleep(1s)
       reader.make_way()
     },
-    () => open_to_write("db", "t").discard(:header),
+    () => Change().discard(),
   )
 
-  expect reader.file.read_all() == io.read("db/t.slots") and reader.changes is none
-  expect file_details.metadata_of(reader.file).mode == 0o600
+  expect reader.view().file.read_all() == io.read("db/t.slots") and reader.view().newer is none
+  expect file_details.metadata_of(reader.view().file).mode == 0o600
   expect io.list_names("db") == ["t.lock", "t.slots"]
 }
 
 fn create_with_four_slots() {
   create("db", "t", 1024, "old header", "old")
-  var grower = open_to_write("db", "t")
-  for id in 2..4 { grower.write(id, "added") }
-  expect grower.commit(:header) is none
+  var grower = Change()
+  for id in 2..4 { grower.slots.write(id, "added") }
+  expect grower.commit() is none
 }
 
 // The new table has two slots, and readers don't see it yet.
-fn writer_of_a_new_table(slot_size: SlotSize) -> SlotFile {
-  var writer = open_to_write("db", "t")
-  writer.start_over(slot_size)
-  writer.write(1, "new")
-  writer.write_header("new header")
+fn writer_of_a_new_table(slot_size: SlotSize) -> Change {
+  var writer = Change()
+  writer.slots.start_over(slot_size)
+  writer.slots.write(1, "new")
+  writer.slots.write_header("new header")
   expect shows("old")
   writer
 }
@@ -278,12 +299,12 @@ test "a new table takes the place of the whole file, at once or from the journal
   slot_size = each(512, 1024, 4096)
   create_with_four_slots()
   if each(false, true) {
-    leave_a_journal(:unapplied, () => writer_of_a_new_table(slot_size).commit(:header))
+    leave_a_journal(:unapplied, () => writer_of_a_new_table(slot_size).commit())
     expect shows("new") and io.read("db/t.slots").size == 4 * 1024
-    open_to_read("db", "t").check_file_size(2)
-    open_to_write("db", "t").discard(:header)
+    open_to_read().view().check_file_size(2)
+    Change().discard()
   } else {
-    expect writer_of_a_new_table(slot_size).commit(:header) is none
+    expect writer_of_a_new_table(slot_size).commit() is none
   }
 
   expect shows("new") and io.read("db/t.slots").size == 2 * slot_size
@@ -293,14 +314,14 @@ test "a new table takes the place of the whole file, at once or from the journal
 test "a new table survives a power cut while it's applied" {
   slot_size = each(512, 4096)
   create_with_four_slots()
-  leave_a_journal(:unapplied, () => writer_of_a_new_table(slot_size).commit(:header))
+  leave_a_journal(:unapplied, () => writer_of_a_new_table(slot_size).commit())
   Disk.garbles_torn_writes = true
   Disk.power_loss_after = each(0..10)
-  open_to_write("db", "t").discard(:header) catch io.Error(_) {}
+  Change().discard() catch io.Error(_) {}
   Disk.restart(each(0..8))
   expect shows("new")
 
-  open_to_write("db", "t").discard(:header)
+  Change().discard()
   expect shows("new") and io.read("db/t.slots").size == 2 * slot_size
 }
 
@@ -308,19 +329,6 @@ test "a new table isn't committed if the file has no room to grow to it" {
   create_with_four_slots()
   writer = writer_of_a_new_table(4096)
   Fs.free_bytes = 4000
-  expect writer.commit(:header) fails io.Error { reason: :full, .. }
+  expect writer.commit() fails io.Error { reason: :full, .. }
   expect shows("old") and not io.exists("db/t.journal")
-}
-
-test "a reader of a new table that's in the journal copies none of the old one" {
-  create_with_four_slots()
-  leave_a_journal(:unapplied, () => writer_of_a_new_table(512).commit(:header))
-  reader = open_to_read("db", "t")
-  Fs.free_bytes = 2 * 512 - 1
-  writes = Disk.write_at.calls.size
-  expect reader.unnamed_copy() fails io.Error { reason: :full, .. }
-  expect Disk.write_at.calls.size == writes
-
-  Fs.free_bytes = 2 * 512
-  expect reader.unnamed_copy().size() == 2 * 512
 }

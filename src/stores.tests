@@ -1,16 +1,27 @@
 // Helpers for the tests that call the engine itself, on a fake disk whose store is db.
 import io
 import system { FakeDisk }
+import ./reading
 import ./samples { Progress, Rows }
 import ./slot_file { SlotFile }
-import ./table_paths { TableName }
+import ./table_paths { Paths, TableName }
 import ./tables
+import ./writing { Writer }
 
 with Fs, Disk, FileInfo, FileControl = FakeDisk.new()
 
-pub fn open_to_read() -> SlotFile { slot_file.open_to_read("db", "t") }
+pub fn open_to_read() -> SlotFile { :reader(reading.open(Paths("db", "t"))) }
 
-pub fn open_to_write() -> SlotFile { slot_file.open_to_write("db", "t") }
+pub fn open_to_write() -> (Writer, SlotFile) {
+  (writer, draft) = writing.open(Paths("db", "t"))
+  (writer, :draft(draft))
+}
+
+// This is for a test that commits nothing, and has the table to itself.
+pub fn open_a_draft() -> SlotFile {
+  (_, draft) = open_to_write()
+  draft
+}
 
 pub fn scanned(name: TableName = "t", from: [u8] = [], to: [u8]? = none) -> Rows {
   var rows: Rows = [], reader = tables.open("db", name)

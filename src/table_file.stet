@@ -7,7 +7,37 @@ import ./journal { Journal }
 import ./layout { Damaged, SlotId, SlotKind, SlotSize }
 
 const signature = "squeeze1"
-pub const prefix_size = 1 + signature.size + 2
+const prefix_size = 1 + signature.size + 2
+
+// A table's file as one command sees it. The `newer` slots stand in for the file's own.
+pub data View { slot_size: SlotSize, file: read io.File, newer: read Journal? }
+
+// Returns the slot's payload, with the zeros after it.
+pub fn View.read(self, id: SlotId) -> List<u8> {
+  slot = @newer?.read(id) else read_slot(@file, id, @slot_size)
+  copy (layout.unseal(id, slot) else fail Damaged { problem: "slot {id} has the wrong checksum" })
+}
+
+pub fn View.read_header(self) -> List<u8> { copy @read(0)[prefix_size..] }
+
+// The size of the file, unless the newer slots stand in for all of it.
+pub fn View.size_in_use(self) -> Size {
+  if @newer is some(newer) and newer.is_whole_table() { 0 } else { @file.size() }
+}
+
+pub fn View.check_file_not_longer(self, slot_count: SlotId) {
+  if @size_in_use() > slot_count * @slot_size {
+    fail Damaged { problem: "its file is longer than its header says" }
+  }
+}
+
+// Fails unless the file has just that many slots, or will once the newer ones have been applied.
+pub fn View.check_file_size(self, slot_count: SlotId) {
+  @check_file_not_longer(slot_count)
+  if @file.size() < (@newer?.kept_slot_count else slot_count) * @slot_size {
+    fail Damaged { problem: "its file has been cut short" }
+  }
+}
 
 pub fn header_payload(slot_size: SlotSize, header: [u8]) -> List<u8> {
   concat([[SlotKind.header.mark], signature, u16(slot_size).le_bytes(), header])

@@ -6,11 +6,12 @@ import ./cell
 import ./layout { Layout }
 import ./pager { Pager }
 import ./patience
+import ./reading { Reader }
 import ./report
 import ./slack
-import ./slot_file { SlotFile }
-import ./table_paths { TableName }
+import ./table_paths { Paths, TableName }
 import ./tree
+import ./writing
 
 // A scan reads each leaf once, so this only has to hold the branches above one.
 const reader_cache_size = 1 << 20
@@ -31,14 +32,14 @@ pub fn create(store: Path, name: TableName, sizes: Layout, slack_limit: Int) {
 
 // Opens a table only to read it. Its rows stay as they are for as long as it's open, which holds up
 // any change. So before waiting for anything, drop it or use `idle_during`.
-pub fn open(store: Path, name: TableName) -> Table {
-  reader_of(slot_file.open_to_read(store, name))
+pub fn open(store: Path, name: TableName) -> Table { reader_of(reading.open(Paths(store, name))) }
+
+pub fn reader_of(take reader: Reader) -> Table {
+  Table { pages: Pager(:reader(reader), reader_cache_size) }
 }
 
-pub fn reader_of(take file: SlotFile) -> Table { Table { pages: Pager(file, reader_cache_size) } }
-
 // Saves all that `work` does to a table, or none of it if that fails. Returns an error if the
-// change is saved, but had to be left in the journal. `wait` is as for `slot_file.open_to_write`.
+// change is saved, but had to be left in the journal. `wait` is as for `writing.open`.
 pub fn change<E>(
   store: Path,
   name: TableName,
@@ -46,11 +47,11 @@ pub fn change<E>(
   wait: Duration = forever,
   work: fn(edit Table) fails E,
 ) -> io.Error? {
-  slot_file.change(store, name, wait, work: (take file, _) => {
-    var opened = Table { pages: Pager(file, cache_size) }
+  writing.change(Paths(store, name), wait, work: (writer, take draft) => {
+    var opened = Table { pages: Pager(:draft(draft), cache_size) }
     work(edit opened)
-    if opened.has_changed { return (take opened.pages).commit() }
-    (take opened.pages).discard()
+    if opened.has_changed { return (take opened.pages).commit(writer) }
+    (take opened.pages).discard(writer)
     none
   })
 }

@@ -218,9 +218,10 @@ test "a journal finishes its own change, and is refused beside any other file" (
 fn table_with_no_ledger(last_byte: u8) -> List<u8> {
   io.remove("db/t.slots")
   create_small()
-  var opened = Table { pages: Pager(open_to_write()) }
+  (writer, draft) = open_to_write()
+  var opened = Table { pages: Pager(draft) }
   opened.put("long", noise(70_000) + [last_byte])
-  expect (take opened.pages).finish(saves_ledger: false).commit() is none
+  expect (take opened.pages).finish(saves_ledger: false).commit(writer) is none
   io.read("db/t.slots")
 }
 

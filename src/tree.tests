@@ -1,13 +1,13 @@
 import random
 import system { FakeDisk }
 import ./samples { noise, repetitive }
-import ./stores { open_to_write }
+import ./stores { open_a_draft }
 
 with Fs, Disk, FileInfo, FileControl = FakeDisk.new()
 
 fn new_tree(page_size: Int = 2048, max_slack: Int = 0) -> Pager {
   pager.create("db", "t", Layout { page_size, slot_size: 512 }, Slack(max_slack, 128))
-  Pager(open_to_write())
+  Pager(open_a_draft())
 }
 
 fn height(edit pages: Pager) -> Int { pages.page(pages.header.root).level + 1 }
@@ -264,7 +264,7 @@ test "an edit goes in the margin just when the slot and the page have room for i
   slot_size = 512 << rng.below(7)
   page_size = min(slot_size * (2 + rng.below(3)), 65_536)
   pager.create("db", "t", Layout { page_size, slot_size }, Slack(page_size / 2, page_size / 64))
-  var pages = Pager(open_to_write())
+  var pages = Pager(open_a_draft())
   for _ in 0..40 {
     key = [u8(rng.below(24))]
     id = find(edit pages, 0, key).id
