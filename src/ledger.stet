@@ -132,7 +132,9 @@ pub fn Ledger.commit(take self, writer: Writer, header: [u8]) -> io.Error? {
   writer.commit(draft.into_draft(), @version_mark)
 }
 
-pub fn Ledger.discard(take self, writer: Writer) { writer.discard(@version_mark) }
+pub fn Ledger.discard(take self, writer: Writer) {
+  writer.discard((take @file).into_draft(), @version_mark)
+}
 
 pub fn Ledger.make_way(edit self) { @file.make_way() }
 

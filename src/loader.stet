@@ -61,8 +61,7 @@ pub fn load(
 }
 
 // Copies the rest of the input to unnamed files of whole lines. Each is about an eighth of those
-// before it, so there are few of them, and `load` can give their room back as sorting takes
-// it.
+// before it, so there are few of them, and `load` can give their room back as sorting takes it.
 pub fn set_aside(
   store: Path,
   edit input: io.Reader,

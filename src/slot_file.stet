@@ -44,7 +44,7 @@ pub fn SlotFile.write_header(edit self, header: [u8]) {
   @write(0, table_file.header_payload(@slot_size(), header))
 }
 
-// Returns the draft, for its writer to commit.
+// Returns the draft, for its writer to commit or discard.
 pub fn SlotFile.into_draft(take self) -> Draft {
   :draft(draft) = take self else panic("the table was opened to write")
   draft

@@ -21,7 +21,7 @@ fn Change.new() -> Change {
 
 fn Change.commit(take self) -> io.Error? { @writer.commit((take @slots).into_draft(), :header) }
 
-fn Change.discard(take self) { @writer.discard(:header) }
+fn Change.discard(take self) { @writer.discard((take @slots).into_draft(), :header) }
 
 fn writer_with_a_change() -> Change {
   create("db", "t", 512, "old header", "old")

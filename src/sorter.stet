@@ -27,8 +27,6 @@ pub fn Batch.add(edit self, key: [u8], value: [u8]) {
   put_record(edit @records, key, value)
 }
 
-pub fn Batch.is_empty(self) -> Bool { @starts.is_empty() }
-
 pub fn Batch.memory_size(self) -> Int { @records.size + @starts.size * memory_per_row }
 
 pub fn Batch.sort(edit self) { @starts.sort_by(start => row_at(@records, start).0) }

@@ -22,7 +22,7 @@ test "a batch gives its rows back as they were added" (added: Rows) {
   var batch = Batch(), rows: Rows = []
   for (key, value) in added { batch.add(key, value) }
   batch.drain((key, value) => rows.push((copy key, copy value)))
-  expect rows == added and batch.is_empty() and batch.memory_size() == 0
+  expect rows == added and batch.starts.is_empty() and batch.memory_size() == 0
 }
 
 test "merged runs are a stable sort of their rows" (batches: List<Rows>) {

@@ -17,11 +17,12 @@ pub type Writer { paths: Paths, lock: io.File, baseline: Baseline, own_draft: Ow
 // there drops it, so it's kept apart from the `Writer`, who then has to clear up.
 pub type Draft { file: io.File, written: Journal }
 
-// Opens a table to write for `work`, which has to commit or discard the draft. `vet` can
-// refuse the change before that, while no lock has been taken and no journal has been finished.
-// `wait` is as for `open`.
+// Opens a table to write, for `work` to commit or discard the draft. `vet` can refuse the change
+// before that, while no lock has been taken and no journal finished. `wait` is as for `open`.
 //
-// Every change goes through this, so that whatever fails, it leaves no draft.
+// Every change goes through this, so that whatever fails, it leaves no draft. A failure in `work`
+// abandons the writer's own, while others are still kept out. One that comes earlier may leave a
+// draft that's half made, or a killed change's, so every failure ends by removing any leftover.
 pub fn change<T: Owned, E>(
   paths: Paths,
   wait: Duration = forever,
@@ -112,7 +113,7 @@ pub fn Writer.commit(self, take draft: Draft, mark: VersionMark) -> io.Error? {
 
 // Drops all that was written. A change that had nothing to save found that out from the table's
 // file, so this fails as a commit would if that has been touched.
-pub fn Writer.discard(self, mark: VersionMark) {
+pub fn Writer.discard(self, take _draft: Draft, mark: VersionMark) {
   claim if succeeds { Baseline.check returned _ }
 
   @baseline.check(mark)
@@ -133,9 +134,8 @@ pub fn Writer.abandon(self) {
 // may have failed before it could read whether there's a ledger, so it goes by the header alone.
 pub fn Writer.check_file(self) { @baseline.check(:header) }
 
-// A change that fails before it has a `Writer` to abandon it may have made a draft, or may not have
-// come as far as removing a killed one's. If another writer has started since, the draft is that
-// one's.
+// The caller has no lock. If another writer has, that one removes any leftover, and the draft may
+// be its own.
 fn remove_leftover_draft(paths: Paths) {
   claim before io.remove(_, _) { lock_out_writers returned _ }
 
